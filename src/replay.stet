@@ -1,0 +1,137 @@
+// Replays the log, to find out what became of each parked call.
+import ./events { Event, Park, Stamp }
+import ./orbits { Lot, Orbit, Range }
+
+// `parked_again` means that the call was parked anew, with no pickup logged in between.
+pub type Ending = picked_up(extension: Text) | hung_up | parked_again
+
+pub data End { at: Stamp, how: Ending }
+
+// One call's time in park. A call that's picked up and parked again has a stay for each time.
+pub data Stay {
+  call: Text,
+  park: Park,
+  parked: Stamp,
+  orbit: Orbit?,        // none if every orbit was busy
+  rang: Stamp? = none,  // the recall's first ring
+  end: End? = none,     // none while the call waits or rings
+}
+
+// `stays` are in the order that they began. `strays` are the pickups and recalls of calls that
+// weren't parked, which suggest that the log is incomplete.
+pub data Replay { stays: List<Stay> = [], strays: List<Event> = [] }
+
+// Whether a call is in this orbit, waiting or ringing back.
+spec fn is_busy(stays: [Stay], orbit: Int) -> Bool {
+  any stay in stays { stay.orbit == orbit and stay.end is none }
+}
+
+// Whether each call had left its orbit by the time that a later call was given it.
+spec fn orbits_are_never_shared(stays: [Stay]) -> Bool {
+  every later in 0..stays.size {
+    every earlier in 0..later {
+      if stays[later].orbit is some(orbit) and stays[earlier].orbit == orbit {
+        stays[earlier].end is some(end) and end.at.moment <= stays[later].parked.moment
+      }
+    }
+  }
+}
+
+// The exchange at `now`. Both `waiting` and the lot know a stay by its index in `stays`.
+type Exchange { lot: Lot, now: Moment, stays: List<Stay> = [], waiting: Map<Text, Size> = Map() }
+  claim every call, index in @waiting {
+    index < @stays.size and @stays[index].call == call and @stays[index].end is none
+  }
+  claim every index, stay in @stays {
+    if stay.end is none and stay.orbit is some(orbit) { @lot.holder(orbit) == index }
+  }
+  claim every orbit: Int {
+    if @lot.holder(orbit) is some(index) {
+      index < @stays.size and @stays[index].orbit == orbit and @stays[index].end is none
+    }
+  }
+  claim every stay in @stays {
+    if stay.end is some(end) { end.at.moment <= @now }
+  }
+  claim orbits_are_never_shared(@stays)
+
+// A call that finds every orbit busy is still followed, so that a range that was given too small
+// doesn't cost anyone their notice.
+fn Exchange.park(edit self, call: Str, park: Park, at: Stamp) {
+  proved require at.moment == @now
+
+  claim @now == old @now and @lot.range == old @lot.range
+  claim @stays.size == old @stays.size + 1
+
+  // The call gets the lowest free orbit, or none if they're all busy.
+  claim if @stays[@stays.size - 1].orbit is some(given) {
+    @lot.range.first <= given <= @lot.range.last
+      and not is_busy(old @stays, given)
+      and every lower in @lot.range.first..given { is_busy(old @stays, lower) }
+  } else {
+    every orbit in @lot.range.first..=@lot.range.last { is_busy(old @stays, orbit) }
+  }
+
+  index = @stays.size
+  orbit = @lot.assign(index)
+  @stays.push(Stay { call, park, parked: at, orbit })
+  @waiting[call] = index
+}
+
+// Returns false if the call isn't parked. A call that's ringing back keeps its orbit.
+fn Exchange.ring(edit self, call: Str, at: Stamp) -> Bool {
+  index = @waiting.get(call) else return false
+  if @stays[index].rang is none { @stays[index].rang = at }
+  true
+}
+
+// Returns false if the call isn't parked.
+fn Exchange.finish(edit self, call: Str, end: End) -> Bool {
+  proved require end.at.moment == @now
+
+  index = @waiting.swap_remove(call) else return false
+  if @stays[index].orbit is some(orbit) { @lot.release(orbit) }
+  @stays[index].end = end
+  true
+}
+
+// Returns false if the event is a stray. A hangup never is, since a call that was picked up ends
+// with one.
+fn Exchange.apply(edit self, event: Event) -> Bool {
+  proved require event.at.moment >= @now
+
+  claim @now == event.at.moment
+
+  Event { at, call, .. } = event
+  @now = at.moment
+  match event.action {
+    :park(park) => {
+      _ = @finish(call, End { at, how: :parked_again })
+      @park(call, park, at)
+      true
+    }
+    :recall => @ring(call, at)
+    :pickup(extension) => @finish(call, End { at, how: :picked_up(extension) })
+    :hangup => {
+      _ = @finish(call, End { at, how: :hung_up })
+      true
+    }
+  }
+}
+
+// This uses no clock, file or random number, so the same log always gives the same replay.
+pub fn run(log: [Event], range: Range) -> Replay uses nothing {
+  require every i in 1..log.size { log[i - 1].at.moment <= log[i].at.moment }
+
+  claim orbits_are_never_shared(result.stays)
+
+  first = log.first() else return Replay {}
+  var exchange = Exchange { lot: Lot(range), now: first.at.moment }, strays = List<Event>()
+  for index, event in log {
+    invariant exchange.now == log[max(index - 1, 0)].at.moment
+
+    if not exchange.apply(event) { strays.push(event) }
+  }
+
+  Replay { stays: exchange.stays, strays }
+}

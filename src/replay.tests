@@ -1,0 +1,101 @@
+import ./samples { log }
+
+fn replayed(rows: [(Int, Str)]) -> Replay { run(log(rows), Range { first: 701, last: 702 }) }
+
+fn orbits_of(rows: [(Int, Str)]) -> List<Orbit?> { replayed(rows).stays.map(stay => stay.orbit) }
+
+test "an orbit is reused only after its recall finishes" {
+  finish = each("hangup,a,,", "pickup,a,201,")
+  orbits = orbits_of([
+    (0, "park,a,201,1"),
+    (45, "recall,a,,"),
+    (50, "park,b,201,2"),
+    (51, "park,c,201,3"),
+    (55, finish),
+    (55, "park,d,201,4"),
+  ])
+  expect orbits == [701, 702, none, 701]
+}
+
+test "a timeout that runs out doesn't free the orbit" {
+  expect orbits_of([(0, "park,a,201,1"), (3000, "park,b,201,2")]) == [701, 702]
+}
+
+test "a recall is dated by its first ring" {
+  stays = replayed([(0, "park,a,201,1"), (45, "recall,a,,"), (50, "recall,a,,")]).stays
+  expect stays[0].rang is some(rang) and "{rang}" == "2027-01-05T09:00:45Z"
+}
+
+test "a call that's parked again starts afresh" {
+  stays = replayed([(0, "park,a,201,1"), (45, "recall,a,,"), (50, "park,a,202,1")]).stays
+  expect stays[0].end?.how == :parked_again
+  expect stays[1].park.parker == "202" and stays[1].orbit == 701 and stays[1].rang is none
+}
+
+test "a pickup or a recall of a call that isn't parked is a stray" {
+  replay = replayed([(0, "pickup,a,201,"), (1, "recall,b,,"), (2, "hangup,a,,")])
+  expect replay.stays.is_empty() and replay.strays.map(event => event.line) == [2, 3]
+}
+
+// Few calls and orbits, so that events often meet.
+type Call = a | b | c | d
+type Kind = park | recall | pickup | hangup
+data Step { call: Call, kind: Kind, is_later: Bool }
+
+fn events_of(steps: [Step]) -> List<Event> {
+  var second = 0, made = List<Event>()
+  for line, step in steps {
+    if step.is_later { second += 1 }
+    action: events.Action = match step.kind {
+      :park => :park(Park { parker: "parker {line}", caller: "caller {line}" })
+      :recall => :recall
+      :pickup => :pickup("picker {line}")
+      :hangup => :hangup
+    }
+
+    at = Stamp { moment: Moment.from_seconds(second) }
+    made.push(Event { line, at, call: step.call.name, action })
+  }
+
+  made
+}
+
+// The model keeps no state. It looks ahead in the log for each park's end and its ring, and back
+// for the orbits that were in use.
+fn model(log: [Event], range: Range) -> List<Stay> {
+  var stays = List<Stay>(), last_lines = List<Int>()
+  for index, event in log {
+    :park(park) = event.action else continue
+    later = log[index + 1..].filter(other => other.call == event.call)
+    closing = later.first_where(other => other.action is not :recall)
+    rang = if later.first() is some(next) and next.action is :recall { next.at } else { none }
+    end = closing.map(last => End {
+      at: last.at,
+      how: match last.action {
+        :pickup(extension) => :picked_up(extension)
+        :hangup => :hung_up
+        else => :parked_again
+      },
+    })
+
+    var orbit: Orbit? = none
+    for candidate in reverse range.first..range.last + 1 {
+      var is_free = true
+      for i, stay in stays {
+        if stay.orbit == candidate and last_lines[i] > index { is_free = false }
+      }
+
+      if is_free { orbit = candidate }
+    }
+
+    stays.push(Stay { call: event.call, park, parked: event.at, orbit, rang, end })
+    last_lines.push(closing?.line else log.size)
+  }
+
+  stays
+}
+
+test "a replay matches a plain model" (steps: List<Step>) {
+  range = Range { first: 5, last: each(5, 6, 7) }
+  expect run(events_of(steps), range).stays == model(events_of(steps), range)
+}
