@@ -13,6 +13,10 @@ pub Stamp is Shown {
 // `parker` is an extension. `caller` is empty if the number was withheld.
 pub data Park { parker: Text, caller: Text }
 
+pub fn Park.caller_text(self) -> Text {
+  if @caller.is_empty() { "a withheld number" } else { @caller }
+}
+
 // A pickup's extension is empty if the log doesn't give it.
 pub type Action = park(Park) | recall | pickup(extension: Text) | hangup
 

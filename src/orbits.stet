@@ -5,8 +5,15 @@ pub type Orbit = Int where it >= 0
 // The orbits from `first` to `last`, including both.
 pub data Range { first: Orbit, last: Orbit } where first <= last
 
+pub Range is Shown, FromText {
+  misfit = "must be a range such as 701-720"
+
+  fn text(self) -> Text { "{@first}-{@last}" }
+  fn read(text: Str) -> Range? { Range.parse(text) }
+}
+
 // Reads "701-720", or "701" for a single orbit.
-pub fn Range.parse(text: Str) -> Range? {
+fn Range.parse(text: Str) -> Range? {
   (before, after) = text.cut('-')
   first = try Orbit.of(try before.parse_digits(10))
   last = try Orbit.of(try (after else before).parse_digits(10))

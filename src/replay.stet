@@ -1,4 +1,5 @@
 // Replays the log, to find out what became of each parked call.
+import time
 import ./events { Event, Park, Stamp }
 import ./orbits { Lot, Orbit, Range }
 
@@ -16,6 +17,9 @@ pub data Stay {
   rang: Stamp? = none,  // the recall's first ring
   end: End? = none,     // none while the call waits or rings
 }
+
+// How long the caller had waited by then, such as 1m30s.
+pub fn Stay.wait_until(self, at: Stamp) -> Text { time.format_duration(at.moment - @parked.moment) }
 
 // `stays` are in the order that they began. `strays` are the pickups and recalls of calls that
 // weren't parked, which suggest that the log is incomplete.

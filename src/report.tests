@@ -1,0 +1,54 @@
+import ./orbits { Range }
+import ./samples { directory, log }
+
+fn report_of(rows: [(Int, Str)]) -> Text {
+  write(replay.run(log(rows), Range { first: 701, last: 701 }).stays, directory())
+}
+
+// What the report concludes about the last call that was parked.
+fn verdict(rows: [(Int, Str)]) -> Text {
+  line = report_of(rows).lines().last_where(line => line.starts_with("  => ")) else return ""
+  line.trim_prefix("  => ")
+}
+
+test "a hangup is judged by the parker's own timeout" {
+  early = "lost: hung up before the recall was due"
+  overdue = "lost: the recall was due, but never rang"
+  expect verdict([(0, "park,a,201,1"), (45, "hangup,a,,")]) == early
+  expect verdict([(0, "park,a,201,1"), (46, "hangup,a,,")]) == overdue
+  expect verdict([(0, "park,a,202,1"), (46, "hangup,a,,")]) == early
+}
+
+test "a call that finds no orbit is lost for that reason, unless it rings back" {
+  expect verdict([(0, "park,a,201,1"), (1, "park,b,201,2"), (2, "hangup,b,,")])
+    == "lost: every orbit was busy"
+  expect verdict([(0, "park,a,201,1"), (1, "park,b,201,2"), (2, "recall,b,,"), (3, "hangup,b,,")])
+    == "lost: rang back, and nobody answered"
+}
+
+test "a call that the log doesn't finish isn't called lost" {
+  expect verdict([(0, "park,a,201,1")]) == "still parked when the log ends"
+  expect verdict([(0, "park,a,201,1"), (45, "recall,a,,")])
+    == "still ringing back when the log ends"
+}
+
+test "a call that's parked twice has a paragraph for each time" {
+  expect report_of([(0, "park,a,201,"), (70, "park,a,202,"), (75, "pickup,a,,")]) == """
+    Call a from a withheld number
+      2027-01-05T09:00:00Z  parked by 201 in orbit 701, recall timeout 45s
+      2027-01-05T09:01:10Z  parked again after 1m10s
+      => parked again, with no pickup in the log
+
+    Call a from a withheld number
+      2027-01-05T09:01:10Z  parked by 202 in orbit 701, recall timeout 1m0s
+      2027-01-05T09:01:15Z  picked up after 5s
+      => picked up
+
+    2 parked calls
+      1 picked up
+      1 parked again, with no pickup in the log
+
+    """
+}
+
+test "an empty log has only a total" { expect report_of([]) == "0 parked calls\n" }
