@@ -1,5 +1,5 @@
 // These tests run the real main on a simulated machine.
-import server/scenarios { CommandResult, run_command, start_command, write_file }
+import server/scenarios { CommandResult, run_command, start_command, wait, write_file }
 import ./samples { extensions_file, log_file }
 
 // Ann's call a and Bo's call c are abandoned. Call b is picked up.
@@ -41,7 +41,39 @@ const morning_report = """
 
   """
 
-const inputs = "log.csv --extensions ext.csv --orbits 701-702"
+const morning_notices = """
+
+  From: Call park <pbx@example.com>
+  To: Ann Lee <ann@example.com>
+  Subject: Missed parked call from 555-0101
+
+  A call parked from extension 201 rang back, and the caller
+  hung up before anyone answered.
+
+  Caller:     555-0101
+  Parked:     2027-01-05T09:00:00Z in orbit 701
+  Rang back:  2027-01-05T09:00:45Z
+  Hung up:    2027-01-05T09:01:00Z after waiting 1m0s
+  Call id:    a
+
+  From: Call park <pbx@example.com>
+  To: Bo Diaz <bo@example.com>
+  Subject: Missed parked call from 555-0103
+
+  A call parked from extension 202 rang back, and the caller
+  hung up before anyone answered.
+
+  Caller:     555-0103
+  Parked:     2027-01-05T09:00:50Z in orbit 702
+  Rang back:  2027-01-05T09:01:50Z
+  Hung up:    2027-01-05T09:02:10Z after waiting 1m20s
+  Call id:    c
+
+  Dry run: 2 notices would be sent.
+
+  """
+
+const inputs = "log.csv --extensions ext.csv --orbits 701-702 --from pbx@example.com"
 
 fn with_tool(scene: fn()) {
   log = morning()
@@ -57,17 +89,26 @@ fn refusal(message: Str) -> CommandResult {
   CommandResult { exit_code: 2, stderr: "call-park-recall: {message}\n" }
 }
 
-test "the report says what became of each call" with scenarios {
+test "a dry run prints the report and the notices" with scenarios {
   with_tool(() => {
-    expect run_command(inputs) == CommandResult { stdout: morning_report }
+    expect run_command("{inputs} --dry-run")
+      == CommandResult { stdout: "{morning_report}{morning_notices}" }
+  })
+}
+
+test "a second replay gives the same orbits and notices" with scenarios {
+  with_tool(() => {
+    first = run_command("{inputs} --dry-run")
+    wait(48h)
+    expect run_command("{inputs} --dry-run") == first
   })
 }
 
 test "an event for a call that isn't parked gets a warning" with scenarios {
   with_tool(() => {
     write_file("log.csv", log_file([(0, "recall,z,201,"), (5, "hangup,z,,")]))
-    expect run_command(inputs) == CommandResult {
-      stdout: "0 parked calls\n",
+    expect run_command("{inputs} --dry-run") == CommandResult {
+      stdout: "0 parked calls\n\nDry run: 0 notices would be sent.\n",
       stderr: "call-park-recall: log.csv: line 2: ignored a recall of call z, which isn't parked\n",
     }
   })
@@ -76,19 +117,21 @@ test "an event for a call that isn't parked gets a warning" with scenarios {
 test "bad input is refused, with its file and line" with scenarios {
   with_tool(() => {
     write_file("log.csv", "{morning()}2027-01-05T10:00:00Z,park,d,999,1\n")
-    expect run_command(inputs)
+    expect run_command("{inputs} --dry-run")
       == refusal("log.csv: line 11: extension 999 isn't in the extensions file")
-    expect run_command("log.csv --extensions gone.csv --orbits 1")
+    expect run_command("log.csv --extensions gone.csv --orbits 1 --from a@x.test --dry-run")
       == refusal("gone.csv: no such file or folder")
+    expect run_command("log.csv --extensions ext.csv --orbits 1 --from pbx --dry-run")
+      == refusal("--from must be one address, such as pbx@example.com")
 
-    backward = run_command("log.csv --extensions ext.csv --orbits 9-1")
+    backward = run_command("log.csv --extensions ext.csv --orbits 9-1 --from a@x.test --dry-run")
     expect backward.exit_code == 2 and backward.stderr.contains("must be a range such as 701-720")
   })
 }
 
 test "output that's lost is a failure" with scenarios {
   with_tool(() => {
-    process = start_command(inputs)
+    process = start_command("{inputs} --dry-run")
     process.close_output()
     expect process.wait_for_exit(1m) == 3
   })

@@ -18,6 +18,10 @@ pub data Stay {
   end: End? = none,     // none while the call waits or rings
 }
 
+pub fn Stay.place(self) -> Text {
+  if @orbit is some(orbit) { "in orbit {orbit}" } else { "with no orbit free" }
+}
+
 // How long the caller had waited by then, such as 1m30s.
 pub fn Stay.wait_until(self, at: Stamp) -> Text { time.format_duration(at.moment - @parked.moment) }
 

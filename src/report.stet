@@ -48,9 +48,8 @@ pub fn write(stays: [Stay], directory: Directory) -> Text {
 }
 
 fn timeline(stay: Stay, timeout: Duration) -> Text {
-  place = if stay.orbit is some(orbit) { "in orbit {orbit}" } else { "with no orbit free" }
   var text = "Call {stay.call} from {stay.park.caller_text()}\n"
-  text.add("  {stay.parked}  parked by {stay.park.parker} {place}, ")
+  text.add("  {stay.parked}  parked by {stay.park.parker} {stay.place()}, ")
   text.add("recall timeout {time.format_duration(timeout)}\n")
   if stay.rang is some(rang) {
     text.add("  {rang}  rang back after {stay.wait_until(rang)}\n")

@@ -30,11 +30,14 @@ time,event,call,extension,caller
 2027-01-05T09:01:00Z,hangup,c1,,
 END
 
-expect_exit 0 "$PROGRAM" events.csv --extensions extensions.csv --orbits 701-720
+set -- --extensions extensions.csv --orbits 701-720 --from pbx@example.com
+
+expect_exit 0 "$PROGRAM" events.csv "$@" --dry-run
 expect_text out 'parked by 201 in orbit 701'
 expect_text out '1 lost: rang back, and nobody answered'
+expect_text out 'To: Ann Lee <ann@example.com>'
 
-expect_exit 2 "$PROGRAM" missing.csv --extensions extensions.csv --orbits 701-720
+expect_exit 2 "$PROGRAM" missing.csv "$@" --dry-run
 expect_text err 'no such file or folder'
 
 expect_exit 0 "$PROGRAM" --help

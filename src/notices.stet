@@ -1,0 +1,81 @@
+// The missed-pickup notices: who gets one, and what it says.
+import codec
+import sha256
+import smtp
+import ./events { Stamp }
+import ./extensions { Directory }
+import ./replay { Stay }
+
+pub data Notice { stay: Stay, owner: smtp.Mailbox, rang: Stamp, hung_up: Stamp }
+
+spec fn is_abandoned(stay: Stay) -> Bool {
+  stay.rang is not none and stay.end is some(end) and end.how is :hung_up
+}
+
+pub fn for_stays(stays: [Stay], directory: Directory) -> List<Notice> uses nothing {
+  // Each abandoned call has exactly one notice, and no other call has any.
+  claim result.map(notice => notice.stay) == stays.filter(stay => is_abandoned(stay))
+
+  // It's for the parker's owner, and has that call's times.
+  claim every notice in result {
+    directory.get(notice.stay.park.parker)?.owner == notice.owner
+      and notice.stay.rang == notice.rang
+      and notice.stay.end?.at == notice.hung_up
+  }
+
+  var notices = List<Notice>()
+  for stay in stays {
+    if stay.rang is some(rang) and stay.end is some(end) and end.how is :hung_up {
+      parker = directory.get(stay.park.parker) else panic("events.parse has checked each parker")
+      notices.push(Notice { stay, owner: parker.owner, rang, hung_up: end.at })
+    }
+  }
+
+  notices
+}
+
+// Names the notice by its park event alone, so that it's the same in any export that has the call,
+// and differs when the exchange reuses a call's id.
+pub fn Notice.id(self) -> Text {
+  Stay { call, park, parked, .. } = @stay
+  event = "{parked.moment.micros()}\n{call}\n{park.parker}\n{park.caller}"
+  codec.hex(sha256.sha256(event)[..16])
+}
+
+pub fn Notice.mail(self, sender: smtp.Address) -> smtp.Mail uses nothing {
+  claim result.to == [@owner] and result.cc.is_empty() and result.bcc.is_empty()
+
+  smtp.Mail {
+    sender: smtp.Mailbox { name: "Call park", address: sender },
+    to: [@owner],
+    subject: "Missed parked call from {@stay.park.caller_text()}",
+    text: @body(),
+    // This keeps out-of-office replies away (RFC 3834).
+    headers: [smtp.Header { name: "Auto-Submitted", value: "auto-generated" }],
+  }
+}
+
+fn Notice.body(self) -> Text {
+  """
+    A call parked from extension {@stay.park.parker} rang back, and the caller
+    hung up before anyone answered.
+
+    Caller:     {@stay.park.caller_text()}
+    Parked:     {@stay.parked} {@stay.place()}
+    Rang back:  {@rang}
+    Hung up:    {@hung_up} after waiting {@stay.wait_until(@hung_up)}
+    Call id:    {@stay.call}
+
+    """
+}
+
+// Shows a mail as its reader would see it, without the encodings that it travels in.
+pub fn preview(mail: smtp.Mail) -> Text {
+  recipients = mail.to.map(mailbox => mailbox_text(mailbox)).join(", ")
+  "From: {mailbox_text(mail.sender)}\nTo: {recipients}\nSubject: {mail.subject}\n\n{mail.text}"
+}
+
+fn mailbox_text(mailbox: smtp.Mailbox) -> Text {
+  address = mailbox.address.as_str()
+  if mailbox.name.is_empty() { address } else { "{mailbox.name} <{address}>" }
+}

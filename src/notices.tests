@@ -1,0 +1,64 @@
+import ./orbits { Range }
+import ./samples { directory, log }
+
+fn notices_of(rows: [(Int, Str)], first_orbit: u16 = 701) -> List<Notice> {
+  for_stays(
+    replay.run(log(rows), Range { first: first_orbit, last: first_orbit }).stays,
+    directory(),
+  )
+}
+
+fn recipients(rows: [(Int, Str)]) -> List<Text> {
+  notices_of(rows).map(notice => "{notice.owner.address.as_str()}")
+}
+
+test "many rings and hangups still make one notice" {
+  expect recipients([
+    (0, "park,a,201,1"),
+    (45, "recall,a,,"),
+    (50, "recall,a,,"),
+    (60, "hangup,a,,"),
+    (61, "hangup,a,,"),
+  ]) == ["ann@example.com"]
+}
+
+test "there's no notice without both a recall and a hangup during it" {
+  expect recipients([(0, "park,a,201,1"), (each(10, 45, 900), "hangup,a,,")]).is_empty()
+  expect recipients([(0, "park,a,201,1"), (45, "recall,a,,")]).is_empty()
+  expect recipients([(0, "park,a,201,1"), (45, "hangup,a,,"), (45, "recall,a,,")]).is_empty()
+  expect recipients([
+    (0, "park,a,201,1"),
+    (45, "recall,a,,"),
+    (50, "pickup,a,201,"),
+    (60, "hangup,a,,"),
+  ]).is_empty()
+}
+
+test "the notice goes to whoever parked the call last, wherever it rang" {
+  expect recipients([
+    (0, "park,a,201,1"),
+    (5, "pickup,a,202,"),
+    (9, "park,a,202,1"),
+    (69, "recall,a,201,"),
+    (80, "hangup,a,201,"),
+  ]) == ["bo@example.com"]
+}
+
+test "a call that found no orbit still gets its notice" {
+  notices =
+    notices_of([(0, "park,a,201,1"), (1, "park,b,202,"), (2, "recall,b,,"), (3, "hangup,b,,")])
+  expect notices.size == 1
+  expect notices[0].body().contains("09:00:01Z with no orbit free")
+  expect notices[0].body().contains("Caller:     a withheld number")
+}
+
+test "a notice keeps its id in another export, and a reused call id gets a new one" {
+  first: [(Int, Str)] = [(0, "park,a,201,1"), (45, "recall,a,,"), (50, "hangup,a,,")]
+  second: [(Int, Str)] = [(60, "park,a,201,1"), (105, "recall,a,,"), (110, "hangup,a,,")]
+  ids = notices_of(first + second).map(notice => notice.id())
+  expect ids.size == 2 and ids[0] != ids[1]
+  expect notices_of(second, first_orbit: 9)[0].id() == ids[1]
+
+  // If ids ever change, every notice that has been sent is sent again.
+  expect ids[0] == "fc06c62bb1535c4db204dd8c4c47873e"
+}
