@@ -1,5 +1,10 @@
 // These tests run the real main on a simulated machine.
-import server/scenarios { CommandResult, run_command, start_command, wait, write_file }
+import net { Net }
+import system { Stdout }
+import server/scenarios {
+  CommandResult, Checkpoint, set_certificate_problem, mail_relay_address, set_peer, run_command,
+  start_command, wait, write_file,
+}
 import ./samples { extensions_file, log_file }
 
 // Ann's call a and Bo's call c are abandoned. Call b is picked up.
@@ -76,6 +81,7 @@ const morning_notices = """
 const inputs = "log.csv --extensions ext.csv --orbits 701-702 --from pbx@example.com"
 
 fn with_tool(scene: fn()) {
+  _ = mail_relay_address("smtp")  // This creates the relay.
   log = morning()
   scenarios.run(
     main,
@@ -134,5 +140,116 @@ test "output that's lost is a failure" with scenarios {
     process = start_command("{inputs} --dry-run")
     process.close_output()
     expect process.wait_for_exit(1m) == 3
+  })
+}
+
+fn send_command() -> Text { "{inputs} --relay {mail_relay_address("smtp")}" }
+
+fn send(flags: Str = "") -> CommandResult { run_command("{send_command()} {flags}") }
+
+// How many mails the relay has taken for Ann, and how many for Bo.
+fn mail_counts() -> (Int, Int) {
+  start = Checkpoint {}
+  (
+    start.outgoing_calls("MAIL ann@example.com").size,
+    start.outgoing_calls("MAIL bo@example.com").size,
+  )
+}
+
+const ann_label = "the notice to ann@example.com about call a parked at 2027-01-05T09:00:00Z"
+const bo_label = "the notice to bo@example.com about call c parked at 2027-01-05T09:00:50Z"
+
+test "each parker's owner is mailed what the dry run showed" with scenarios {
+  with_tool(() => {
+    expect send() == CommandResult {
+      stdout: "{morning_report}\nSent {ann_label}\nSent {bo_label}\n2 of 2 notices sent.\n",
+    }
+
+    expect mail_counts() == (1, 1)
+
+    mails = Checkpoint {}.outgoing_calls("MAIL")
+    expect mails.size == 2
+    for sent in mails {
+      body = sent.body.replace("\r\n", "\n")
+      expect body.contains("Caller:")
+      expect morning_notices.contains(
+        "To: {sent.header("to")}\nSubject: {sent.header("subject")}\n\n{body}"
+      )
+    }
+  })
+}
+
+test "a notice is mailed only after its recall is logged" with scenarios {
+  with_tool(() => {
+    // Without its ring, call c is only a hangup.
+    write_file("log.csv", morning().replace("2027-01-05T09:01:50Z,recall,c,202,\n", ""))
+    expect send("--no-tls").exit_code == 0
+    expect mail_counts() == (1, 0)
+
+    write_file("log.csv", morning())
+    expect send("--no-tls").exit_code == 0
+    expect mail_counts().1 == 1
+
+    for rang in ["2027-01-05T09:00:45Z", "2027-01-05T09:01:50Z"] {
+      in_mail = "Rang back:  {rang}"
+      expect Net.write.calls.any(call => call.args.bytes.contains(in_mail))
+      expect before Net.write(_, sent) {
+        not sent.contains(in_mail)
+          or any Stdout.write_unbuffered(printed, _) returned :done {
+            printed.contains("{rang}  rang back")
+          }
+      }
+    }
+  })
+}
+
+test "a dry run doesn't connect, even when it's given a relay" with scenarios {
+  with_tool(() => {
+    expect send("--dry-run").stdout == "{morning_report}{morning_notices}"
+    expect Net.connect never called
+  })
+}
+
+test "nothing is mailed from a log that has a mistake" with scenarios {
+  with_tool(() => {
+    write_file("log.csv", "{morning()}yesterday,hangup,d,,\n")
+    expect send().exit_code == 2
+    expect mail_counts() == (0, 0)
+  })
+}
+
+test "sending needs a relay" with scenarios {
+  with_tool(() => {
+    expect run_command(inputs) == refusal("give --relay, or --dry-run")
+  })
+}
+
+test "a refused notice doesn't hold up the others" with scenarios {
+  with_tool(() => {
+    set_peer("smtp", :status(550))
+    result = send()
+    why = "the mail was refused (550 at recipients)"
+    expect result.exit_code == 1 and result.stdout.ends_with("\n0 of 2 notices sent.\n")
+    expect result.stderr.lines() == [
+      "call-park-recall: couldn't send {ann_label}: {why}",
+      "call-park-recall: couldn't send {bo_label}: {why}",
+    ]
+  })
+}
+
+test "a relay that's down stops the run" with scenarios {
+  with_tool(() => {
+    set_peer("smtp", :down)
+    result = send()
+    expect result.exit_code == 1 and result.stdout.ends_with("\n0 of 2 notices sent.\n")
+    expect result.stderr.lines().size == 1 and result.stderr.contains("connection refused")
+  })
+}
+
+test "nothing is sent to a relay whose certificate is wrong" with scenarios {
+  with_tool(() => {
+    set_certificate_problem("smtp", :wrong_host)
+    expect send().exit_code == 1
+    expect mail_counts() == (0, 0)
   })
 }

@@ -42,6 +42,10 @@ pub fn Notice.id(self) -> Text {
   codec.hex(sha256.sha256(event)[..16])
 }
 
+pub fn Notice.label(self) -> Text {
+  "the notice to {@owner.address.as_str()} about call {@stay.call} parked at {@stay.parked}"
+}
+
 pub fn Notice.mail(self, sender: smtp.Address) -> smtp.Mail uses nothing {
   claim result.to == [@owner] and result.cc.is_empty() and result.bcc.is_empty()
 
