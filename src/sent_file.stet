@@ -1,0 +1,76 @@
+// Remembers between runs which notices have been mailed.
+//
+// The file only grows. Each line is a status and a notice's id, and the last line for an id counts.
+import io
+import ./rows { BadLine }
+
+// `sending` is written before the relay can take a notice, and `sent` or `unsent` once it has
+// answered. So a notice that's still `sending` in a later run may or may not have gone out.
+pub type Status = unsent | sending | sent
+
+pub type History { statuses: Map<Text, Status> = Map() }
+
+pub fn History.new() -> History { History {} }
+
+pub fn History.status(self, id: Str) -> Status { @statuses.get(id) else :unsent }
+
+const id_size = 32
+
+// Returns the history, and how many of the bytes hold it. Any others are a line that a crash cut
+// short.
+fn parse(bytes: [u8]) -> (History, Size) {
+  var history = History {}, size = 0, line_number = 1
+  loop {
+    (line, rest) = bytes[size..].cut('\n')
+    if rest is none and is_torn(line) { return (history, size) }
+    (status, id) = (if rest is none { none } else { parse_line(line) })
+      else fail BadLine { line: line_number, problem: "this isn't a record of a notice" }
+    history.statuses[id] = status
+    size += line.size + 1
+    line_number += 1
+  }
+}
+
+fn parse_line(line: [u8]) -> (Status, Text)? {
+  (name, some(id)) = (try line.utf8()).cut(' ') else return none
+  if id.size != id_size or not is_hex(id) { return none }
+  (try Status.from_name(name), id)
+}
+
+// Whether a crash could have left this at the end: the start of a line, and then unwritten zeros.
+// Nothing else is ever cut off, in case --sent names some other file.
+fn is_torn(tail: [u8]) -> Bool {
+  written = tail[..tail.find_or_end(0)]
+  (name, id) = written.cut(' ')
+  tail[written.size..].all(byte => byte == 0) and Status.all.any(status => match id {
+    some(digits) => status.name.bytes == name and digits.size <= id_size and is_hex(digits)
+    none => status.name.starts_with(name)
+  })
+}
+
+fn is_hex(digits: [u8]) -> Bool { digits.all(byte => byte is '0'..='9' | 'a'..='f') }
+
+// Reads the file without creating or changing it.
+pub fn read(path: Path) -> History {
+  bytes = io.read(path) catch io.Error { reason: :missing, .. } { return History {} }
+  parse(bytes).0
+}
+
+// The file, open for adding to. Any other run that opens it waits until this is dropped.
+pub unique type SentFile { pub readonly history: History, log: io.Appender }
+
+pub fn open(path: Path) -> SentFile {
+  var log = io.open_appender(path)
+  (history, size) = parse(log.file.read_all())
+  log.cut_to(size)
+  SentFile { history, log }
+}
+
+// The status is on the disk when this returns.
+pub fn SentFile.record(edit self, id: Str, status: Status) {
+  require id.size == id_size and is_hex(id)
+
+  @log.add("{status.name} {id}\n")
+  @log.sync()
+  @history.statuses[id] = status
+}

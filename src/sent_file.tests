@@ -1,0 +1,45 @@
+import system { FakeDisk }
+
+with Fs, Disk, FileInfo, FileControl = FakeDisk.new()
+
+const first = "0123456789abcdef0123456789abcdef"
+const second = "ffffffffffffffffffffffffffffffff"
+
+fn record(id: Str, status: Status) {
+  var file = open("sent")
+  file.record(id, status)
+  expect file.history.status(id) == status
+}
+
+test "a later run sees each notice's last status" {
+  record(first, :sending)
+  record(first, :sent)
+  record(second, :sending)
+  expect read("sent").status(first) == :sent and read("sent").status(second) == :sending
+
+  record(second, :unsent)
+  expect open("sent").history.status(second) == :unsent
+}
+
+test "reading a missing file doesn't create it" {
+  expect read("sent").status(first) == :unsent
+  expect not io.exists("sent")
+}
+
+test "a line that a crash cut short is dropped" {
+  line = "sending {second}"
+  io.save("sent", "sent {first}\n{line[..each(0..=line.size)]}{each("", "\u{0}\u{0}")}")
+  expect read("sent").status(second) == :unsent
+
+  record(second, :sent)
+  expect io.read_text("sent") == "sent {first}\nsent {second}\n"
+}
+
+test "any other file is refused, and left as it was" {
+  text =
+    each("time,event\n", "my notes", "sent 12\n", "sent {first}0", "lost {first}\n", "\u{0}PNG")
+  io.save("sent", "sent {first}\n{text}")
+  expect open("sent") fails BadLine { line: 2, .. }
+  expect read("sent") fails BadLine { line: 2, .. }
+  expect io.read_text("sent") == "sent {first}\n{text}"
+}
