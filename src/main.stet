@@ -4,7 +4,7 @@ import io
 import settings
 import smtp
 import server/mail
-import ./delivery
+import ./delivery { Post }
 import ./events
 import ./extensions
 import ./notices { Notice }
@@ -12,17 +12,20 @@ import ./orbits
 import ./replay
 import ./report
 import ./rows { BadLine }
+import ./sent_file { History, SentFile }
 
 // Replays an exchange's call log, reports what became of each parked call, and mails a notice to
 // whoever parked a call that rang back and was then abandoned.
 data Options {
-  log: cli.File,          // the exported events, as CSV
-  extensions: cli.File,   // each extension's owner and recall timeout, as CSV
-  orbits: orbits.Range,   // the park orbits, such as 701-720
-  from: Text,             // the address that the notices come from
-  relay: settings.Peer?,  // the mail relay, which a dry run doesn't need
-  no_tls: Bool,           // talk to the relay without encryption
-  dry_run: Bool,          // print the notices instead of sending them
+  log: cli.File,             // the exported events, as CSV
+  extensions: cli.File,      // each extension's owner and recall timeout, as CSV
+  orbits: orbits.Range,      // the park orbits, such as 701-720
+  from: Text,                // the address that the notices come from
+  relay: settings.Peer?,     // the mail relay, which a dry run doesn't need
+  no_tls: Bool,              // talk to the relay without encryption
+  sent: cli.File?,           // records what has been mailed, so that nothing is mailed twice
+  resend_unconfirmed: Bool,  // mail again what the relay may or may not have taken
+  dry_run: Bool,             // print the notices instead of sending them
 }
 
 Options is cli.Cli {
@@ -37,10 +40,13 @@ type Failure = bad_input(Text) | write_failed(Text)
 
 const program = "call-park-recall"
 
-fn read_csv<T: Owned>(file: cli.File, parse: fn(Str) -> T fails BadLine) -> T {
-  text = io.read_text(file.path()) catch e { fail Failure.bad_input("{e.unquoted()}") }
-  parse(text) catch e {
-    fail Failure.bad_input("{file.text()}: line {e.line}: {e.problem}")
+// Runs `read`, and words its failure as one of this file's.
+fn reading<T: Owned>(file: cli.File, read: fn(Path) -> T fails io.Error | BadLine) -> T {
+  read(file.path()) catch e {
+    fail Failure.bad_input(match e {
+      io.Error(failed) => "{failed.unquoted()}"
+      BadLine(bad) => "{file.text()}: line {bad.line}: {bad.problem}"
+    })
   }
 }
 
@@ -50,23 +56,43 @@ fn print(text: Str) {
 
 fn warn(message: Str) { io.print_error("{program}: {message}") }
 
-fn preview_all(due: [Notice], sender: smtp.Address) {
+fn dry_run(options: Options, sender: smtp.Address) {
+  history = if options.sent is some(file) {
+    reading(file, path => sent_file.read(path))
+  } else {
+    History()
+  }
+
+  all = replay_log(options)
+  due = all.filter(
+    notice => delivery.should_send(history.status(notice.id()), options.resend_unconfirmed)
+  )
   for notice in due { print("\n{notices.preview(notice.mail(sender))}") }
-  print("\nDry run: {due.size.with_noun("notice", "notices")} would be sent.\n")
+  print("\nDry run: {due.size} of {count_text(all)} would be sent.\n")
 }
 
-// Returns true if the relay accepted every notice.
-fn send_all(due: [Notice], sender: smtp.Address, relay: mail.Relay) -> Bool {
-  var sent = 0
+fn count_text(all: [Notice]) -> Text { all.size.with_noun("notice", "notices") }
+
+// Returns true if the relay has accepted every notice, in this run or an earlier one.
+fn send_all(all: [Notice], post: Post, edit file: SentFile) -> Bool {
+  var sent = 0, sent_earlier = 0, is_in_doubt = false
   print("\n")
-  for notice in due {
-    match delivery.deliver(relay, sender, notice) {
+  for notice in all {
+    outcome = delivery.deliver(post, notice, edit file) catch e {
+      fail Failure.write_failed("stopped at {notice.label()}: {e.unquoted()}")
+    }
+
+    match outcome {
       :sent => {
         sent += 1
         print("Sent {notice.label()}\n")
       }
+      :sent_earlier => sent_earlier += 1
       :refused(why) => warn("couldn't send {notice.label()}: {why}")
-      :unconfirmed(why) => warn("the relay didn't confirm {notice.label()}: {why}")
+      :unconfirmed(why) => {
+        is_in_doubt = true
+        warn("the relay didn't confirm {notice.label()}: {why}")
+      }
       :relay_down(why) => {
         warn("stopped, because the relay can't be used: {why}")
         break
@@ -74,14 +100,19 @@ fn send_all(due: [Notice], sender: smtp.Address, relay: mail.Relay) -> Bool {
     }
   }
 
-  print("{sent} of {due.size.with_noun("notice", "notices")} sent.\n")
-  sent == due.size
+  if is_in_doubt {
+    warn("to mail unconfirmed notices again, add --resend-unconfirmed")
+  }
+
+  earlier = if sent_earlier > 0 { ", and {sent_earlier} sent earlier" } else { "" }
+  print("{sent} of {count_text(all)} sent{earlier}.\n")
+  sent + sent_earlier == all.size
 }
 
 // Prints the report, and returns the notices that the log calls for.
 fn replay_log(options: Options) -> List<Notice> {
-  directory = read_csv(options.extensions, text => extensions.parse(text))
-  log = read_csv(options.log, text => events.parse(text, directory))
+  directory = reading(options.extensions, path => extensions.parse(io.read_text(path)))
+  log = reading(options.log, path => events.parse(io.read_text(path), directory))
   replayed = replay.run(log, options.orbits)
   for stray in replayed.strays { warn("{options.log.text()}: {report.stray_warning(stray)}") }
   print(report.write(replayed.stays, directory))
@@ -90,19 +121,27 @@ fn replay_log(options: Options) -> List<Notice> {
 
 // Returns false if a notice is still to be sent.
 fn run(options: Options) -> Bool {
-  claim if options.dry_run { delivery.deliver never called }
+  claim if options.dry_run {
+    delivery.deliver never called and sent_file.open never called
+  }
+
   claim never uses network except [delivery.deliver]
+  claim never uses files except [io.read, io.read_text, sent_file.open, delivery.deliver]
 
   sender = smtp.Address.parse(options.from)
     else fail Failure.bad_input("--from must be one address, such as pbx@example.com")
   if options.dry_run {
-    preview_all(replay_log(options), sender)
+    dry_run(options, sender)
     return true
   }
 
-  address = options.relay else fail Failure.bad_input("give --relay, or --dry-run")
+  (some(address), some(sent)) = (options.relay, options.sent)
+    else fail Failure.bad_input("give --relay and --sent, or else --dry-run")
   relay = mail.any_relay(address, start_tls: if options.no_tls { :never } else { :required })
-  send_all(replay_log(options), sender, relay)
+  post = Post { relay, sender, resend_unconfirmed: options.resend_unconfirmed }
+  all = replay_log(options)
+  var file = reading(sent, path => sent_file.open(path))
+  send_all(all, post, edit file)
 }
 
 fn main() -> u8 {

@@ -1,9 +1,10 @@
 // These tests run the real main on a simulated machine.
 import net { Net }
 import system { Stdout }
+import tasks
 import server/scenarios {
-  CommandResult, Checkpoint, set_certificate_problem, mail_relay_address, set_peer, run_command,
-  start_command, wait, write_file,
+  CommandResult, Checkpoint, read_file, set_disk_fault, set_certificate_problem, mail_relay_address,
+  set_peer, run_command, start_command, wait, write_file,
 }
 import ./samples { extensions_file, log_file }
 
@@ -74,7 +75,7 @@ const morning_notices = """
   Hung up:    2027-01-05T09:02:10Z after waiting 1m20s
   Call id:    c
 
-  Dry run: 2 notices would be sent.
+  Dry run: 2 of 2 notices would be sent.
 
   """
 
@@ -114,7 +115,7 @@ test "an event for a call that isn't parked gets a warning" with scenarios {
   with_tool(() => {
     write_file("log.csv", log_file([(0, "recall,z,201,"), (5, "hangup,z,,")]))
     expect run_command("{inputs} --dry-run") == CommandResult {
-      stdout: "0 parked calls\n\nDry run: 0 notices would be sent.\n",
+      stdout: "0 parked calls\n\nDry run: 0 of 0 notices would be sent.\n",
       stderr: "call-park-recall: log.csv: line 2: ignored a recall of call z, which isn't parked\n",
     }
   })
@@ -143,7 +144,7 @@ test "output that's lost is a failure" with scenarios {
   })
 }
 
-fn send_command() -> Text { "{inputs} --relay {mail_relay_address("smtp")}" }
+fn send_command() -> Text { "{inputs} --relay {mail_relay_address("smtp")} --sent sent" }
 
 fn send(flags: Str = "") -> CommandResult { run_command("{send_command()} {flags}") }
 
@@ -188,7 +189,7 @@ test "a notice is mailed only after its recall is logged" with scenarios {
 
     write_file("log.csv", morning())
     expect send("--no-tls").exit_code == 0
-    expect mail_counts().1 == 1
+    expect mail_counts() == (1, 1)
 
     for rang in ["2027-01-05T09:00:45Z", "2027-01-05T09:01:50Z"] {
       in_mail = "Rang back:  {rang}"
@@ -207,6 +208,7 @@ test "a dry run doesn't connect, even when it's given a relay" with scenarios {
   with_tool(() => {
     expect send("--dry-run").stdout == "{morning_report}{morning_notices}"
     expect Net.connect never called
+    expect read_file("sent") is none
   })
 }
 
@@ -218,9 +220,10 @@ test "nothing is mailed from a log that has a mistake" with scenarios {
   })
 }
 
-test "sending needs a relay" with scenarios {
+test "sending needs a relay and a sent file" with scenarios {
   with_tool(() => {
-    expect run_command(inputs) == refusal("give --relay, or --dry-run")
+    flags = each("", "--sent sent", "--relay {mail_relay_address("smtp")}")
+    expect run_command("{inputs} {flags}") == refusal("give --relay and --sent, or else --dry-run")
   })
 }
 
@@ -251,5 +254,86 @@ test "nothing is sent to a relay whose certificate is wrong" with scenarios {
     set_certificate_problem("smtp", :wrong_host)
     expect send().exit_code == 1
     expect mail_counts() == (0, 0)
+  })
+}
+
+test "a second run mails nothing again" with scenarios {
+  with_tool(() => {
+    expect send().exit_code == 0
+    expect send(each("", "--resend-unconfirmed"))
+      == CommandResult { stdout: "{morning_report}\n0 of 2 notices sent, and 2 sent earlier.\n" }
+    expect send("--dry-run").stdout == "{morning_report}\nDry run: 0 of 2 notices would be sent.\n"
+    expect mail_counts() == (1, 1)
+  })
+}
+
+test "the next run sends what the relay didn't take" with scenarios {
+  with_tool(() => {
+    set_peer("smtp", each(:down, :status(451), :status(550)))
+    expect send().exit_code == 1
+
+    set_peer("smtp", :ok)
+    since = scenarios.checkpoint()
+    expect send().exit_code == 0
+    expect since.outgoing_calls("MAIL").size == 2
+  })
+}
+
+test "an unconfirmed notice is mailed again only on request, with the same id" with scenarios {
+  with_tool(() => {
+    set_peer("smtp", each(:drop, :stall))
+    expect send().exit_code == 1
+
+    set_peer("smtp", :ok)
+    second = send()
+    expect second.exit_code == 1 and mail_counts() == (1, 1)
+    expect second.stderr.lines() == [
+      "call-park-recall: the relay didn't confirm {ann_label}: an earlier run got no answer",
+      "call-park-recall: the relay didn't confirm {bo_label}: an earlier run got no answer",
+      "call-park-recall: to mail unconfirmed notices again, add --resend-unconfirmed",
+    ]
+
+    expect send("--resend-unconfirmed").exit_code == 0 and mail_counts() == (2, 2)
+    ids = Checkpoint {}.outgoing_calls("MAIL").map(sent => sent.header("message-id"))
+    expect ids[..2] == ids[2..] and ids[0] != ids[1]
+  })
+}
+
+test "nothing is mailed that can't be recorded" with scenarios {
+  with_tool(() => {
+    expect run_command(send_command().replace("--sent sent", "--sent ext.csv")).exit_code == 2
+    expect read_file("ext.csv") == extensions_file
+
+    write_file("sent", "")
+    set_disk_fault(:full)
+    expect send().exit_code == 3 and mail_counts() == (0, 0)
+
+    set_disk_fault(:ok)
+    expect send().exit_code == 0 and mail_counts() == (1, 1)
+  })
+}
+
+test "runs at the same time mail each notice once" with scenarios {
+  with_tool(() => {
+    set_peer("smtp", :slow(2s))
+    results = simulate(only: [], () => tasks.map_index(3, _ => send()))
+    expect results.all(result => result.exit_code == 0)
+    expect mail_counts() == (1, 1)
+  })
+}
+
+test "whatever fails, each notice is mailed once or is reported as unconfirmed" with scenarios {
+  with_tool(() => {
+    first = simulate(() => send())
+    if first.exit_code == 0 { expect mail_counts() == (1, 1) }
+
+    second = send()
+    (ann, bo) = mail_counts()
+    expect ann == 1 or (ann == 0 and second.stderr.contains("didn't confirm {ann_label}"))
+    expect bo == 1 or (bo == 0 and second.stderr.contains("didn't confirm {bo_label}"))
+    expect second.exit_code == if second.stderr.contains("didn't confirm") { 1 } else { 0 }
+
+    expect send("--resend-unconfirmed").exit_code == 0
+    expect mail_counts().0 >= 1 and mail_counts().1 >= 1
   })
 }
