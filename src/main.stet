@@ -32,7 +32,8 @@ Options is cli.Cli {
   log as "LOG",
   extensions as "--extensions FILE",
   orbits as "--orbits RANGE",
-  from as "--from ADDRESS"
+  from as "--from ADDRESS",
+  sent as "--sent FILE"
 }
 
 // The ways that a run can stop. Each one holds the message for the user.

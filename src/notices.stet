@@ -5,6 +5,7 @@ import smtp
 import ./events { Stamp }
 import ./extensions { Directory }
 import ./replay { Stay }
+import ./sent_file { Id }
 
 pub data Notice { stay: Stay, owner: smtp.Mailbox, rang: Stamp, hung_up: Stamp }
 
@@ -36,10 +37,10 @@ pub fn for_stays(stays: [Stay], directory: Directory) -> List<Notice> uses nothi
 
 // Names the notice by its park event alone, so that it's the same in any export that has the call,
 // and differs when the exchange reuses a call's id.
-pub fn Notice.id(self) -> Text {
+pub fn Notice.id(self) -> Id {
   Stay { call, park, parked, .. } = @stay
   event = "{parked.moment.micros()}\n{call}\n{park.parker}\n{park.caller}"
-  codec.hex(sha256.sha256(event)[..16])
+  Id.of(codec.hex(sha256.sha256(event)[..16])) else panic("16 bytes are 32 hex digits")
 }
 
 pub fn Notice.label(self) -> Text {

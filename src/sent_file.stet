@@ -16,6 +16,8 @@ pub fn History.status(self, id: Str) -> Status { @statuses.get(id) else :unsent 
 
 const id_size = 32
 
+pub type Id = Text where it.size == id_size and is_hex(it)
+
 // Returns the history, and how many of the bytes hold it. Any others are a line that a crash cut
 // short.
 fn parse(bytes: [u8]) -> (History, Size) {
@@ -31,10 +33,9 @@ fn parse(bytes: [u8]) -> (History, Size) {
   }
 }
 
-fn parse_line(line: [u8]) -> (Status, Text)? {
+fn parse_line(line: [u8]) -> (Status, Id)? {
   (name, some(id)) = (try line.utf8()).cut(' ') else return none
-  if id.size != id_size or not is_hex(id) { return none }
-  (try Status.from_name(name), id)
+  (try Status.from_name(name), try Id.of(id))
 }
 
 // Whether a crash could have left this at the end: the start of a line, and then unwritten zeros.
@@ -67,9 +68,7 @@ pub fn open(path: Path) -> SentFile {
 }
 
 // The status is on the disk when this returns.
-pub fn SentFile.record(edit self, id: Str, status: Status) {
-  require id.size == id_size and is_hex(id)
-
+pub fn SentFile.record(edit self, id: Id, status: Status) {
   @log.add("{status.name} {id}\n")
   @log.sync()
   @history.statuses[id] = status

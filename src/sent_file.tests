@@ -5,7 +5,7 @@ with Fs, Disk, FileInfo, FileControl = FakeDisk.new()
 const first = "0123456789abcdef0123456789abcdef"
 const second = "ffffffffffffffffffffffffffffffff"
 
-fn record(id: Str, status: Status) {
+fn record(id: Id, status: Status) {
   var file = open("sent")
   file.record(id, status)
   expect file.history.status(id) == status
