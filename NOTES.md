@@ -20,3 +20,27 @@
 6. A dry run sends nothing and changes nothing.
 7. Nobody is mailed twice about one call unless the administrator asks for it, and a notice that
    didn't go out is never passed off as sent.
+
+## Other rules
+- Events are replayed in time order, and those with the same time in the file's order.
+- A row that repeats an earlier event at the same time counts once.
+- A recall finishes only with a pickup, a hangup or a new park of that call. It's dated by its first
+  ring, and counts even if it rang before the timeout or at another extension.
+- A call that's parked while it's already parked starts afresh, under its new parker.
+- A call that finds every orbit busy gets none, but is still followed, and gets a notice if it rings
+  back and is abandoned.
+- A call that's still parked or ringing when the log ends has no notice until a later log ends it.
+  That log has to include its park too.
+- The orbits are all free when the log begins.
+- A pickup or a recall of a call that isn't parked is ignored with a warning, and a hangup of one
+  silently.
+- With no ring logged, a hangup exactly at the timeout counts as before the recall was due.
+- A malformed row, a control character in a cell that's used, an extension that's listed twice or a
+  park by an unlisted one stops the run before anything is sent.
+- An extension is matched as text, so 0201 isn't 201. An orbit is a number, so 071 prints as 71.
+- Times are shown with the offset that the log gave them.
+- A notice is known by its park's time, call, extension and caller, so changing the orbit range or an
+  owner's address doesn't mail it again.
+- A notice that the relay refuses doesn't hold up the others, and the next run tries it again. A relay
+  that can't be used stops the run.
+- A run waits for any other that's sending with the same `--sent` file.
