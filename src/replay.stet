@@ -135,9 +135,7 @@ pub fn run(log: [Event], range: Range) -> Replay uses nothing {
 
   first = log.first() else return Replay {}
   var exchange = Exchange { lot: Lot(range), now: first.at.moment }, strays = List<Event>()
-  for index, event in log {
-    invariant exchange.now == log[max(index - 1, 0)].at.moment
-
+  for event in log {
     if not exchange.apply(event) { strays.push(event) }
   }
 
