@@ -1,7 +1,10 @@
 // Replays the log, to find out what became of each parked call.
+part proofs/replay
+
 import time
 import ./events { Event, Park, Stamp }
 import ./orbits { Lot, Orbit, Range }
+import ./parks
 
 // `parked_again` means that the call was parked anew, with no pickup logged in between.
 pub type Ending = picked_up(extension: Text) | hung_up | parked_again
@@ -29,6 +32,38 @@ pub fn Stay.wait_until(self, at: Stamp) -> Text { time.format_duration(at.moment
 // weren't parked, which suggest that the log is incomplete.
 pub data Replay { stays: List<Stay> = [], strays: List<Event> = [] }
 
+// Whether `end` is what this event does to a parked call.
+pub spec fn is_ended_by(end: End?, event: Event) -> Bool {
+  end is some(End { at, how }) and at == event.at and match event.action {
+    :park(_) => how is :parked_again
+    :pickup(extension) => how is :picked_up(by) and by == extension
+    :hangup => how is :hung_up
+    :recall => false
+  }
+}
+
+// Whether the stay has the call, the ring and the end that the log gives the park at `at`.
+pub spec fn matches_park(stay: Stay, log: [Event], at: Int) -> Bool {
+  require 0 <= at < log.size
+
+  log[at].action is :park(park)
+    and stay.park == park
+    and stay.call == log[at].call
+    and stay.parked == log[at].at
+    and stay.rang == parks.ring(log, at)?.at
+    and if parks.departure(log, at) is some(event) {
+      is_ended_by(stay.end, event)
+    } else {
+      stay.end is none
+    }
+}
+
+// Whether each park in the log has its own stay, in order, and there are no others.
+pub spec fn matches_log(stays: [Stay], log: [Event]) -> Bool {
+  stays.size == parks.positions(log).size
+    and every index, at in parks.positions(log) { matches_park(stays[index], log, at) }
+}
+
 // Whether a call is in this orbit, waiting or ringing back.
 spec fn is_busy(stays: [Stay], orbit: Int) -> Bool {
   any stay in stays { stay.orbit == orbit and stay.end is none }
@@ -51,6 +86,9 @@ type Exchange { lot: Lot, now: Moment, stays: List<Stay> = [], waiting: Map<Text
     index < @stays.size and @stays[index].call == call and @stays[index].end is none
   }
   claim every index, stay in @stays {
+    if stay.end is none { @waiting.get(stay.call) == index }
+  }
+  claim every index, stay in @stays {
     if stay.end is none and stay.orbit is some(orbit) { @lot.holder(orbit) == index }
   }
   claim every orbit: Int {
@@ -66,7 +104,7 @@ type Exchange { lot: Lot, now: Moment, stays: List<Stay> = [], waiting: Map<Text
 // A call that finds every orbit busy is still followed, so that a range that was given too small
 // doesn't cost anyone their notice.
 fn Exchange.park(edit self, call: Str, park: Park, at: Stamp) {
-  proved require at.moment == @now
+  proved require at.moment == @now and not @waiting.has(call)
 
   claim @now == old @now and @lot.range == old @lot.range
   claim @stays.size == old @stays.size + 1
@@ -109,6 +147,7 @@ fn Exchange.apply(edit self, event: Event) -> Bool {
   proved require event.at.moment >= @now
 
   claim @now == event.at.moment
+  claim is_step(old @stays, event, @stays)
 
   Event { at, call, .. } = event
   @now = at.moment
@@ -131,12 +170,18 @@ fn Exchange.apply(edit self, event: Event) -> Bool {
 pub fn run(log: [Event], range: Range) -> Replay uses nothing {
   require every i in 1..log.size { log[i - 1].at.moment <= log[i].at.moment }
 
+  claim matches_log(result.stays, log)
   claim orbits_are_never_shared(result.stays)
 
   first = log.first() else return Replay {}
   var exchange = Exchange { lot: Lot(range), now: first.at.moment }, strays = List<Event>()
-  for event in log {
+  for at, event in log {
+    invariant matches_log(exchange.stays, log[..at])
+
+    spec before = exchange.stays
     if not exchange.apply(event) { strays.push(event) }
+    proof step_matches_log(before, exchange.stays, log[..at], event)
+    prove log[..at + 1] == log[..at] + [event]
   }
 
   Replay { stays: exchange.stays, strays }

@@ -1,0 +1,40 @@
+// What the log itself says about each park. Claims judge the replay and the notices by this, so it
+// keeps no state and shares no code with them. A park is known by its position in the log.
+import ./events { Event }
+
+pub spec fn positions(log: [Event]) -> [Int] {
+  claim every at in result { 0 <= at < log.size and log[at].action is :park(_) }
+  claim every at, event in log {
+    if event.action is :park(_) { result.has(at) }
+  }
+
+  claim every later in 0..result.size {
+    every earlier in 0..later { result[earlier] < result[later] }
+  }
+
+  last = log.last() else return []
+  positions(log[..log.size - 1]) + if last.action is :park(_) { [log.size - 1] } else { [] }
+}
+
+pub spec fn of_call(log: [Event], call: Str) -> [Event] { log.filter(event => event.call == call) }
+
+// What happened to the call after this park.
+pub spec fn sequel(log: [Event], at: Int) -> [Event] {
+  require 0 <= at < log.size
+
+  of_call(log[at + 1..], log[at].call)
+}
+
+// The recall's first ring. One that comes after the call has left doesn't count.
+pub spec fn ring(log: [Event], at: Int) -> Event? {
+  require 0 <= at < log.size
+
+  if sequel(log, at).first() is some(next) and next.action is :recall { next } else { none }
+}
+
+// The pickup, the hangup or the new park that took the call out of park.
+pub spec fn departure(log: [Event], at: Int) -> Event? {
+  require 0 <= at < log.size
+
+  sequel(log, at).filter(event => event.action is not :recall).first()
+}
