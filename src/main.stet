@@ -112,6 +112,11 @@ fn send_all(all: [Notice], post: Post, edit file: SentFile) -> Bool {
 
 // Prints the report, and returns the notices that the log calls for.
 fn replay_log(options: Options) -> List<Notice> {
+  // The report is of the whole log, replayed with the orbits that were asked for.
+  claim before report.write(stays, _) {
+    last events.parse returned parsed and replay.is_replay_of(stays, parsed, options.orbits)
+  }
+
   directory = reading(options.extensions, path => extensions.parse(io.read_text(path)))
   log = reading(options.log, path => events.parse(io.read_text(path), directory))
   replayed = replay.run(log, options.orbits)

@@ -38,3 +38,10 @@ pub spec fn departure(log: [Event], at: Int) -> Event? {
 
   sequel(log, at).filter(event => event.action is not :recall).first()
 }
+
+// Whether the call that was parked at `at` has done nothing but ring, up to and including `now`.
+pub spec fn is_waiting(log: [Event], at: Int, now: Int) -> Bool {
+  require 0 <= at < log.size, now < log.size
+
+  every i in at + 1..now + 1 { log[i].call != log[at].call or log[i].action is :recall }
+}

@@ -64,9 +64,32 @@ pub spec fn matches_log(stays: [Stay], log: [Event]) -> Bool {
     and every index, at in parks.positions(log) { matches_park(stays[index], log, at) }
 }
 
-// Whether a call is in this orbit, waiting or ringing back.
-spec fn is_busy(stays: [Stay], orbit: Int) -> Bool {
-  any stay in stays { stay.orbit == orbit and stay.end is none }
+// Whether an earlier call was still in `orbit`, waiting or ringing back, when this stay began.
+spec fn was_busy(stays: [Stay], log: [Event], index: Int, orbit: Int) -> Bool {
+  require 0 <= index < stays.size, stays.size == parks.positions(log).size
+
+  at = parks.positions(log)
+  any earlier in 0..index {
+    stays[earlier].orbit == orbit and parks.is_waiting(log, at[earlier], at[index])
+  }
+}
+
+// Whether this stay got the lowest orbit that was free, or none because they were all busy.
+spec fn got_lowest_free(stays: [Stay], log: [Event], range: Range, index: Int) -> Bool {
+  require 0 <= index < stays.size, stays.size == parks.positions(log).size
+
+  if stays[index].orbit is some(given) {
+    range.first <= given <= range.last
+      and not was_busy(stays, log, index, given)
+      and every lower in range.first..given { was_busy(stays, log, index, lower) }
+  } else {
+    every orbit in range.first..=range.last { was_busy(stays, log, index, orbit) }
+  }
+}
+
+pub spec fn is_replay_of(stays: [Stay], log: [Event], range: Range) -> Bool {
+  matches_log(stays, log)
+    and every index in 0..stays.size { got_lowest_free(stays, log, range, index) }
 }
 
 // Whether each call had left its orbit by the time that a later call was given it.
@@ -110,13 +133,7 @@ fn Exchange.park(edit self, call: Str, park: Park, at: Stamp) {
   claim @stays.size == old @stays.size + 1
 
   // The call gets the lowest free orbit, or none if they're all busy.
-  claim if @stays[@stays.size - 1].orbit is some(given) {
-    @lot.range.first <= given <= @lot.range.last
-      and not is_busy(old @stays, given)
-      and every lower in @lot.range.first..given { is_busy(old @stays, lower) }
-  } else {
-    every orbit in @lot.range.first..=@lot.range.last { is_busy(old @stays, orbit) }
-  }
+  claim is_lowest_free(@stays[@stays.size - 1].orbit, old @stays, @lot.range)
 
   index = @stays.size
   orbit = @lot.assign(index)
@@ -146,8 +163,11 @@ fn Exchange.finish(edit self, call: Str, end: End) -> Bool {
 fn Exchange.apply(edit self, event: Event) -> Bool {
   proved require event.at.moment >= @now
 
-  claim @now == event.at.moment
+  claim @now == event.at.moment and @lot.range == old @lot.range
   claim is_step(old @stays, event, @stays)
+  claim if event.action is :park(_) {
+    is_lowest_free(@stays[old @stays.size].orbit, @stays[..old @stays.size], @lot.range)
+  }
 
   Event { at, call, .. } = event
   @now = at.moment
@@ -170,17 +190,20 @@ fn Exchange.apply(edit self, event: Event) -> Bool {
 pub fn run(log: [Event], range: Range) -> Replay uses nothing {
   require every i in 1..log.size { log[i - 1].at.moment <= log[i].at.moment }
 
-  claim matches_log(result.stays, log)
+  // Each park has a stay, with the log's ring and end, and with the lowest orbit that was free.
+  claim is_replay_of(result.stays, log, range)
+
+  // Two callers are never in one orbit. This goes by the clock, and not by the order of the rows.
   claim orbits_are_never_shared(result.stays)
 
   first = log.first() else return Replay {}
   var exchange = Exchange { lot: Lot(range), now: first.at.moment }, strays = List<Event>()
   for at, event in log {
-    invariant matches_log(exchange.stays, log[..at])
+    invariant exchange.lot.range == range and is_replay_of(exchange.stays, log[..at], range)
 
     spec before = exchange.stays
     if not exchange.apply(event) { strays.push(event) }
-    proof step_matches_log(before, exchange.stays, log[..at], event)
+    proof step_is_replay(before, exchange.stays, log[..at], event, range)
     prove log[..at + 1] == log[..at] + [event]
   }
 

@@ -67,3 +67,93 @@ proof fn step_matches_log(before: [Stay], after: [Stay], log: [Event], event: Ev
 
   prove if event.action is :park(_) { matches_park(after[before.size], log + [event], log.size) }
 }
+
+// Whether a call is in this orbit now, waiting or ringing back.
+spec fn is_busy(stays: [Stay], orbit: Int) -> Bool {
+  any stay in stays { stay.orbit == orbit and stay.end is none }
+}
+
+spec fn is_lowest_free(orbit: Orbit?, stays: [Stay], range: Range) -> Bool {
+  if orbit is some(given) {
+    range.first <= given <= range.last
+      and not is_busy(stays, given)
+      and every lower in range.first..given { is_busy(stays, lower) }
+  } else {
+    every other in range.first..=range.last { is_busy(stays, other) }
+  }
+}
+
+proof fn waits_until_departure(log: [Event], at: Int) {
+  require 0 <= at < log.size
+
+  claim parks.is_waiting(log, at, log.size - 1) == (parks.departure(log, at) is none)
+}
+
+// A later event doesn't change which orbits were busy when an earlier stay began.
+proof fn past_is_kept(
+  before: [Stay],
+  after: [Stay],
+  log: [Event],
+  event: Event,
+  index: Int,
+  orbit: Int,
+) {
+  require matches_log(before, log), is_step(before, event, after), 0 <= index < before.size
+  require matches_log(after, log + [event])
+
+  claim was_busy(after, log + [event], index, orbit) == was_busy(before, log, index, orbit)
+
+  positions_grow(log, event)
+  at = parks.positions(log)
+  prove every earlier in 0..index {
+    after[earlier].orbit == before[earlier].orbit
+      and parks.is_waiting(log + [event], at[earlier], at[index])
+        == parks.is_waiting(log, at[earlier], at[index])
+  }
+}
+
+// When the log ends with a park, the orbits that were busy for it are those that still are.
+proof fn busy_at_last_park(stays: [Stay], log: [Event], orbit: Int) {
+  require matches_log(stays, log),
+    stays.size > 0,
+    parks.positions(log)[stays.size - 1] == log.size - 1
+
+  claim was_busy(stays, log, stays.size - 1, orbit) == is_busy(stays[..stays.size - 1], orbit)
+
+  at = parks.positions(log)
+  prove every earlier in 0..stays.size - 1 {
+    parks.is_waiting(log, at[earlier], log.size - 1)
+      == (stays[..stays.size - 1][earlier].end is none)
+  } by {
+    waits_until_departure(log, at[earlier])
+  }
+}
+
+proof fn step_is_replay(before: [Stay], after: [Stay], log: [Event], event: Event, range: Range) {
+  require is_replay_of(before, log, range), is_step(before, event, after)
+  require if event.action is :park(_) {
+    is_lowest_free(after[before.size].orbit, after[..before.size], range)
+  }
+
+  claim is_replay_of(after, log + [event], range)
+
+  step_matches_log(before, after, log, event)
+  positions_grow(log, event)
+  prove every index in 0..before.size { got_lowest_free(after, log + [event], range, index) } by {
+    prove every orbit in range.first..=range.last {
+      was_busy(after, log + [event], index, orbit) == was_busy(before, log, index, orbit)
+    } by {
+      past_is_kept(before, after, log, event, index, orbit)
+    }
+  }
+
+  if event.action is :park(_) {
+    prove every orbit in range.first..=range.last {
+      was_busy(after, log + [event], before.size, orbit) == is_busy(after[..before.size], orbit)
+    } by {
+      busy_at_last_park(after, log + [event], orbit)
+    }
+
+    prove got_lowest_free(after, log + [event], range, before.size)
+  }
+}
