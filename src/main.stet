@@ -117,6 +117,12 @@ fn replay_log(options: Options) -> List<Notice> {
     last events.parse returned parsed and replay.is_replay_of(stays, parsed, options.orbits)
   }
 
+  claim if succeeds {
+    last extensions.parse returned owners
+      and last events.parse returned parsed
+      and notices.match_log(result, parsed, owners)
+  }
+
   directory = reading(options.extensions, path => extensions.parse(io.read_text(path)))
   log = reading(options.log, path => events.parse(io.read_text(path), directory))
   replayed = replay.run(log, options.orbits)

@@ -1,13 +1,34 @@
 // The missed-pickup notices: who gets one, and what it says.
+part proofs/notices
+
 import codec
 import sha256
 import smtp
-import ./events { Stamp }
+import ./events { Event, Stamp }
 import ./extensions { Directory }
+import ./parks
 import ./replay { Stay }
 import ./sent_file { Id }
 
 pub data Notice { stay: Stay, owner: smtp.Mailbox, rang: Stamp, hung_up: Stamp }
+
+// Whether the notice is for the owner of the extension that made the park at `at`, and has the
+// caller and the times that the log gives that park.
+spec fn is_about(notice: Notice, log: [Event], at: Int, directory: Directory) -> Bool {
+  0 <= at < log.size
+    and log[at].action is :park(park)
+    and directory.get(park.parker)?.owner == notice.owner
+    and replay.matches_park(notice.stay, log, at)
+    and parks.ring(log, at)?.at == notice.rang
+    and parks.departure(log, at)?.at == notice.hung_up
+}
+
+// Whether each park that the log shows to be abandoned has exactly one notice, and no other has
+// any.
+pub spec fn match_log(notices: [Notice], log: [Event], directory: Directory) -> Bool {
+  notices.size == parks.abandoned(log).size
+    and every index, at in parks.abandoned(log) { is_about(notices[index], log, at, directory) }
+}
 
 spec fn is_abandoned(stay: Stay) -> Bool {
   stay.rang is not none and stay.end is some(end) and end.how is :hung_up
@@ -24,12 +45,22 @@ pub fn for_stays(stays: [Stay], directory: Directory) -> List<Notice> uses nothi
       and notice.stay.end?.at == notice.hung_up
   }
 
+  claim every log: List<Event> {
+    if replay.matches_log(stays, log) { match_log(result, log, directory) }
+  }
+
   var notices = List<Notice>()
   for stay in stays {
     if stay.rang is some(rang) and stay.end is some(end) and end.how is :hung_up {
       parker = directory.get(stay.park.parker) else panic("events.parse has checked each parker")
       notices.push(Notice { stay, owner: parker.owner, rang, hung_up: end.at })
     }
+  }
+
+  prove every log: List<Event> {
+    if replay.matches_log(stays, log) { match_log(notices, log, directory) }
+  } by {
+    abandoned_stays_match(stays, parks.positions(log), log)
   }
 
   notices

@@ -45,3 +45,13 @@ pub spec fn is_waiting(log: [Event], at: Int, now: Int) -> Bool {
 
   every i in at + 1..now + 1 { log[i].call != log[at].call or log[i].action is :recall }
 }
+
+// Whether the call rang back, and then its caller hung up while it was still parked.
+pub spec fn is_abandoned(log: [Event], at: Int) -> Bool {
+  0 <= at < log.size
+    and ring(log, at) is not none
+    and departure(log, at) is some(event)
+    and event.action is :hangup
+}
+
+pub spec fn abandoned(log: [Event]) -> [Int] { positions(log).filter(at => is_abandoned(log, at)) }
