@@ -24,18 +24,72 @@ pub data Event { line: Int, at: Stamp, call: Text, action: Action }
 
 // Returns the events in time order. Those with the same time keep the file's order, and one that
 // repeats an earlier one is left out, so exports that overlap can be joined.
-pub fn parse(text: Str, directory: Directory) -> List<Event> {
-  var events = List<Event>(), seen = Set<(Moment, Text, Action)>()
+pub fn parse(text: Str, directory: Directory) -> List<Event> uses nothing {
+  claim if succeeds { last read_events returned all and has_each_once(result, all) }
+
+  claim if succeeds {
+    is_in_time_order(result) and has_known_parkers(result, directory)
+  }
+
+  var events = read_events(text, directory)
+  events.sort_by(event => event.at.moment)
+  drop_repeats(edit events)
+  events
+}
+
+spec fn is_repeat(a: Event, b: Event) -> Bool {
+  a.at.moment == b.at.moment and a.call == b.call and a.action == b.action
+}
+
+// Whether `log` has each of `all` once, and nothing else.
+spec fn has_each_once(log: [Event], all: [Event]) -> Bool {
+  (every event in all {
+    any kept in log { is_repeat(kept, event) }
+  })
+    and (every kept in log { all.has(kept) })
+    and every later in 0..log.size {
+      every earlier in 0..later { not is_repeat(log[earlier], log[later]) }
+    }
+}
+
+pub spec fn is_in_time_order(log: [Event]) -> Bool {
+  every later in 0..log.size {
+    every earlier in 0..later { log[earlier].at.moment <= log[later].at.moment }
+  }
+}
+
+pub spec fn has_known_parkers(log: [Event], directory: Directory) -> Bool {
+  every event in log {
+    if event.action is :park(park) { directory.has(park.parker) }
+  }
+}
+
+fn drop_repeats(edit events: List<Event>) {
+  claim every event in old events {
+    any kept in events { is_repeat(kept, event) }
+  }
+
+  claim every kept in events { (old events).has(kept) }
+  claim every later in 0..events.size {
+    every earlier in 0..later { not is_repeat(events[earlier], events[later]) }
+  }
+
+  claim if is_in_time_order(old events) { is_in_time_order(events) }
+
+  var seen = Set<(Moment, Text, Action)>()
+  events.retain(event => seen.add((event.at.moment, event.call, event.action)))
+}
+
+fn read_events(text: Str, directory: Directory) -> List<Event> {
+  claim if succeeds { has_known_parkers(result, directory) }
+
+  var events = List<Event>()
   rows.each_row(text, ["time", "event", "call", "extension", "caller"], row => {
     at = read_stamp(row)
     call = row.filled_cell("call")
-    action = read_action(row, directory)
-    if seen.add((at.moment, call, action)) {
-      events.push(Event { line: row.line, at, call, action })
-    }
+    events.push(Event { line: row.line, at, call, action: read_action(row, directory) })
   })
 
-  events.sort_by(event => event.at.moment)
   events
 }
 

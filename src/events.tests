@@ -47,3 +47,34 @@ test "a time needs a real date and an offset" {
   written = each("09:00:00", "2027-01-05T09:00:00", "2027-02-30T09:00:00Z", "1799139600")
   expect problem("{written},hangup,a,,\n").starts_with("2: the time must look like")
 }
+
+// Few times and calls, so that rows often tie or repeat.
+type Second = Int where 0 <= it <= 3
+type Call = a | b
+type Kind = park | recall | pickup | hangup
+type Parker = Int where 201 <= it <= 202
+
+test "any rows are read in time order, with ties in the file's order and the first of each repeat" (
+  drawn: List<(Second, Kind, Call, Parker)>,
+) {
+  once = drawn.map(((second, kind, call, parker)) => {
+    extension = if kind is :park | :pickup { "{parker}" } else { "" }
+    (Int(second), "{kind.name},{call.name},{extension},")
+  })
+
+  written = once + once.reversed() + once
+
+  var lines = List<Int>()
+  for second in 0..=3 {
+    for index, row in written {
+      if row.0 == second and not written[..index].has(row) { lines.push(index + 2) }
+    }
+  }
+
+  expect log(written.map(row => (row.0, row.1[..]))).map(event => event.line) == lines
+}
+
+test "a row is a repeat even if it gives its time with another offset" {
+  rows = "2027-01-05T10:00:00+01:00,park,a,201,1\n2027-01-05T09:00:00Z,park,a,201,1\n"
+  expect parse("{log_header}{rows}", directory()).map(event => event.line) == [2]
+}

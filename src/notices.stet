@@ -35,6 +35,8 @@ spec fn is_abandoned(stay: Stay) -> Bool {
 }
 
 pub fn for_stays(stays: [Stay], directory: Directory) -> List<Notice> uses nothing {
+  proved require every stay in stays { directory.has(stay.park.parker) }
+
   // Each abandoned call has exactly one notice, and no other call has any.
   claim result.map(notice => notice.stay) == stays.filter(stay => is_abandoned(stay))
 

@@ -189,6 +189,7 @@ fn Exchange.apply(edit self, event: Event) -> Bool {
 // This uses no clock, file or random number, so the same log always gives the same replay.
 pub fn run(log: [Event], range: Range) -> Replay uses nothing {
   require every i in 1..log.size { log[i - 1].at.moment <= log[i].at.moment }
+  proved require events.is_in_time_order(log)
 
   // Each park has a stay, with the log's ring and end, and with the lowest orbit that was free.
   claim is_replay_of(result.stays, log, range)

@@ -30,7 +30,9 @@ fn outcome(stay: Stay, timeout: Duration) -> Outcome {
 }
 
 // Returns a paragraph for each stay, and then the totals.
-pub fn write(stays: [Stay], directory: Directory) -> Text {
+pub fn write(stays: [Stay], directory: Directory) -> Text uses nothing {
+  proved require every stay in stays { directory.has(stay.park.parker) }
+
   var text = "", counts = Map<Outcome, Int>()
   for stay in stays {
     parker = directory.get(stay.park.parker) else panic("events.parse has checked each parker")
