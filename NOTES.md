@@ -43,4 +43,6 @@
   owner's address doesn't mail it again.
 - A notice that the relay refuses doesn't hold up the others, and the next run tries it again. A relay
   that can't be used stops the run.
+- An unconfirmed notice stays unconfirmed if the relay refuses its resend, so mailing it still takes
+  `--resend-unconfirmed`.
 - A run waits for any other that's sending with the same `--sent` file.

@@ -4,7 +4,7 @@ import io
 import smtp
 import server/mail
 import ./notices { Notice }
-import ./sent_file { SentFile, Status }
+import ./sent_file { Id, SentFile, Status }
 
 pub data Post { relay: mail.Relay, sender: smtp.Address, resend_unconfirmed: Bool }
 
@@ -31,6 +31,11 @@ pub fn deliver(post: Post, notice: Notice, edit file: SentFile) -> Outcome {
   }
 
   claim mail.try_send_smtp_if.calls.size <= 1
+
+  // That a notice has gone out, or may have, is never forgotten.
+  claim every id: Id {
+    if (old file).history.status(id) is not :unsent { file.history.status(id) is not :unsent }
+  }
 
   id = notice.id()
   status = file.history.status(id)
@@ -59,7 +64,8 @@ pub fn deliver(post: Post, notice: Notice, edit file: SentFile) -> Outcome {
   outcome = outcome_of(verdict)
   match outcome {
     :sent => file.record(id, :sent)
-    :refused(_) | :relay_down(_) => if is_marked { file.record(id, :unsent) }
+    // A refusal says nothing about an earlier attempt, so an unconfirmed notice stays unconfirmed.
+    :refused(_) | :relay_down(_) => if is_marked { file.record(id, status) }
     :sent_earlier | :unconfirmed(_) => {}
   }
 

@@ -299,6 +299,45 @@ test "an unconfirmed notice is mailed again only on request, with the same id" w
   })
 }
 
+// Runs the command against a relay that reads each of the two mails to its end, and only then
+// refuses it. The usual fake refuses a mail earlier, before it's marked as `sending`.
+fn send_and_be_refused_late(status: Int, flags: Str = "") {
+  scenarios.listen_at("relay", 2525)
+  process = start_command("{inputs} --relay 127.0.0.1:2525 --sent sent --no-tls {flags}")
+  for _ in 0..2 {
+    for reply in ["220 relay.test", "250 hello", "250 sender", "250 recipient", "354 go on"] {
+      _ = scenarios.write("relay", "{reply}\r\n", 2s)
+    }
+
+    expect (read_file("sent") else "").lines().last() is some(line) and line.starts_with("sending ")
+    _ = scenarios.write("relay", "{status} no\r\n", 2s)
+    scenarios.listen_at("relay", 2525)
+  }
+
+  expect process.wait_for_exit(1m) == 1
+}
+
+test "the next run sends what the relay refused after its last line" with scenarios {
+  with_tool(() => {
+    send_and_be_refused_late(each(451, 554))
+    expect send().exit_code == 0 and mail_counts() == (1, 1)
+  })
+}
+
+test "a resend that's refused leaves the notice unconfirmed" with scenarios {
+  with_tool(() => {
+    set_peer("smtp", :drop)
+    expect send().exit_code == 1 and mail_counts() == (1, 1)
+
+    set_peer("smtp", :ok)
+    send_and_be_refused_late(each(451, 554), "--resend-unconfirmed")
+
+    result = send()
+    expect mail_counts() == (1, 1)
+    expect result.exit_code == 1 and result.stderr.contains("didn't confirm {ann_label}")
+  })
+}
+
 test "nothing is mailed that can't be recorded" with scenarios {
   with_tool(() => {
     expect run_command(send_command().replace("--sent sent", "--sent ext.csv")).exit_code == 2

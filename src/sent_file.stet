@@ -4,8 +4,9 @@
 import io
 import ./rows { BadLine }
 
-// `sending` is written before the relay can take a notice, and `sent` or `unsent` once it has
-// answered. So a notice that's still `sending` in a later run may or may not have gone out.
+// `sending` is written before the relay can take a notice. Then `sent` is written if it does, and
+// the earlier status again if it refuses. So a notice that's still `sending` in a later run may or
+// may not have gone out.
 pub type Status = unsent | sending | sent
 
 pub type History { statuses: Map<Text, Status> = Map() }
@@ -69,6 +70,11 @@ pub fn open(path: Path) -> SentFile {
 
 // The status is on the disk when this returns.
 pub fn SentFile.record(edit self, id: Id, status: Status) {
+  claim @history.status(id) == if succeeds { status } else { (old self).history.status(id) }
+  claim every other: Id {
+    other == id or @history.status(other) == (old self).history.status(other)
+  }
+
   @log.add("{status.name} {id}\n")
   @log.sync()
   @history.statuses[id] = status
