@@ -22,6 +22,16 @@ pub table should_send(status: Status, resend_unconfirmed: Bool) -> Bool {
   _        | _    => false
 }
 
+// Whether the relay has said that it took the mail with this id.
+pub spec fn was_accepted(id: Id) -> Bool {
+  any mail.try_send_smtp_if(_, key, _) returned :done(_) { key == id }
+}
+
+// Whether the relay certainly didn't take the mail.
+spec fn is_refusal(verdict: error.Verdict<Text>) -> Bool {
+  verdict is :give_up(e, _) | :retry(e) | :busy(e) and e.had_no_effect()
+}
+
 // Fails if the sent file can't be written.
 pub fn deliver(post: Post, notice: Notice, edit file: SentFile) -> Outcome {
   // A notice that has gone out, or may have, isn't mailed again unasked.
@@ -30,7 +40,39 @@ pub fn deliver(post: Post, notice: Notice, edit file: SentFile) -> Outcome {
       or ((old file).history.status(id) is :sending and post.resend_unconfirmed)
   }
 
+  // Any other is offered to the relay once, as its own mail and under its own id.
   claim mail.try_send_smtp_if.calls.size <= 1
+  claim if (old file).history.status(notice.id()) is :unsent
+      or ((old file).history.status(notice.id()) is :sending and post.resend_unconfirmed) {
+    mail.try_send_smtp_if called
+  }
+
+  claim before mail.try_send_smtp_if(_, id, message) {
+    id == notice.id() and message == notice.mail(post.sender)
+  }
+
+  // It's called sent, to the caller or in the file, just when the relay has accepted it.
+  claim if succeeds {
+    (result is :sent) == was_accepted(notice.id())
+      and (result is :sent_earlier) == ((old file).history.status(notice.id()) is :sent)
+  }
+
+  claim before SentFile.record(_, id, status) {
+    id == notice.id() and (status is not :sent or was_accepted(id))
+  }
+
+  claim if succeeds {
+    (file.history.status(notice.id()) is :sent) == (result is :sent | :sent_earlier)
+  }
+
+  claim every other: Id {
+    other == notice.id() or file.history.status(other) == (old file).history.status(other)
+  }
+
+  // A mark is only taken back when the relay has certainly not taken the mail.
+  claim before SentFile.record(_, _, status) {
+    status is not :unsent or (last mail.try_send_smtp_if returned verdict and is_refusal(verdict))
+  }
 
   // That a notice has gone out, or may have, is never forgotten.
   claim every id: Id {
@@ -50,6 +92,9 @@ pub fn deliver(post: Post, notice: Notice, edit file: SentFile) -> Outcome {
   // The mark is made at the last moment, so that few crashes or outages leave a notice in doubt.
   var is_marked = false, write_error: io.Error? = none
   verdict = mail.try_send_smtp_if(post.relay, id, notice.mail(post.sender), confirm: () => {
+    // The relay only gets the line that completes the mail once the mark is on the disk.
+    claim if succeeds and result { SentFile.record(id: id, status: Status.sending) returned _ }
+
     file.record(id, :sending) catch e {
       write_error = e
       return false

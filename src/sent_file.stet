@@ -70,6 +70,10 @@ pub fn open(path: Path) -> SentFile {
 
 // The status is on the disk when this returns.
 pub fn SentFile.record(edit self, id: Id, status: Status) {
+  claim if succeeds {
+    @log.added == old @log.added + "{status.name} {id}\n".bytes and @log.synced_size == @log.size
+  }
+
   claim @history.status(id) == if succeeds { status } else { (old self).history.status(id) }
   claim every other: Id {
     other == id or @history.status(other) == (old self).history.status(other)
