@@ -23,7 +23,7 @@ pub table should_send(status: Status, resend_unconfirmed: Bool) -> Bool {
 }
 
 // Whether the relay has said that it took the mail with this id.
-pub spec fn was_accepted(id: Id) -> Bool {
+pub spec fn was_accepted(id: Str) -> Bool {
   any mail.try_send_smtp_if(_, key, _) returned :done(_) { key == id }
 }
 

@@ -12,7 +12,7 @@ import ./orbits
 import ./replay
 import ./report
 import ./rows { BadLine }
-import ./sent_file { History, SentFile }
+import ./sent_file { History, Id, SentFile }
 
 // Replays an exchange's call log, reports what became of each parked call, and mails a notice to
 // whoever parked a call that rang back and was then abandoned.
@@ -74,11 +74,44 @@ fn dry_run(options: Options, sender: smtp.Address) {
 
 fn count_text(all: [Notice]) -> Text { all.size.with_noun("notice", "notices") }
 
+// Whether the relay has accepted each notice, just now or in the runs that `history` records.
+spec fn are_accepted(all: [Notice], history: History) -> Bool {
+  every notice in all {
+    history.status(notice.id()) is :sent or delivery.was_accepted(notice.id())
+  }
+}
+
 // Returns true if the relay has accepted every notice, in this run or an earlier one.
 fn send_all(all: [Notice], post: Post, edit file: SentFile) -> Bool {
+  // Each notice has one turn, in order. Only a relay that can't be used leaves any without one.
+  claim before delivery.deliver(_, notice, _) { all.get(delivery.deliver.calls.size) == notice }
+  claim if succeeds {
+    delivery.deliver.calls.size == all.size or delivery.deliver returned :relay_down(_)
+  }
+
+  claim if succeeds and result { are_accepted(all, (old file).history) }
+  claim if succeeds and not result {
+    any delivery.deliver returned outcome { outcome is not :sent | :sent_earlier }
+  }
+
+  // A notice that the relay has accepted is never offered to it again.
+  claim before mail.try_send_smtp_if(_, id, _) {
+    (old file).history.status(id) is not :sent and not delivery.was_accepted(id)
+  }
+
   var sent = 0, sent_earlier = 0, is_in_doubt = false
   print("\n")
-  for notice in all {
+  for at, notice in all {
+    invariant delivery.deliver.calls.size == at and sent + sent_earlier <= at
+    invariant every id: Id {
+      (file.history.status(id) is :sent)
+        == ((old file).history.status(id) is :sent or delivery.was_accepted(id))
+    }
+
+    invariant if sent + sent_earlier == at { are_accepted(all[..at], (old file).history) }
+    invariant sent + sent_earlier == at
+      or any delivery.deliver returned outcome { outcome is not :sent | :sent_earlier }
+
     outcome = delivery.deliver(post, notice, edit file) catch e {
       fail Failure.write_failed("stopped at {notice.label()}: {e.unquoted()}")
     }
