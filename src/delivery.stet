@@ -22,6 +22,11 @@ pub table should_send(status: Status, resend_unconfirmed: Bool) -> Bool {
   _        | _    => false
 }
 
+// The claims' own statement of `should_send`, so that a slip in one doesn't change the other.
+pub spec fn is_due(status: Status, resend_unconfirmed: Bool) -> Bool {
+  status is :unsent or (status is :sending and resend_unconfirmed)
+}
+
 // Whether the relay has said that it took the mail with this id.
 pub spec fn was_accepted(id: Str) -> Bool {
   any mail.try_send_smtp_if(_, key, _) returned :done(_) { key == id }
@@ -36,14 +41,12 @@ spec fn is_refusal(verdict: error.Verdict<Text>) -> Bool {
 pub fn deliver(post: Post, notice: Notice, edit file: SentFile) -> Outcome {
   // A notice that has gone out, or may have, isn't mailed again unasked.
   claim before mail.try_send_smtp_if(_, id, _) {
-    (old file).history.status(id) is :unsent
-      or ((old file).history.status(id) is :sending and post.resend_unconfirmed)
+    is_due((old file).history.status(id), post.resend_unconfirmed)
   }
 
   // Any other is offered to the relay once, as its own mail and under its own id.
   claim mail.try_send_smtp_if.calls.size <= 1
-  claim if (old file).history.status(notice.id()) is :unsent
-      or ((old file).history.status(notice.id()) is :sending and post.resend_unconfirmed) {
+  claim if is_due((old file).history.status(notice.id()), post.resend_unconfirmed) {
     mail.try_send_smtp_if called
   }
 

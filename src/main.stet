@@ -89,6 +89,7 @@ fn send_all(all: [Notice], post: Post, edit file: SentFile) -> Bool {
     delivery.deliver.calls.size == all.size or delivery.deliver returned :relay_down(_)
   }
 
+  // The answer is true only if all are accepted, and false only if one's turn went wrong.
   claim if succeeds and result { are_accepted(all, (old file).history) }
   claim if succeeds and not result {
     any delivery.deliver returned outcome { outcome is not :sent | :sent_earlier }
@@ -96,8 +97,11 @@ fn send_all(all: [Notice], post: Post, edit file: SentFile) -> Bool {
 
   // A notice that the relay has accepted is never offered to it again.
   claim before mail.try_send_smtp_if(_, id, _) {
-    (old file).history.status(id) is not :sent and not delivery.was_accepted(id)
+    delivery.is_due((old file).history.status(id), post.resend_unconfirmed)
+      and not delivery.was_accepted(id)
   }
+
+  claim never fails :bad_input(_)
 
   var sent = 0, sent_earlier = 0, is_in_doubt = false
   print("\n")
@@ -106,6 +110,10 @@ fn send_all(all: [Notice], post: Post, edit file: SentFile) -> Bool {
     invariant every id: Id {
       (file.history.status(id) is :sent)
         == ((old file).history.status(id) is :sent or delivery.was_accepted(id))
+    }
+
+    invariant every id: Id {
+      (old file).history.status(id) is :unsent or file.history.status(id) is not :unsent
     }
 
     invariant if sent + sent_earlier == at { are_accepted(all[..at], (old file).history) }
@@ -150,6 +158,7 @@ fn replay_log(options: Options) -> List<Notice> {
     last events.parse returned parsed and replay.is_replay_of(stays, parsed, options.orbits)
   }
 
+  // Each call that the log shows to be abandoned has one notice, for its parker's owner.
   claim if succeeds {
     last extensions.parse returned owners
       and last events.parse returned parsed
@@ -170,6 +179,7 @@ fn run(options: Options) -> Bool {
     delivery.deliver never called and sent_file.open never called
   }
 
+  claim if fails :bad_input(_) { mail.try_send_smtp_if never called }
   claim never uses network except [delivery.deliver]
   claim never uses files except [io.read, io.read_text, sent_file.open, delivery.deliver]
 
@@ -189,7 +199,42 @@ fn run(options: Options) -> Bool {
   send_all(all, post, edit file)
 }
 
+// The only mail is a notice that the log calls for, and it goes to that notice's owner alone.
+claim never uses network except [mail.try_send_smtp_if]
+claim never uses mail.try_send_smtp_if except [send_all]
+
+claim before mail.try_send_smtp_if(_, id, message) {
+  last replay_log returned all and any notice in all {
+    id == notice.id()
+      and message.to == [notice.owner]
+      and message.cc.is_empty()
+      and message.bcc.is_empty()
+  }
+}
+
+// The sending starts from what the sent file says, and does what the command line asked for.
+claim before send_all(_, post, file) {
+  last cli.read<Options> returned options
+    and not options.dry_run
+    and post.resend_unconfirmed == options.resend_unconfirmed
+    and any sent_file.open returned opened { identical(opened.history, file.history) }
+}
+
 fn main() -> u8 {
+  // Unless it only asked for help or a dry run, 0 means that the relay has accepted every notice.
+  claim if result == 0 {
+    (any cli.read<Options> failed e { e.reason is :help })
+      or (last cli.read<Options> returned options and options.dry_run)
+      or (last replay_log returned all
+        and any sent_file.open returned file { are_accepted(all, file.history) })
+  }
+
+  claim if result == 2 { mail.try_send_smtp_if never called }
+
+  // Nothing gets round the claims on `run` and `send_all`.
+  claim never uses files except [run]
+  claim sent_file.open.calls.size <= 1 and send_all.calls.size <= 1
+
   options = cli.read<Options>(program) catch e { return cli.report(e) }
   is_complete = run(options) catch failure {
     (code, message) = match failure {

@@ -47,6 +47,7 @@ pub fn for_stays(stays: [Stay], directory: Directory) -> List<Notice> uses nothi
       and notice.stay.end?.at == notice.hung_up
   }
 
+  // So if the stays are a log's, these are the notices that it calls for.
   claim every log: List<Event> {
     if replay.matches_log(stays, log) { match_log(result, log, directory) }
   }
