@@ -62,3 +62,27 @@ test "a notice keeps its id in another export, and a reused call id gets a new o
   // If ids ever change, every notice that has been sent is sent again.
   expect ids[0] == "fc06c62bb1535c4db204dd8c4c47873e"
 }
+
+// A notice that shared another's id would be passed off as sent.
+test "parks that differ in any one way have different ids" {
+  (second, call, parker, caller) =
+    each((1, "a", "201", "1"), (0, "b", "201", "1"), (0, "a", "202", "1"), (0, "a", "201", ""))
+  one = notices_of([(0, "park,a,201,1"), (45, "recall,a,,"), (50, "hangup,a,,")])
+  other = notices_of([
+    (second, "park,{call},{parker},{caller}"),
+    (45, "recall,{call},,"),
+    (50, "hangup,{call},,"),
+  ])
+  expect one[0].id() != other[0].id()
+}
+
+test "an id depends on the park's exact time, and not on its offset or the owner's address" {
+  notice = notices_of([(0, "park,a,201,1"), (45, "recall,a,,"), (50, "hangup,a,,")])[0]
+  var changed = copy notice
+  changed.owner = directory()["202"].owner
+  changed.stay.parked.offset = 60
+  expect changed.id() == notice.id()
+
+  changed.stay.parked.moment += 1us
+  expect changed.id() != notice.id()
+}

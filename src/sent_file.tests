@@ -1,4 +1,5 @@
 import system { FakeDisk }
+import tasks
 
 with Fs, Disk, FileInfo, FileControl = FakeDisk.new()
 
@@ -42,4 +43,41 @@ test "any other file is refused, and left as it was" {
   expect open("sent") fails BadLine { line: 2, .. }
   expect read("sent") fails BadLine { line: 2, .. }
   expect io.read_text("sent") == "sent {first}\n{text}"
+}
+
+// A run records a status and ends, or else loses power partway through the line.
+type Write = whole(is_first: Bool, Status) | torn(is_first: Bool, Status, size: u8)
+
+test "every status that was recorded is read back, whatever is torn in between" (
+  writes: List<Write>,
+) {
+  var expected = (Status.unsent, Status.unsent)
+  for write in writes {
+    match write {
+      :whole(is_first, status) => {
+        record(if is_first { first } else { second }, status)
+        Disk.restart(0)
+        if is_first { expected.0 = status } else { expected.1 = status }
+      }
+      :torn(is_first, status, size) => {
+        line = "{status.name} {if is_first { first } else { second }}"
+        var file = open("sent")
+        file.log.add(line[..size % (line.size + 1)])
+      }
+    }
+
+    history = read("sent")
+    expect (history.status(first), history.status(second)) == expected
+  }
+}
+
+test "of several runs that open the file at once, only one finds a notice unsent" {
+  found = simulate(only: [], () => tasks.map_index(3, _ => {
+    var file = open("sent")
+    status = file.history.status(first)
+    file.record(first, :sent)
+    status
+  }))
+
+  expect found.count(status => status is :unsent) == 1
 }
