@@ -10,6 +10,9 @@
 3. **Should a second run mail the same notices again?** The spec wants the same notices from each
    replay, and also exactly one for each call. Taken as: each replay works out the same notices, and
    a file that records what was sent keeps any from being mailed twice.
+4. **Can one extension park a call twice within one tick of the log's clock?** Taken as no, since the
+   second row looks just like the repeat that joining two exports makes. If it does happen, with a
+   pickup in between, the second park is dropped: its recall gets a warning, and nobody is mailed.
 
 ## Rules that must always hold
 1. No orbit is given to a call while another call waits in it, or is still ringing back from it.

@@ -78,3 +78,9 @@ test "a row is a repeat even if it gives its time with another offset" {
   rows = "2027-01-05T10:00:00+01:00,park,a,201,1\n2027-01-05T09:00:00Z,park,a,201,1\n"
   expect parse("{log_header}{rows}", directory()).map(event => event.line) == [2]
 }
+
+// NOTES.md has this as an open question.
+test "a second park at the very same time is a repeat, even after a pickup" {
+  events = log([(0, "park,a,201,1"), (0, "pickup,a,201,"), (0, "park,a,201,1")])
+  expect events.map(event => event.line) == [2, 3]
+}

@@ -376,3 +376,72 @@ test "whatever fails, each notice is mailed once or is reported as unconfirmed" 
     expect mail_counts().0 >= 1 and mail_counts().1 >= 1
   })
 }
+
+test "whatever fails during a resend, a plain run doesn't mail it yet again" with scenarios {
+  with_tool(() => {
+    set_peer("smtp", :drop)
+    expect send("--no-tls").exit_code == 1
+
+    set_peer("smtp", :ok)
+    _ = simulate(() => send("--no-tls --resend-unconfirmed"))
+
+    before = mail_counts()
+    _ = send("--no-tls")
+    expect mail_counts() == before
+  })
+}
+
+test "a dry run shows an unconfirmed notice only on request, and leaves the sent file alone"
+    with scenarios {
+  with_tool(() => {
+    set_peer("smtp", :drop)
+    expect send().exit_code == 1
+
+    // A real run would cut off this torn line.
+    saved = "{read_file("sent") else ""}sen"
+    write_file("sent", saved)
+    expect send("--dry-run").stdout == "{morning_report}\nDry run: 0 of 2 notices would be sent.\n"
+    expect send("--dry-run --resend-unconfirmed").stdout == "{morning_report}{morning_notices}"
+    expect read_file("sent") == saved
+  })
+}
+
+// A call is parked by Ann or Bo, may ring, and may then end. Two ids, so that they're often reused.
+type Finish = stays | pickup | hangup
+data Visit { is_call_a: Bool, is_ann: Bool, rings: Bool, finish: Finish, is_exported: Bool }
+type Visits = List<Visit> where it.size <= 10
+
+test "as overlapping exports are joined and sent, each abandoned call is mailed once" (
+  visits: Visits,
+) with scenarios {
+  with_tool(() => {
+    var rows = "", joined = copy samples.log_header, expected = List<Text>()
+    for index, visit in visits {
+      call = if visit.is_call_a { "a" } else { "b" }
+      (parker, owner) = if visit.is_ann {
+        ("201", "Ann Lee <ann@example.com>")
+      } else {
+        ("202", "Bo Diaz <bo@example.com>")
+      }
+
+      rows.add(samples.row(index * 60, "park,{call},{parker},555-{index}"))
+      if visit.rings { rows.add(samples.row(index * 60 + 45, "recall,{call},,")) }
+      if visit.finish is not :stays {
+        rows.add(samples.row(index * 60 + 45, "{visit.finish.name},{call},,"))
+      }
+
+      if visit.rings and visit.finish is :hangup {
+        expected.push("{owner}: Missed parked call from 555-{index}")
+      }
+
+      if visit.is_exported or index == visits.size - 1 {
+        joined.add(rows)
+        write_file("log.csv", joined)
+        expect send("--no-tls").exit_code == 0
+
+        mails = Checkpoint {}.outgoing_calls("MAIL")
+        expect mails.map(sent => "{sent.header("to")}: {sent.header("subject")}") == expected
+      }
+    }
+  })
+}

@@ -52,3 +52,11 @@ test "a call that's parked twice has a paragraph for each time" {
 }
 
 test "an empty log has only a total" { expect report_of([]) == "0 parked calls\n" }
+
+test "a stray's warning names its line and its kind" {
+  strays = log([(0, "pickup,a,201,"), (1, "recall,b,,")])
+  expect strays.map(stray => stray_warning(stray)) == [
+    "line 2: ignored a pickup of call a, which isn't parked",
+    "line 3: ignored a recall of call b, which isn't parked",
+  ]
+}
