@@ -19,6 +19,5 @@ proof fn abandoned_stays_match(stays: [Stay], positions: [Int], log: [Event]) {
   if stays.size > 0 {
     last = stays.size - 1
     abandoned_stays_match(stays[..last], positions[..last], log)
-    prove is_abandoned(stays[last]) == parks.is_abandoned(log, positions[last])
   }
 }

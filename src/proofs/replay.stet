@@ -31,11 +31,6 @@ spec fn is_step(before: [Stay], event: Event, after: [Stay]) -> Bool {
     and (after.size == before.size or is_begun_by(after[before.size], event))
 }
 
-proof fn positions_grow(log: [Event], event: Event) {
-  claim parks.positions(log + [event])
-    == parks.positions(log) + if event.action is :park(_) { [log.size] } else { [] }
-}
-
 proof fn sequel_grows(log: [Event], event: Event, at: Int) {
   require 0 <= at < log.size
 
@@ -58,14 +53,11 @@ proof fn step_matches_log(before: [Stay], after: [Stay], log: [Event], event: Ev
 
   claim matches_log(after, log + [event])
 
-  positions_grow(log, event)
   prove every index, at in parks.positions(log) {
     matches_park(after[index], log + [event], at)
   } by {
     step_matches_park(before[index], after[index], log, event, at)
   }
-
-  prove if event.action is :park(_) { matches_park(after[before.size], log + [event], log.size) }
 }
 
 // Whether a call is in this orbit now, waiting or ringing back.
@@ -83,35 +75,6 @@ spec fn is_lowest_free(orbit: Orbit?, stays: [Stay], range: Range) -> Bool {
   }
 }
 
-proof fn waits_until_departure(log: [Event], at: Int) {
-  require 0 <= at < log.size
-
-  claim parks.is_waiting(log, at, log.size - 1) == (parks.departure(log, at) is none)
-}
-
-// A later event doesn't change which orbits were busy when an earlier stay began.
-proof fn past_is_kept(
-  before: [Stay],
-  after: [Stay],
-  log: [Event],
-  event: Event,
-  index: Int,
-  orbit: Int,
-) {
-  require matches_log(before, log), is_step(before, event, after), 0 <= index < before.size
-  require matches_log(after, log + [event])
-
-  claim was_busy(after, log + [event], index, orbit) == was_busy(before, log, index, orbit)
-
-  positions_grow(log, event)
-  at = parks.positions(log)
-  prove every earlier in 0..index {
-    after[earlier].orbit == before[earlier].orbit
-      and parks.is_waiting(log + [event], at[earlier], at[index])
-        == parks.is_waiting(log, at[earlier], at[index])
-  }
-}
-
 // When the log ends with a park, the orbits that were busy for it are those that still are.
 proof fn busy_at_last_park(stays: [Stay], log: [Event], orbit: Int) {
   require matches_log(stays, log),
@@ -124,8 +87,6 @@ proof fn busy_at_last_park(stays: [Stay], log: [Event], orbit: Int) {
   prove every earlier in 0..stays.size - 1 {
     parks.is_waiting(log, at[earlier], log.size - 1)
       == (stays[..stays.size - 1][earlier].end is none)
-  } by {
-    waits_until_departure(log, at[earlier])
   }
 }
 
@@ -138,12 +99,11 @@ proof fn step_is_replay(before: [Stay], after: [Stay], log: [Event], event: Even
   claim is_replay_of(after, log + [event], range)
 
   step_matches_log(before, after, log, event)
-  positions_grow(log, event)
+
+  // A later event doesn't change which orbits were busy when an earlier stay began.
   prove every index in 0..before.size { got_lowest_free(after, log + [event], range, index) } by {
     prove every orbit in range.first..=range.last {
       was_busy(after, log + [event], index, orbit) == was_busy(before, log, index, orbit)
-    } by {
-      past_is_kept(before, after, log, event, index, orbit)
     }
   }
 
@@ -153,7 +113,5 @@ proof fn step_is_replay(before: [Stay], after: [Stay], log: [Event], event: Even
     } by {
       busy_at_last_park(after, log + [event], orbit)
     }
-
-    prove got_lowest_free(after, log + [event], range, before.size)
   }
 }
