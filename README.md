@@ -53,24 +53,59 @@ answering a recall is a `pickup`. `call` is the exchange's id for the call. A pa
 
 ## How sure it is
 
-Proved, for every input:
-- No call is given an orbit until the replay has found every earlier call in it to have left.
-- Each park gets the lowest free orbit, and gets none only when all are busy.
-- Each call that the replay found to have rung back and then hung up has exactly one notice, and no
-  other call has one. Its mail is addressed to the parker's owner alone.
-- The replay and the choice of notices use no clock, file or random number, so the same inputs give
-  the same ones.
+### Proved
+
+These hold for every log, from the point where its rows have been read as events. src/parks.stet says
+what the claims mean by a call's ring, its end and its being abandoned.
+
+The replay:
+- The events are put in time order. None is lost or made up, and a repeated one counts once.
+- Each park is replayed once, with the first ring and the pickup, hangup or new park that the log has
+  for it.
+- Each park gets the lowest free orbit in `--orbits`, and gets none only when all are busy. An orbit
+  is busy until the log has its call's pickup, hangup or new park, so a ringing call keeps it.
+- Two calls are never in one orbit at the same time.
+- The replay, the report and the notices' text use no clock, file or random number, so the same inputs
+  give the same ones.
+
+The notices:
+- Each park that the log shows to have rung back and then hung up has exactly one notice, and no other
+  has one. It holds that park's caller and times, and the owner of the extension that parked it.
+- Nothing else is mailed, and each mail is addressed to that owner alone.
+
+Sending:
+- Each notice has one turn, in order, unless the run stops because the relay can't be used or because
+  the output or the `--sent` file can't be written. In its turn it's offered to the relay once if it's
+  unsent, or if it's unconfirmed and you gave `--resend-unconfirmed`. Otherwise it isn't offered.
+- A notice is recorded as sent only when the relay has accepted it.
+- The mail library is told to complete a mail only after the notice's mark has been written and synced.
+  It goes back to unsent only if it was unsent before, and the relay certainly didn't take it.
+- Apart from `--help` and a dry run, exit code 0 means that the relay accepted every notice in this
+  run, or that the `--sent` file already had it as sent. With exit code 2, nothing was offered.
 - A dry run uses no network and writes no file.
-- A notice whose status is sent is never handed to the relay again, and an unconfirmed one only with
-  `--resend-unconfirmed`. Saving that status and reading it back are only tested.
 
-Only tested:
-- Reading the files, and the wording of the report and the notices.
-- That the replay finds each park, its ring and its end from the right events, so that a ringing call
-  keeps its orbit. Generated logs are compared with a plain model.
-- Sending: a notice goes out only after its recall is in the log and in the printed report, and goes
-  out once or is reported, through simulated crashes, disk and relay failures, and runs at the same
-  time. TLS is tested only in simulation.
+### Where the proofs stop
 
-Checked at run time: that the events reach the replay in time order, and that each parker is a known
-extension.
+- They take the events, the owners and the `--sent` file's statuses as they were read. Reading is only
+  tested.
+- Sending knows a notice by its id, which is a hash of its park. That different parks get different
+  ids, and that a park keeps its id in another export, is only tested.
+- They're about one run. That the next run sees what this one recorded is only tested.
+- They trust the libraries: that the mail library sends what it's given, asks before it completes a
+  mail and reports the relay's answer truly, and that a sync reaches the disk. A mail that the relay
+  has accepted may still not be delivered.
+- They don't rule out a panic, or running out of memory.
+
+### Only tested
+
+- Reading the command line and the files, and that events with the same time keep the file's order.
+- The wording of the report, the warnings and the notices, why the report says that a call was lost,
+  and which notices a dry run prints.
+- Generated exports that overlap, from the file to the mailbox.
+- That a notice goes out only after its recall is in the printed report.
+- That across runs a notice goes out once or is reported, through simulated crashes, disk and relay
+  failures, and runs at the same time. TLS is tested only in simulation.
+
+### Checked at run time
+
+That a notice's id is 32 hex digits, and that each column that's read is in its file's header.
