@@ -81,3 +81,18 @@ test "of several runs that open the file at once, only one finds a notice unsent
 
   expect found.count(status => status is :unsent) == 1
 }
+
+// The disk writes 512 bytes at a time, and the fourteenth line crosses from one piece to the next.
+test "a line whose start was lost in a power cut is dropped" {
+  earlier = "sent {first}\n".repeat(13)
+  io.save("sent", "{earlier}{"\u{0}".repeat(18)}{second[10..]}\n")
+  expect read("sent").status(first) == :sent and read("sent").status(second) == :unsent
+
+  record(second, :sent)
+  expect io.read_text("sent") == "{earlier}sent {second}\n"
+}
+
+test "zeros that cover more than a line are refused, since records were lost" {
+  io.save("sent", "sent {first}\n{"\u{0}".repeat(each(42, 79, 4096))}")
+  expect open("sent") fails BadLine { line: 2, .. }
+}
