@@ -96,3 +96,45 @@ test "zeros that cover more than a line are refused, since records were lost" {
   io.save("sent", "sent {first}\n{"\u{0}".repeat(each(42, 79, 4096))}")
   expect open("sent") fails BadLine { line: 2, .. }
 }
+
+// The power fails after this many changes to the disk, and the seed picks which of them survive.
+type Changes = Int where 0 <= it <= 5
+data Outage { status: Status, changes: Changes, seed: u8 }
+
+test "after any power cuts, the file has the status from before the last write or after it" (
+  outages: List<Outage>,
+) {
+  // The next line begins just before a boundary between the disk's pieces, or a line earlier.
+  io.save("sent", "sent {first}\n".repeat(each(12, 13, 107)))
+  for outage in outages {
+    before = read("sent").status(second)
+    Disk.power_loss_after = outage.changes
+    is_recorded = {
+      var file = open("sent")
+      file.record(second, outage.status)
+      true
+    } catch _ {
+      false
+    }
+
+    Disk.restart(outage.seed)
+    after = read("sent")
+    expect after.status(first) == :sent
+    expect after.status(second) == outage.status
+      or (not is_recorded and after.status(second) == before)
+  }
+}
+
+test "whichever bytes are zeroed, only the last record can be lost without a refusal" (
+  from: u8,
+  size: u8,
+) {
+  var bytes = concat(["sending {first}\nsent {first}\nsending {second}\n"])
+  for at, edit byte in bytes {
+    if from <= at < Int(from) + size { byte = 0 }
+  }
+
+  io.save("sent", bytes)
+  history = read("sent") catch BadLine(_) { return }
+  expect history.status(first) == :sent
+}
