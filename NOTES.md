@@ -48,4 +48,6 @@
   that can't be used stops the run.
 - An unconfirmed notice stays unconfirmed if the relay refuses its resend, so mailing it still takes
   `--resend-unconfirmed`.
+- A last line of the `--sent` file that a crash tore is dropped. Any other damage, or a file that
+  can't be opened, stops the run with exit code 2.
 - A run waits for any other that's sending with the same `--sent` file.

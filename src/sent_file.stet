@@ -19,15 +19,16 @@ const id_size = 32
 
 pub type Id = Text where it.size == id_size and is_hex(it)
 
-// Returns the history, and how many of the bytes hold it. Any others are a line that a crash cut
-// short.
+// Returns the history, and how many of the bytes hold it. Any others are a line that a crash tore.
 fn parse(bytes: [u8]) -> (History, Size) {
   var history = History {}, size = 0, line_number = 1
   loop {
     (line, rest) = bytes[size..].cut('\n')
-    if rest is none and is_torn(line) { return (history, size) }
-    (status, id) = (if rest is none { none } else { parse_line(line) })
-      else fail BadLine { line: line_number, problem: "this isn't a record of a notice" }
+    (status, id) = (if rest is none { none } else { parse_line(line) }) else {
+      if is_torn(bytes[size..]) { return (history, size) }
+      fail BadLine { line: line_number, problem: "this isn't a record of a notice" }
+    }
+
     history.statuses[id] = status
     size += line.size + 1
     line_number += 1
@@ -39,14 +40,19 @@ fn parse_line(line: [u8]) -> (Status, Id)? {
   (try Status.from_name(name), try Id.of(id))
 }
 
-// Whether a crash could have left this at the end: the start of a line, and then unwritten zeros.
-// Nothing else is ever cut off, in case --sent names some other file.
+// Whether a crash could have left this at the end: at most one line, with zeros for any bytes that
+// didn't reach the disk. Nothing else is ever cut off, since it may be all that's left of earlier
+// records, or --sent may name some other file.
 fn is_torn(tail: [u8]) -> Bool {
-  written = tail[..tail.find_or_end(0)]
-  (name, id) = written.cut(' ')
-  tail[written.size..].all(byte => byte == 0) and Status.all.any(status => match id {
-    some(digits) => status.name.bytes == name and digits.size <= id_size and is_hex(digits)
-    none => status.name.starts_with(name)
+  Status.all.any(status => {
+    shape = "{status.name} {"#".repeat(id_size)}\n"
+    if tail.size > shape.size { return false }
+    for at, byte in tail {
+      fits = if shape[at] == '#' { is_hex([byte]) } else { byte == shape[at] }
+      if byte != 0 and not fits { return false }
+    }
+
+    true
   })
 }
 
@@ -64,7 +70,11 @@ pub unique type SentFile { pub readonly history: History, log: io.Appender }
 pub fn open(path: Path) -> SentFile {
   var log = io.open_appender(path)
   (history, size) = parse(log.file.read_all())
-  log.cut_to(size)
+  if size < log.size {
+    log.cut_to(size)
+    log.sync()  // Or else a power cut could mix the torn line with the next one.
+  }
+
   SentFile { history, log }
 }
 

@@ -29,7 +29,8 @@ test "reading a missing file doesn't create it" {
 
 test "a line that a crash cut short is dropped" {
   line = "sending {second}"
-  io.save("sent", "sent {first}\n{line[..each(0..=line.size)]}{each("", "\u{0}\u{0}")}")
+  torn = "{line[..each(0..=line.size)]}{each("", "\u{0}\u{0}")}".first_bytes(line.size + 1)
+  io.save("sent", "sent {first}\n{torn}")
   expect read("sent").status(second) == :unsent
 
   record(second, :sent)
