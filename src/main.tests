@@ -204,6 +204,23 @@ test "a notice is mailed only after its recall is logged" with scenarios {
   })
 }
 
+test "a call that's picked up and parked again within a second keeps its orbit and its notice"
+    with scenarios {
+  with_tool(() => {
+    write_file("log.csv", log_file([
+      (0, "park,a,201,555-0101"),
+      (0, "pickup,a,201,"),
+      (0, "park,a,201,555-0101"),
+      (5, "park,b,202,555-0102"),
+      (45, "recall,a,201,"),
+      (60, "hangup,a,,"),
+    ]))
+    result = send()
+    expect mail_counts() == (1, 0)
+    expect result.exit_code == 0 and result.stdout.contains("parked by 202 in orbit 702")
+  })
+}
+
 test "a dry run doesn't connect, even when it's given a relay" with scenarios {
   with_tool(() => {
     expect send("--dry-run").stdout == "{morning_report}{morning_notices}"

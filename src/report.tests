@@ -32,6 +32,16 @@ test "a call that the log doesn't finish isn't called lost" {
     == "still ringing back when the log ends"
 }
 
+test "a call that's picked up twice within a second isn't called lost" {
+  expect verdict([
+    (0, "park,a,201,1"),
+    (9, "pickup,a,201,"),
+    (9, "park,a,201,1"),
+    (9, "pickup,a,201,"),
+    (300, "hangup,a,,"),
+  ]) == "picked up"
+}
+
 test "a call that's parked twice has a paragraph for each time" {
   expect report_of([(0, "park,a,201,"), (70, "park,a,202,"), (75, "pickup,a,,")]) == """
     Call a from a withheld number
