@@ -1,4 +1,6 @@
-import ./samples { directory, log, log_header }
+import ./orbits { Range }
+import ./replay { Stay }
+import ./samples { directory, log, log_file, log_header }
 
 fn problem(rows: Str) -> Text {
   _ = parse("{log_header}{rows}", directory()) catch e { return "{e.line}: {e.problem}" }
@@ -54,14 +56,38 @@ type Call = a | b
 type Kind = park | recall | pickup | hangup
 type Parker = Int where 201 <= it <= 202
 
-test "any rows are read in time order, with ties in the file's order and the first of each repeat" (
-  drawn: List<(Second, Kind, Call, Parker)>,
-) {
-  once = drawn.map(((second, kind, call, parker)) => {
+type Drawn = (Second, Kind, Call, Parker)
+
+fn rows_of(drawn: [Drawn]) -> List<(Int, Text)> {
+  drawn.map(((second, kind, call, parker)) => {
     extension = if kind is :park | :pickup { "{parker}" } else { "" }
     (Int(second), "{kind.name},{call.name},{extension},")
   })
+}
 
+fn file_of(drawn: [Drawn]) -> Text { log_file(rows_of(drawn).map(row => (row.0, row.1[..]))) }
+
+// The stays that outlast the second that they began in, without their orbits.
+fn lasting_stays(events: [Event]) -> List<Stay> {
+  stays = replay.run(events, Range { first: 1, last: 2 }).stays
+  stays
+    .filter(stay => stay.end?.at != stay.parked)
+    .map(stay => Stay { ..stay, orbit: none })
+    .sorted_by(stay => (stay.parked.moment, stay.call[..]))
+}
+
+test "dropping repeats never changes who was left parked, or what became of them" (
+  drawn: List<Drawn>,
+) {
+  var every_row = read_events(file_of(drawn), directory())
+  every_row.sort_by(event => event.at.moment)
+  expect lasting_stays(parse(file_of(drawn), directory())) == lasting_stays(every_row)
+}
+
+test "any rows are read in time order, with ties in the file's order and the first of each repeat" (
+  drawn: List<Drawn>,
+) {
+  once = rows_of(drawn)
   written = once + once.reversed() + once
 
   var lines = List<Int>()
