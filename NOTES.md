@@ -10,9 +10,10 @@
 3. **Should a second run mail the same notices again?** The spec wants the same notices from each
    replay, and also exactly one for each call. Taken as: each replay works out the same notices, and
    a file that records what was sent keeps any from being mailed twice.
-4. **Can one extension park a call twice within one tick of the log's clock?** Taken as no, since the
-   second row looks just like the repeat that joining two exports makes. If it does happen, with a
-   pickup in between, the second park is dropped: its recall gets a warning, and nobody is mailed.
+4. **Does anyone join overlapping exports into one log?** The spec doesn't say. Taken as yes, oldest
+   first and under one header, so rows that repeat what their call has just done, at the same time,
+   count once. If a call really is parked and picked up twice within one tick of the log's clock, the
+   report then shows it once. If nobody joins exports, every row could count.
 
 ## Rules that must always hold
 1. No orbit is given to a call while another call waits in it, or is still ringing back from it.
@@ -26,7 +27,8 @@
 
 ## Other rules
 - Events are replayed in time order, and those with the same time in the file's order.
-- A row that repeats an earlier event at the same time counts once.
+- Among one call's rows at one time, a stretch that comes twice running counts once. So park, pickup,
+  park, pickup is one park, and park, pickup, park is two.
 - A recall finishes only with a pickup, a hangup or a new park of that call. It's dated by its first
   ring, and counts even if it rang before the timeout or at another extension.
 - A call that's parked while it's already parked starts afresh, under its new parker.
@@ -43,7 +45,7 @@
 - An extension is matched as text, so 0201 isn't 201. An orbit is a number, so 071 prints as 71.
 - Times are shown with the offset that the log gave them.
 - A notice is known by its park's time, call, extension and caller, so changing the orbit range or an
-  owner's address doesn't mail it again.
+  owner's address doesn't mail it again. Abandoned parks that are alike in all four go by their order.
 - A notice that the relay refuses doesn't hold up the others, and the next run tries it again. A relay
   that can't be used stops the run.
 - An unconfirmed notice stays unconfirmed if the relay refuses its resend, so mailing it still takes

@@ -51,6 +51,8 @@ Both are UTF-8 CSV with a header. Columns may come in any order, and others are 
 answering a recall is a `pickup`. `call` is the exchange's id for the call. A park needs the
 `extension` that parked it, and has the `caller`'s number unless that was withheld.
 
+Exports may be joined into one log, even if they overlap. Put the oldest first, and keep one header.
+
 ## How sure it is
 
 ### Proved
@@ -59,7 +61,8 @@ These hold for every log, from the point where its rows have been read as events
 what the claims mean by a call's ring, its end and its being abandoned.
 
 The replay:
-- The events are put in time order. None is lost or made up, and a repeated one counts once.
+- The events are put in time order. None is made up, and a row is dropped only if an equal one, for
+  the same call and time, is kept. Which of those are an overlap's repeats is only tested.
 - Each park is replayed once, with the first ring and the pickup, hangup or new park that the log has
   for it.
 - Each park gets the lowest free orbit in `--orbits`, and gets none only when all are busy. An orbit
@@ -101,7 +104,8 @@ Sending:
 - Reading the command line and the files, and that events with the same time keep the file's order.
 - The wording of the report, the warnings and the notices, why the report says that a call was lost,
   and which notices a dry run prints.
-- Generated exports that overlap, from the file to the mailbox.
+- Generated exports that overlap, from the file to the mailbox, and that dropping their repeats never
+  changes who was left parked or what became of them.
 - That a notice goes out only after its recall is in the printed report.
 - That across runs a notice goes out once or is reported, through simulated crashes, disk and relay
   failures, and runs at the same time. TLS is tested only in simulation.

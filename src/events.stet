@@ -22,10 +22,12 @@ pub type Action = park(Park) | recall | pickup(extension: Text) | hangup
 
 pub data Event { line: Int, at: Stamp, call: Text, action: Action }
 
-// Returns the events in time order. Those with the same time keep the file's order, and one that
-// repeats an earlier one is left out, so exports that overlap can be joined.
+// Returns the events in time order. Those with the same time keep the file's order, and rows that
+// only repeat what their call has just done are left out, so exports that overlap can be joined.
 pub fn parse(text: Str, directory: Directory) -> List<Event> uses nothing {
-  claim if succeeds { last read_events returned all and has_each_once(result, all) }
+  claim if succeeds {
+    last read_events returned all and has_same_events(result, all)
+  }
 
   claim if succeeds {
     is_in_time_order(result) and has_known_parkers(result, directory)
@@ -41,15 +43,11 @@ spec fn is_repeat(a: Event, b: Event) -> Bool {
   a.at.moment == b.at.moment and a.call == b.call and a.action == b.action
 }
 
-// Whether `log` has each of `all` once, and nothing else.
-spec fn has_each_once(log: [Event], all: [Event]) -> Bool {
+// Whether `log` has each of `all` at least once, and nothing else.
+spec fn has_same_events(log: [Event], all: [Event]) -> Bool {
   (every event in all {
     any kept in log { is_repeat(kept, event) }
-  })
-    and (every kept in log { all.has(kept) })
-    and every later in 0..log.size {
-      every earlier in 0..later { not is_repeat(log[earlier], log[later]) }
-    }
+  }) and (every kept in log { all.has(kept) })
 }
 
 pub spec fn is_in_time_order(log: [Event]) -> Bool {
@@ -70,14 +68,54 @@ fn drop_repeats(edit events: List<Event>) {
   }
 
   claim every kept in events { (old events).has(kept) }
-  claim every later in 0..events.size {
-    every earlier in 0..later { not is_repeat(events[earlier], events[later]) }
-  }
-
   claim if is_in_time_order(old events) { is_in_time_order(events) }
 
-  var seen = Set<(Moment, Text, Action)>()
-  events.retain(event => seen.add((event.at.moment, event.call, event.action)))
+  // The first of equal rows always counts. A later one does if the call really did that again.
+  real = real_lines(events)
+  var seen = Set<(Moment, Text, Action)>(), counted = List<Event>()
+  for event in events {
+    is_first = seen.add((event.at.moment, event.call, event.action))
+    if is_first or real.has(event.line) { counted.push(event) }
+  }
+
+  events = counted
+}
+
+// The earliest lines that tell what each call did at each time, once overlaps are taken out.
+fn real_lines(events: [Event]) -> Set<Int> {
+  var lines = Set<Int>()
+  for tick in events.chunks_by(event => event.at.moment) {
+    for _, of_call in tick.group_by(event => event.call) {
+      actions = without_overlaps(of_call)
+      var found = 0
+      for event in of_call {
+        if actions.get(found) == event.action {
+          lines.add(event.line)
+          found += 1
+        }
+      }
+    }
+  }
+
+  lines
+}
+
+// Where exports overlap, a stretch of a call's rows comes twice running. So park, pickup, park,
+// pickup is one park and its pickup, but park, pickup, park leaves the call parked.
+fn without_overlaps(events: [Event]) -> List<Action> {
+  var actions = List<Action>()
+  for event in events {
+    actions.push(event.action)
+    for size in 1..=actions.size / 2 {
+      start = actions.size - size
+      if actions[start..] == actions[start - size..start] {
+        actions.truncate(start)
+        break
+      }
+    }
+  }
+
+  actions
 }
 
 fn read_events(text: Str, directory: Directory) -> List<Event> {

@@ -84,11 +84,16 @@ test "dropping repeats never changes who was left parked, or what became of them
   expect lasting_stays(parse(file_of(drawn), directory())) == lasting_stays(every_row)
 }
 
-test "any rows are read in time order, with ties in the file's order and the first of each repeat" (
+test "joined exports are read in time order, with ties in the file's order and each event once" (
   drawn: List<Drawn>,
+  cuts: (u8, u8),
 ) {
-  once = rows_of(drawn)
-  written = once + once.reversed() + once
+  var once = List<(Int, Text)>()
+  for row in rows_of(drawn) { once.push_unique(row) }
+
+  // One export stops early, one is whole, one has each row twice, and one starts late.
+  (stop, start) = (cuts.0 % (once.size + 1), cuts.1 % (once.size + 1))
+  written = once[..stop] + once + once.flat_map(row => [row, row]) + once[start..]
 
   var lines = List<Int>()
   for second in 0..=3 {
@@ -105,8 +110,16 @@ test "a row is a repeat even if it gives its time with another offset" {
   expect parse("{log_header}{rows}", directory()).map(event => event.line) == [2]
 }
 
+test "a second park at the very same time counts after a pickup, in however many exports" {
+  export = "{samples.row(0, "park,a,201,1")}{samples.row(0, "pickup,a,201,")}"
+    + samples.row(0, "park,a,201,1")
+  events = parse("{log_header}{export.repeat(each(1, 2, 3))}", directory())
+  expect events.map(event => event.line) == [2, 3, 4]
+}
+
 // NOTES.md has this as an open question.
-test "a second park at the very same time is a repeat, even after a pickup" {
-  events = log([(0, "park,a,201,1"), (0, "pickup,a,201,"), (0, "park,a,201,1")])
+test "a park and its pickup that come twice at the very same time count once" {
+  events =
+    log([(0, "park,a,201,1"), (0, "pickup,a,201,"), (0, "park,a,201,1"), (0, "pickup,a,201,")])
   expect events.map(event => event.line) == [2, 3]
 }

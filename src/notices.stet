@@ -10,7 +10,13 @@ import ./parks
 import ./replay { Stay }
 import ./sent_file { Id }
 
-pub data Notice { stay: Stay, owner: smtp.Mailbox, rang: Stamp, hung_up: Stamp }
+pub data Notice {
+  stay: Stay,
+  owner: smtp.Mailbox,
+  rang: Stamp,
+  hung_up: Stamp,
+  twins: Int,  // how many earlier notices are about a park that looks just like this one's
+}
 
 // Whether the notice is for the owner of the extension that made the park at `at`, and has the
 // caller and the times that the log gives that park.
@@ -52,11 +58,13 @@ pub fn for_stays(stays: [Stay], directory: Directory) -> List<Notice> uses nothi
     if replay.matches_log(stays, log) { match_log(result, log, directory) }
   }
 
-  var notices = List<Notice>()
+  var notices = List<Notice>(), counts = Map<Text, Int>()
   for stay in stays {
     if stay.rang is some(rang) and stay.end is some(end) and end.how is :hung_up {
       parker = directory.get(stay.park.parker) else panic("events.parse has checked each parker")
-      notices.push(Notice { stay, owner: parker.owner, rang, hung_up: end.at })
+      twins = counts.get(park_text(stay)) else 0
+      counts.increment(park_text(stay))
+      notices.push(Notice { stay, owner: parker.owner, rang, hung_up: end.at, twins })
     }
   }
 
@@ -69,11 +77,14 @@ pub fn for_stays(stays: [Stay], directory: Directory) -> List<Notice> uses nothi
   notices
 }
 
+fn park_text(stay: Stay) -> Text {
+  "{stay.parked.moment.micros()}\n{stay.call}\n{stay.park.parker}\n{stay.park.caller}"
+}
+
 // Names the notice by its park event alone, so that it's the same in any export that has the call,
 // and differs when the exchange reuses a call's id.
 pub fn Notice.id(self) -> Id {
-  Stay { call, park, parked, .. } = @stay
-  event = "{parked.moment.micros()}\n{call}\n{park.parker}\n{park.caller}"
+  event = if @twins == 0 { park_text(@stay) } else { "{park_text(@stay)}\n{@twins}" }
   Id.of(codec.hex(sha256.sha256(event)[..16])) else panic("16 bytes are 32 hex digits")
 }
 

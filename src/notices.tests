@@ -76,6 +76,14 @@ test "parks that differ in any one way have different ids" {
   expect one[0].id() != other[0].id()
 }
 
+test "two abandoned parks that look just alike have different ids, and the first keeps its own" {
+  first: [(Int, Str)] = [(0, "park,a,201,1"), (0, "recall,a,,"), (0, "hangup,a,,")]
+  second: [(Int, Str)] = [(0, "park,a,201,1"), (45, "recall,a,,"), (50, "hangup,a,,")]
+  ids = notices_of(first + second).map(notice => notice.id())
+  expect ids.size == 2 and ids[0] != ids[1]
+  expect ids[0] == notices_of(first)[0].id()
+}
+
 test "an id depends on the park's exact time, and not on its offset or the owner's address" {
   notice = notices_of([(0, "park,a,201,1"), (45, "recall,a,,"), (50, "hangup,a,,")])[0]
   var changed = copy notice
