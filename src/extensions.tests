@@ -21,6 +21,12 @@ test "a spreadsheet's export is read, whatever its columns' order" {
   expect directory["7"].recall_timeout == 30s
 }
 
+test "columns that aren't read may share a name" {
+  directory =
+    parse("extension,Phone,owner,{each("Phone", "phone")},email,timeout\n7,1,Bo,2,b@x.test,30\n")
+  expect directory["7"].owner.name == "Bo"
+}
+
 test "a mistake is reported with its line" {
   expect problem("") == "1: the header has no column named extension"
   expect problem("extension,owner,email\n") == "1: the header has no column named timeout"
