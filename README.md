@@ -112,4 +112,4 @@ Sending:
 
 ### Checked at run time
 
-That a notice's id is 32 hex digits, and that each column that's read is in its file's header.
+That a notice's id is 32 hex digits, and that each cell that's read is in its file's header and its row.

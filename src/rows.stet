@@ -4,20 +4,30 @@ import csv
 pub data BadLine { line: Int, problem: Text }
 
 // One row, whose cells are found by their column's name.
-pub type Row { pub readonly line: Int, reader: read csv.Reader }
+pub type Row { pub readonly line: Int, names: [Text], cells: [Text] }
 
-// Passes on each row of a file whose header has all of `columns`, in any order, and maybe others.
+// Passes on each row of a file whose header has each of `columns` once, in any order, and maybe
+// others. Those may share a name, which `csv.named_reader` would refuse.
 pub fn each_row(text: Str, columns: [Str], handle: fn(Row) fails BadLine) {
   {
-    var reader = csv.named_reader(text, ',')
-    reader.rename_columns(name => name.trim().lower_ascii())
+    var reader = csv.reader(text, ',')
+    names = if reader.next() { reader.row.map(name => name.trim().lower_ascii()) } else { [] }
     for column in columns {
-      if not reader.names.any(name => name == column) {
-        fail BadLine { line: 1, problem: "the header has no column named {column}" }
+      count = names.count(name => name == column)
+      if count != 1 {
+        how_many = if count == 0 { "no" } else { "more than one" }
+        fail BadLine { line: 1, problem: "the header has {how_many} column named {column}" }
       }
     }
 
-    while reader.next() { handle(Row { line: reader.line, reader }) }
+    while reader.next() {
+      row = Row { line: reader.line, names, cells: reader.row }
+      if row.cells.size != names.size {
+        fail row.bad("the row doesn't have one cell for each column in the header")
+      }
+
+      handle(row)
+    }
   } catch csv.ParseError(e) {
     fail BadLine { line: e.line, problem: "{e.kind.message()}" }
   }
@@ -27,7 +37,8 @@ pub fn Row.bad(self, problem: Str) -> BadLine { BadLine { line: @line, problem }
 
 // Cells end up on a terminal and in mail, so none may hold a control character.
 pub fn Row.cell(self, column: Str) -> Text {
-  cell = (@reader.get(column) else panic("each_row has checked the header")).trim()
+  at = @names.find_where(name => name == column) else panic("each_row has checked the header")
+  cell = @cells[at].trim()
   if cell.chars.any(char => char.is_unsafe_to_print()) {
     fail @bad("the {column} has a control character in it")
   }

@@ -24,3 +24,8 @@ test "a file is read whenever it has each needed column once, whatever its other
   is_usable = [Heading.time, Heading.call].all(needed => headings.count(h => h.0 == needed) == 1)
   expect found == [if is_usable { "the time, the call" } else { "line 1" }]
 }
+
+test "a row with too few or too many cells is refused" {
+  text = "time,call\n1,a\n\n{each("2", "2,b,", "2,b,c")}\n"
+  expect each_row(text, ["time"], _ => {}) fails BadLine { line: 4, .. }
+}
