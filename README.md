@@ -82,7 +82,7 @@ Sending:
   unsent, or if it's unconfirmed and you gave `--resend-unconfirmed`. Otherwise it isn't offered.
 - A notice is recorded as sent only when the relay has accepted it.
 - The mail library is told to complete a mail only after the notice's mark has been written and synced.
-  It goes back to unsent only if it was unsent before, and the relay certainly didn't take it.
+  It goes back to unsent just when it was unsent before, and the relay certainly didn't take it.
 - Apart from `--help` and a dry run, exit code 0 means that the relay accepted every notice in this
   run, or that the `--sent` file already had it as sent. With exit code 2, nothing was offered.
 - A dry run uses no network and writes no file.
@@ -93,10 +93,12 @@ Sending:
   tested.
 - Sending knows a notice by its id, which is a hash of its park. That different parks get different
   ids, and that a park keeps its id in another export, is only tested.
-- They're about one run. That the next run sees what this one recorded is only tested.
+- They're about one run. That the next run sees what this one recorded, even after a power cut, is
+  only tested.
 - They trust the libraries: that the mail library sends what it's given, asks before it completes a
-  mail and reports the relay's answer truly, and that a sync reaches the disk. A mail that the relay
-  has accepted may still not be delivered.
+  mail and reports the relay's answer truly, and that a sync reaches the disk. It's the mail library
+  that judges whether a relay can't be used. A mail that the relay has accepted may still not be
+  delivered.
 - They don't rule out a panic, or running out of memory.
 
 ### Only tested

@@ -77,6 +77,15 @@ pub fn deliver(post: Post, notice: Notice, edit file: SentFile) -> Outcome {
     status is not :unsent or (last mail.try_send_smtp_if returned verdict and is_refusal(verdict))
   }
 
+  // A notice that the relay certainly didn't take is left as it was, for the next run to try.
+  claim if succeeds and (last mail.try_send_smtp_if returned verdict and is_refusal(verdict)) {
+    file.history.status(notice.id()) == (old file).history.status(notice.id())
+  }
+
+  // Only a fault of the relay itself, or a failed write, holds up the notices after this one.
+  claim if succeeds and result is :relay_down(_) { mail.try_send_smtp_if returned :busy(_) }
+  claim if fails { SentFile.record failed _ }
+
   // That a notice has gone out, or may have, is never forgotten.
   claim every id: Id {
     if (old file).history.status(id) is not :unsent { file.history.status(id) is not :unsent }

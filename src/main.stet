@@ -83,11 +83,14 @@ spec fn are_accepted(all: [Notice], history: History) -> Bool {
 
 // Returns true if the relay has accepted every notice, in this run or an earlier one.
 fn send_all(all: [Notice], post: Post, edit file: SentFile) -> Bool {
-  // Each notice has one turn, in order. Only a relay that can't be used leaves any without one.
+  // Each notice has one turn, in order. Only a relay that can't be used, or a failed write, leaves
+  // any without one.
   claim before delivery.deliver(_, notice, _) { all.get(delivery.deliver.calls.size) == notice }
   claim if succeeds {
     delivery.deliver.calls.size == all.size or delivery.deliver returned :relay_down(_)
   }
+
+  claim if fails { io.write_stdout failed _ or delivery.deliver failed _ }
 
   // The answer is true only if all are accepted, and false only if one's turn went wrong.
   claim if succeeds and result { are_accepted(all, (old file).history) }
@@ -146,9 +149,13 @@ fn send_all(all: [Notice], post: Post, edit file: SentFile) -> Bool {
     warn("to mail unconfirmed notices again, add --resend-unconfirmed")
   }
 
-  earlier = if sent_earlier > 0 { ", and {sent_earlier} sent earlier" } else { "" }
-  print("{sent} of {count_text(all)} sent{earlier}.\n")
+  print(totals_text(all, sent, sent_earlier))
   sent + sent_earlier == all.size
+}
+
+fn totals_text(all: [Notice], sent: Int, sent_earlier: Int) -> Text {
+  earlier = if sent_earlier > 0 { ", and {sent_earlier} sent earlier" } else { "" }
+  "{sent} of {count_text(all)} sent{earlier}.\n"
 }
 
 // Prints the report, and returns the notices that the log calls for.
@@ -177,6 +184,11 @@ fn replay_log(options: Options) -> List<Notice> {
 fn run(options: Options) -> Bool {
   claim if options.dry_run {
     delivery.deliver never called and sent_file.open never called
+  }
+
+  // Any other run that ends without a failure has set about sending all of the log's notices.
+  claim if succeeds and not options.dry_run {
+    last replay_log returned due and any send_all(given, _, _) returned _ { given == due }
   }
 
   claim if fails :bad_input(_) { mail.try_send_smtp_if never called }
