@@ -14,6 +14,13 @@
    first and under one header, so rows that repeat what their call has just done, at the same time,
    count once. If a call really is parked and picked up twice within one tick of the log's clock, the
    report then shows it once. If nobody joins exports, every row could count.
+5. **Should a call be followed from one export into the next?** Taken as no, since the spec replays one
+   log. So exports have to overlap. A call that rings back in one and hangs up in the next has no
+   notice, and the only sign is "still ringing back when the log ends". The alternative is to save the
+   open calls between runs.
+6. **Does the exchange export oldest first?** Taken as yes, so events with the same time are replayed in
+   the file's order. In an export that's newest first, a call that hangs up in the second that it rings
+   back gets a warning and no notice. The alternative is an option that reverses the rows.
 
 ## Rules that must always hold
 1. No orbit is given to a call while another call waits in it, or is still ringing back from it.
@@ -40,8 +47,8 @@
 - A pickup or a recall of a call that isn't parked is ignored with a warning, and a hangup of one
   silently.
 - With no ring logged, a hangup exactly at the timeout counts as before the recall was due.
-- A malformed row, a control character in a cell that's used, an extension that's listed twice or a
-  park by an unlisted one stops the run before anything is sent.
+- A malformed row, a needed column that's named twice, a control character in a cell that's used, an
+  extension that's listed twice or a park by an unlisted one stops the run before anything is sent.
 - An extension is matched as text, so 0201 isn't 201. An orbit is a number, so 071 prints as 71.
 - Times are shown with the offset that the log gave them.
 - A notice is known by its park's time, call, extension and caller, so changing the orbit range or an

@@ -52,6 +52,8 @@ answering a recall is a `pickup`. `call` is the exchange's id for the call. A pa
 `extension` that parked it, and has the `caller`'s number unless that was withheld.
 
 Exports may be joined into one log, even if they overlap. Put the oldest first, and keep one header.
+A call gets its notice only from a log that has its park, its recall and its hangup, so start each
+export a little before the last one ended.
 
 ## How sure it is
 
