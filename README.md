@@ -64,7 +64,8 @@ what the claims mean by a call's ring, its end and its being abandoned.
 
 The replay:
 - The events are put in time order. None is made up, and a row is dropped only if an equal one, for
-  the same call and time, is kept. Which of those are an overlap's repeats is only tested.
+  the same call and time, is kept. Which of those are an overlap's repeats is only tested, and the
+  rest of this section is about the rows that are kept.
 - Each park is replayed once, with the first ring and the pickup, hangup or new park that the log has
   for it.
 - Each park gets the lowest free orbit in `--orbits`, and gets none only when all are busy. An orbit
@@ -84,7 +85,8 @@ Sending:
   unsent, or if it's unconfirmed and you gave `--resend-unconfirmed`. Otherwise it isn't offered.
 - A notice is recorded as sent only when the relay has accepted it.
 - The mail library is told to complete a mail only after the notice's mark has been written and synced.
-  It goes back to unsent just when it was unsent before, and the relay certainly didn't take it.
+  It goes back to unsent only if it was unsent before, and the relay certainly didn't take it. Then it
+  always does, unless that write fails.
 - Apart from `--help` and a dry run, exit code 0 means that the relay accepted every notice in this
   run, or that the `--sent` file already had it as sent. With exit code 2, nothing was offered.
 - A dry run uses no network and writes no file.
