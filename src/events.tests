@@ -117,7 +117,7 @@ test "a second park at the very same time counts after a pickup, in however many
   expect events.map(event => event.line) == [2, 3, 4]
 }
 
-// NOTES.md has this as an open question.
+// There's no telling these rows from those of two exports that overlap.
 test "a park and its pickup that come twice at the very same time count once" {
   events =
     log([(0, "park,a,201,1"), (0, "pickup,a,201,"), (0, "park,a,201,1"), (0, "pickup,a,201,")])
