@@ -462,3 +462,129 @@ test "as overlapping exports are joined and sent, each abandoned call is mailed 
     }
   })
 }
+
+// Call c1 rings back and hangs up in one second, and c3 is parked just after.
+const busy_second: [(Int, Str)] = [
+  (0, "park,c1,201,555-0101"),
+  (10, "park,c2,202,555-0102"),
+  (45, "recall,c1,201,"),
+  (45, "hangup,c1,,"),
+  (45, "park,c3,202,555-0103"),
+  (55, "pickup,c2,201,"),
+  (70, "pickup,c3,202,"),
+]
+
+const busy_second_output = """
+  Call c1 from 555-0101
+    2027-01-05T09:00:00Z  parked by 201 in orbit 701, recall timeout 45s
+    2027-01-05T09:00:45Z  rang back after 45s
+    2027-01-05T09:00:45Z  hung up after 45s
+    => lost: rang back, and nobody answered
+
+  Call c2 from 555-0102
+    2027-01-05T09:00:10Z  parked by 202 in orbit 702, recall timeout 1m0s
+    2027-01-05T09:00:55Z  picked up by 201 after 45s
+    => picked up
+
+  Call c3 from 555-0103
+    2027-01-05T09:00:45Z  parked by 202 in orbit 701, recall timeout 1m0s
+    2027-01-05T09:01:10Z  picked up by 202 after 25s
+    => picked up
+
+  3 parked calls
+    2 picked up
+    1 lost: rang back, and nobody answered
+
+  From: Call park <pbx@example.com>
+  To: Ann Lee <ann@example.com>
+  Subject: Missed parked call from 555-0101
+
+  A call parked from extension 201 rang back, and the caller
+  hung up before anyone answered.
+
+  Caller:     555-0101
+  Parked:     2027-01-05T09:00:00Z in orbit 701
+  Rang back:  2027-01-05T09:00:45Z
+  Hung up:    2027-01-05T09:00:45Z after waiting 45s
+  Call id:    c1
+
+  Dry run: 1 of 1 notice would be sent.
+
+  """
+
+fn preview(rows: [(Int, Str)], flags: Str = "") -> CommandResult {
+  write_file("log.csv", log_file(rows))
+  run_command("{inputs} --dry-run {flags}")
+}
+
+test "with --newest-first, rows that share a second are replayed from the bottom up"
+    with scenarios {
+  with_tool(() => {
+    expect preview(busy_second.reversed(), "--newest-first")
+      == CommandResult { stdout: busy_second_output }
+  })
+}
+
+test "a log that runs backwards and has a tie is refused before any report or mail" with scenarios {
+  with_tool(() => {
+    mode = each("", "--dry-run")
+    write_file("log.csv", log_file(busy_second.reversed()))
+    expect send(mode) == refusal("log.csv: the rows run newest first, so add --newest-first")
+
+    write_file("log.csv", log_file(busy_second))
+    expect send("{mode} --newest-first")
+      == refusal("log.csv: the rows run oldest first, so leave out --newest-first")
+    expect Net.connect never called
+    expect read_file("sent") is none
+  })
+}
+
+test "a log that runs backwards with no tie is replayed" with scenarios {
+  with_tool(() => {
+    rows: [(Int, Str)] = [(0, "park,c1,201,555-0101"), (45, "recall,c1,201,"), (46, "hangup,c1,,")]
+    forwards = preview(rows)
+    expect forwards.stdout.ends_with("Dry run: 1 of 1 notice would be sent.\n")
+    expect preview(rows.reversed()) == forwards and preview(rows, "--newest-first") == forwards
+  })
+}
+
+test "exports that are joined with the newest on top keep the file's line numbers" with scenarios {
+  with_tool(() => {
+    rows: [(Int, Str)] = [
+      (80, "recall,c9,201,"),
+      (60, "hangup,c1,,"),
+      (60, "recall,c1,202,"),
+      (30, "pickup,c2,202,"),
+      (60, "recall,c1,202,"),
+      (30, "pickup,c2,202,"),
+      (30, "park,c2,201,"),
+      (0, "park,c1,202,555-0101"),
+    ]
+    result = preview(rows, "--newest-first")
+    expect result == CommandResult {
+      stdout: preview(rows.reversed()).stdout,
+      stderr: "call-park-recall: log.csv: line 2: ignored a recall of call c9, which isn't parked\n",
+    }
+
+    expect result.stdout.contains("2 parked calls\n  1 picked up\n  1 lost: rang back")
+    expect result.stdout.contains("To: Bo Diaz <bo@example.com>")
+  })
+}
+
+test "with --newest-first, the mistake that's named is the lowest, by its own line" with scenarios {
+  with_tool(() => {
+    upper = each("ring,a,,", "hangup,a")
+    rows: [(Int, Str)] = [(3, upper), (2, "hangup,b,,"), (1, "hangup,,,"), (0, "hangup,c,,")]
+    expect preview(rows, "--newest-first") == refusal("log.csv: line 4: the call is missing")
+  })
+}
+
+test "a notice isn't mailed again because the export's order changed" with scenarios {
+  with_tool(() => {
+    runs = [(log_file(busy_second), ""), (log_file(busy_second.reversed()), "--newest-first")]
+    for (log, flags) in each(runs, [runs[1], runs[0]]) {
+      write_file("log.csv", log)
+      expect send(flags).exit_code == 0 and mail_counts() == (1, 0)
+    }
+  })
+}
