@@ -1,6 +1,6 @@
 import ./orbits { Range }
 import ./replay { Stay }
-import ./samples { directory, log, log_file, log_header }
+import ./samples { Drawn, directory, file_of, log, log_header, rows_of }
 
 fn problem(rows: Str) -> Text {
   _ = parse("{log_header}{rows}", directory()) catch e { return "{e.line}: {e.problem}" }
@@ -49,23 +49,6 @@ test "a time needs a real date and an offset" {
   written = each("09:00:00", "2027-01-05T09:00:00", "2027-02-30T09:00:00Z", "1799139600")
   expect problem("{written},hangup,a,,\n").starts_with("2: the time must look like")
 }
-
-// Few times and calls, so that rows often tie or repeat.
-type Second = Int where 0 <= it <= 3
-type Call = a | b
-type Kind = park | recall | pickup | hangup
-type Parker = Int where 201 <= it <= 202
-
-type Drawn = (Second, Kind, Call, Parker)
-
-fn rows_of(drawn: [Drawn]) -> List<(Int, Text)> {
-  drawn.map(((second, kind, call, parker)) => {
-    extension = if kind is :park | :pickup { "{parker}" } else { "" }
-    (Int(second), "{kind.name},{call.name},{extension},")
-  })
-}
-
-fn file_of(drawn: [Drawn]) -> Text { log_file(rows_of(drawn).map(row => (row.0, row.1[..]))) }
 
 // The stays that outlast the second that they began in, without their orbits.
 fn lasting_stays(events: [Event]) -> List<Stay> {

@@ -6,7 +6,7 @@ import server/scenarios {
   CommandResult, Checkpoint, read_file, set_disk_fault, set_certificate_problem, mail_relay_address,
   set_peer, run_command, start_command, wait, write_file,
 }
-import ./samples { extensions_file, log_file }
+import ./samples { Drawn, extensions_file, log_file }
 
 // Ann's call a and Bo's call c are abandoned. Call b is picked up.
 fn morning() -> Text {
@@ -586,5 +586,51 @@ test "a notice isn't mailed again because the export's order changed" with scena
       write_file("log.csv", log)
       expect send(flags).exit_code == 0 and mail_counts() == (1, 0)
     }
+  })
+}
+
+fn preview_drawn(drawn: [Drawn], flags: Str = "") -> CommandResult {
+  write_file("log.csv", samples.file_of(drawn))
+  run_command("{inputs} --dry-run {flags}")
+}
+
+test "whichever way an export runs and is read, it's reported truly or refused" (drawn: List<Drawn>)
+    with scenarios {
+  with_tool(() => {
+    happened = drawn.sorted_by(row => row.0)
+    truth = preview_drawn(happened)
+    expect truth.exit_code == 0
+    expect preview_drawn(happened.reversed(), "--newest-first").stdout == truth.stdout
+
+    // The order of rows that are all at one time can't be told, and is the administrator's to give.
+    times = Set.of(drawn.map(row => row.0))
+    if times.size == 1 { return }
+    for misread in [preview_drawn(happened.reversed()), preview_drawn(happened, "--newest-first")] {
+      expected = if times.size == drawn.size { (0, truth.stdout[..]) } else { (2, "") }
+      expect (Int(misread.exit_code), misread.stdout[..]) == expected
+    }
+  })
+}
+
+test "any log gives what its opposite gives with --newest-first, and only a backward one is refused" (
+  drawn: List<Drawn>,
+) with scenarios {
+  with_tool(() => {
+    plain = preview_drawn(drawn)
+    opposite = preview_drawn(drawn.reversed(), "--newest-first")
+    expect (opposite.exit_code, opposite.stdout[..]) == (plain.exit_code, plain.stdout[..])
+
+    times = drawn.map(row => row.0)
+    is_refused = times.reversed().is_sorted() and 1 < Set.of(times).size < times.size
+    expect plain.exit_code == if is_refused { 2 } else { 0 }
+    if is_refused { return }
+
+    // The warnings are the same, but for their line numbers, which count from the other end.
+    mirrored = plain.stderr.lines().map(warning => {
+      line = warning.split(' ').get(3)?.trim_suffix(":").to_int() else panic("it has a line")
+      warning.replace("line {line}:", "line {drawn.size + 3 - line}:")
+    })
+
+    expect opposite.stderr.lines().join("\n") == mirrored.join("\n")
   })
 }

@@ -26,3 +26,20 @@ pub fn log_file(rows: [(Int, Str)]) -> Text {
 pub fn log(rows: [(Int, Str)]) -> List<Event> {
   events.parse(log_file(rows), directory()) catch e { panic("the sample is valid: {e.problem}") }
 }
+
+// Few times and calls, so that rows often tie or repeat.
+pub type Second = Int where 0 <= it <= 3
+pub type Call = a | b
+pub type Kind = park | recall | pickup | hangup
+pub type Parker = Int where 201 <= it <= 202
+
+pub type Drawn = (Second, Kind, Call, Parker)
+
+pub fn rows_of(drawn: [Drawn]) -> List<(Int, Text)> {
+  drawn.map(((second, kind, call, parker)) => {
+    extension = if kind is :park | :pickup { "{parker}" } else { "" }
+    (Int(second), "{kind.name},{call.name},{extension},")
+  })
+}
+
+pub fn file_of(drawn: [Drawn]) -> Text { log_file(rows_of(drawn).map(row => (row.0, row.1[..]))) }
