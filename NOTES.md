@@ -10,11 +10,16 @@ None.
 4. A notice goes to the owner of the extension that parked the call, and to nobody else.
 5. Replaying the same log gives the same orbits and the same notices.
 6. A dry run sends nothing and changes nothing.
-7. Nobody is mailed twice about one call unless the administrator asks for it, and a notice that
-   didn't go out is never passed off as sent.
+7. Nobody is mailed twice about one call unless the administrator asks for it, whatever other calls an
+   export holds and whichever way it runs. A notice that didn't go out is never passed off as sent.
+8. A log gives the same report and notices as its rows in the opposite order give with
+   `--newest-first`, or both are refused.
 
 ## Other rules
-- Events are replayed in time order, and those with the same time in the file's order.
+- Events are replayed in time order, and those with the same time in the file's order, or in its
+  opposite with `--newest-first`. The command never guesses the direction.
+- Of several rows that have a mistake, the first is named, or the last with `--newest-first`. Broken
+  quoting is named where it's found from the top, since the rows below it can't be told apart.
 - Among one call's rows at one time, a stretch that comes twice running counts once, so that exports
   which overlap can be joined. So park, pickup, park, pickup is one park, even if the call really did
   that, and park, pickup, park is two.

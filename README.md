@@ -51,7 +51,18 @@ Both are UTF-8 CSV with a header. Columns may come in any order, and others are 
 answering a recall is a `pickup`. `call` is the exchange's id for the call. A park needs the
 `extension` that parked it, and has the `caller`'s number unless that was withheld.
 
-Exports may be joined into one log, even if they overlap. Put the oldest first, and keep one header.
+Rows with the same time are replayed from the top down. If the exchange exports its newest row first,
+add `--newest-first`, and everything is as if the rows under the header were in the opposite order.
+Warnings and errors still give the file's own line numbers.
+
+A log runs backwards if, in the direction that you asked for, its time never rises from one row to the
+next, and falls at least once. If two of its rows also have the same time, the run stops with exit code
+2 before any report or mail, and says to add `--newest-first` or to leave it out. **A wrong order can't
+be noticed in a log that's mixed, or all at one time.** Such a log is replayed as you asked, so a wrong
+order can lose a notice or make a false one. Joining exports that overlap usually makes a mixed log.
+
+Exports may be joined into one log, even if they overlap. Keep one header, and put the oldest on top,
+or the newest with `--newest-first`.
 A call gets its notice only from a log that has its park, its recall and its hangup, so start each
 export a little before the last one ended.
 
@@ -63,6 +74,7 @@ These hold for every log, from the point where its rows have been read as events
 what the claims mean by a call's ring, its end and its being abandoned.
 
 The replay:
+- A log whose rows can be read is refused just if it runs backwards and has two rows at one time.
 - The events are put in time order. None is made up, and a row is dropped only if an equal one, for
   the same call and time, is kept. Which of those are an overlap's repeats is only tested, and the
   rest of this section is about the rows that are kept.
@@ -107,7 +119,8 @@ Sending:
 
 ### Only tested
 
-- Reading the command line and the files, and that events with the same time keep the file's order.
+- Reading the command line and the files, and the order of events with the same time.
+- That a log gives the same report and notices as its opposite gives with `--newest-first`.
 - The wording of the report, the warnings and the notices, why the report says that a call was lost,
   and which notices a dry run prints.
 - Generated exports that overlap, from the file to the mailbox, and that dropping their repeats never

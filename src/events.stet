@@ -22,9 +22,14 @@ pub type Action = park(Park) | recall | pickup(extension: Text) | hangup
 
 pub data Event { line: Int, at: Stamp, call: Text, action: Action }
 
-// Returns the events in time order. Those with the same time keep the file's order, and rows that
-// only repeat what their call has just done are left out, so exports that overlap can be joined.
-pub fn parse(text: Str, directory: Directory) -> List<Event> uses nothing {
+// The log runs against the direction that was asked for, so its ties would be replayed backwards.
+pub data WrongOrder { is_newest_first: Bool }
+
+// Returns the events in time order. Those with the same time keep the file's order, or its opposite
+// if it's `newest_first`. Rows that only repeat what their call has just done are left out, so
+// exports that overlap can be joined.
+pub fn parse(text: Str, directory: Directory, newest_first: Bool = false) -> List<Event>
+    uses nothing {
   claim if succeeds {
     last read_events returned all and has_same_events(result, all)
   }
@@ -33,10 +38,30 @@ pub fn parse(text: Str, directory: Directory) -> List<Event> uses nothing {
     is_in_time_order(result) and has_known_parkers(result, directory)
   }
 
-  var events = read_events(text, directory)
+  // A log whose rows can be read is refused just if it runs backwards and has a tie.
+  claim read_events failed _
+    or (last read_events returned all and fails == is_misordered(as_asked(all, newest_first)))
+
+  var events = read_events(text, directory, newest_first)
+  if newest_first { events.reverse() }
+  if runs_backwards_with_tie(events) { fail WrongOrder { is_newest_first: not newest_first } }
+
   events.sort_by(event => event.at.moment)
   drop_repeats(edit events)
   events
+}
+
+spec fn as_asked(in_file: [Event], newest_first: Bool) -> [Event] {
+  if newest_first { in_file.reversed() } else { in_file }
+}
+
+// Whether the time never rises, falls at least once, and is the same in some two rows.
+spec fn is_misordered(log: [Event]) -> Bool {
+  (every i in 1..log.size { log[i].at.moment <= log[i - 1].at.moment })
+    and (any i in 1..log.size { log[i].at.moment < log[i - 1].at.moment })
+    and any later in 0..log.size {
+      any earlier in 0..later { log[earlier].at.moment == log[later].at.moment }
+    }
 }
 
 spec fn is_repeat(a: Event, b: Event) -> Bool {
@@ -60,6 +85,29 @@ pub spec fn has_known_parkers(log: [Event], directory: Directory) -> Bool {
   every event in log {
     if event.action is :park(park) { directory.has(park.parker) }
   }
+}
+
+fn runs_backwards_with_tie(events: [Event]) -> Bool {
+  claim result == is_misordered(events)
+
+  var has_fall = false, has_tie = false
+  for at in 1..events.size {
+    invariant every i in 1..at { events[i].at.moment <= events[i - 1].at.moment }
+    invariant has_fall == any i in 1..at { events[i].at.moment < events[i - 1].at.moment }
+    invariant if has_tie {
+      any i in 1..at { events[i].at.moment == events[i - 1].at.moment }
+    }
+
+    invariant has_tie or every later in 0..min(at, events.size) {
+      every earlier in 0..later { events[earlier].at.moment > events[later].at.moment }
+    }
+
+    (previous, next) = (events[at - 1].at.moment, events[at].at.moment)
+    if next > previous { return false }
+    if next < previous { has_fall = true } else { has_tie = true }
+  }
+
+  has_fall and has_tie
 }
 
 fn drop_repeats(edit events: List<Event>) {
@@ -118,15 +166,21 @@ fn without_overlaps(events: [Event]) -> List<Action> {
   actions
 }
 
-fn read_events(text: Str, directory: Directory) -> List<Event> {
+// Returns the events in the file's order. `newest_first` only chooses which mistake is named.
+fn read_events(text: Str, directory: Directory, newest_first: Bool = false) -> List<Event> {
   claim if succeeds { has_known_parkers(result, directory) }
 
   var events = List<Event>()
-  rows.each_row(text, ["time", "event", "call", "extension", "caller"], row => {
-    at = read_stamp(row)
-    call = row.filled_cell("call")
-    events.push(Event { line: row.line, at, call, action: read_action(row, directory) })
-  })
+  rows.each_row(
+    text,
+    ["time", "event", "call", "extension", "caller"],
+    names_last_mistake: newest_first,
+    row => {
+      at = read_stamp(row)
+      call = row.filled_cell("call")
+      events.push(Event { line: row.line, at, call, action: read_action(row, directory) })
+    },
+  )
 
   events
 }

@@ -1,9 +1,10 @@
 import ./orbits { Range }
 import ./replay { Stay }
+import ./rows { BadLine }
 import ./samples { Drawn, directory, file_of, log, log_header, rows_of }
 
 fn problem(rows: Str) -> Text {
-  _ = parse("{log_header}{rows}", directory()) catch e { return "{e.line}: {e.problem}" }
+  _ = parse("{log_header}{rows}", directory()) catch BadLine(e) { return "{e.line}: {e.problem}" }
   "none"
 }
 
@@ -17,8 +18,24 @@ test "each kind of event is read" {
 }
 
 test "events are put in time order, and a tie keeps the file's" {
-  events = log([(9, "hangup,d,,"), (5, "hangup,c,,"), (5, "hangup,b,,"), (1, "hangup,a,,")])
-  expect events.map(event => event.call) == ["a", "c", "b", "d"]
+  rows: [(Int, Str)] = [(9, "hangup,d,,"), (5, "hangup,c,,"), (5, "hangup,b,,"), (1, "hangup,a,,")]
+  expect parse(samples.log_file(rows), directory()) fails WrongOrder { is_newest_first: true }
+
+  // One rise makes it a mixed log.
+  events = log(rows + [(7, "hangup,e,,")])
+  expect events.map(event => event.call) == ["a", "c", "b", "e", "d"]
+}
+
+test "a log that's all at one time is read in the direction that's asked for" {
+  text = samples.log_file([(5, "hangup,a,,"), (5, "hangup,b,,")])
+  expect parse(text, directory()).map(event => event.line) == [2, 3]
+  expect parse(text, directory(), newest_first: true).map(event => event.line) == [3, 2]
+}
+
+test "a log's direction goes by the moment, and a repeated row is a tie" {
+  rows = "2027-01-05T09:00:01Z,hangup,a,,\n2027-01-05T10:00:00+01:00,park,a,201,1\n"
+    + "2027-01-05T09:00:00Z,park,a,201,1\n"
+  expect parse("{log_header}{rows}", directory()) fails WrongOrder { is_newest_first: true }
 }
 
 test "times are compared across a clock change, and shown as they were written" {
@@ -62,9 +79,11 @@ fn lasting_stays(events: [Event]) -> List<Stay> {
 test "dropping repeats never changes who was left parked, or what became of them" (
   drawn: List<Drawn>,
 ) {
-  var every_row = read_events(file_of(drawn), directory())
+  // A log that starts at the earliest time can't run backwards, and this row changes no stay.
+  text = file_of([(0, :hangup, :a, 201)] + drawn)
+  var every_row = read_events(text, directory())
   every_row.sort_by(event => event.at.moment)
-  expect lasting_stays(parse(file_of(drawn), directory())) == lasting_stays(every_row)
+  expect lasting_stays(parse(text, directory())) == lasting_stays(every_row)
 }
 
 test "joined exports are read in time order, with ties in the file's order and each event once" (

@@ -5,7 +5,7 @@ import settings
 import smtp
 import server/mail
 import ./delivery { Post }
-import ./events
+import ./events { WrongOrder }
 import ./extensions
 import ./notices { Notice }
 import ./orbits
@@ -18,6 +18,7 @@ import ./sent_file { History, Id, SentFile }
 // whoever parked a call that rang back and was then abandoned.
 data Options {
   log: cli.File,             // the exported events, as CSV
+  newest_first: Bool,        // the log has its newest row on top, so read it from the bottom up
   extensions: cli.File,      // each extension's owner and recall timeout, as CSV
   orbits: orbits.Range,      // the park orbits, such as 701-720
   from: Text,                // the address that the notices come from
@@ -42,11 +43,17 @@ type Failure = bad_input(Text) | write_failed(Text)
 const program = "call-park-recall"
 
 // Runs `read`, and words its failure as one of this file's.
-fn reading<T: Owned>(file: cli.File, read: fn(Path) -> T fails io.Error | BadLine) -> T {
+fn reading<T: Owned>(
+  file: cli.File,
+  read: fn(Path) -> T fails io.Error | BadLine | WrongOrder,
+) -> T {
   read(file.path()) catch e {
     fail Failure.bad_input(match e {
       io.Error(failed) => "{failed.unquoted()}"
       BadLine(bad) => "{file.text()}: line {bad.line}: {bad.problem}"
+      WrongOrder(log) if log.is_newest_first =>
+        "{file.text()}: the rows run newest first, so add --newest-first"
+      WrongOrder(_) => "{file.text()}: the rows run oldest first, so leave out --newest-first"
     })
   }
 }
@@ -165,6 +172,9 @@ fn replay_log(options: Options) -> List<Notice> {
     last events.parse returned parsed and replay.is_replay_of(stays, parsed, options.orbits)
   }
 
+  // The log is read in the direction that was asked for.
+  claim before events.parse(_, _, newest_first) { newest_first == options.newest_first }
+
   // Each call that the log shows to be abandoned has one notice, for its parker's owner.
   claim if succeeds {
     last extensions.parse returned owners
@@ -173,7 +183,10 @@ fn replay_log(options: Options) -> List<Notice> {
   }
 
   directory = reading(options.extensions, path => extensions.parse(io.read_text(path)))
-  log = reading(options.log, path => events.parse(io.read_text(path), directory))
+  log = reading(
+    options.log,
+    path => events.parse(io.read_text(path), directory, options.newest_first),
+  )
   replayed = replay.run(log, options.orbits)
   for stray in replayed.strays { warn("{options.log.text()}: {report.stray_warning(stray)}") }
   print(report.write(replayed.stays, directory))

@@ -7,8 +7,14 @@ pub data BadLine { line: Int, problem: Text }
 pub type Row { pub readonly line: Int, names: [Text], cells: [Text] }
 
 // Passes on each row of a file whose header has each of `columns` once, in any order, and maybe
-// others. Those may share a name, which `csv.named_reader` would refuse.
-pub fn each_row(text: Str, columns: [Str], handle: fn(Row) fails BadLine) {
+// others. Those may share a name, which `csv.named_reader` would refuse. It stops at the first
+// row that has a mistake, unless it `names_last_mistake`.
+pub fn each_row(
+  text: Str,
+  columns: [Str],
+  names_last_mistake: Bool = false,
+  handle: fn(Row) fails BadLine,
+) {
   {
     var reader = csv.reader(text, ',')
     names = if reader.next() { reader.row.map(name => name.trim().lower_ascii()) } else { [] }
@@ -20,14 +26,19 @@ pub fn each_row(text: Str, columns: [Str], handle: fn(Row) fails BadLine) {
       }
     }
 
+    var mistake: BadLine? = none
     while reader.next() {
       row = Row { line: reader.line, names, cells: reader.row }
       if row.cells.size != names.size {
-        fail row.bad("the row doesn't have one cell for each column in the header")
+        mistake = row.bad("the row doesn't have one cell for each column in the header")
+      } else {
+        handle(row) catch bad { mistake = bad }
       }
 
-      handle(row)
+      if mistake is not none and not names_last_mistake { break }
     }
+
+    if mistake is some(bad) { fail bad }
   } catch csv.ParseError(e) {
     fail BadLine { line: e.line, problem: "{e.kind.message()}" }
   }

@@ -24,7 +24,7 @@ pub fn log_file(rows: [(Int, Str)]) -> Text {
 }
 
 pub fn log(rows: [(Int, Str)]) -> List<Event> {
-  events.parse(log_file(rows), directory()) catch e { panic("the sample is valid: {e.problem}") }
+  events.parse(log_file(rows), directory()) catch e { panic("the sample is valid: {e}") }
 }
 
 // Few times and calls, so that rows often tie or repeat.
