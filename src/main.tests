@@ -634,3 +634,19 @@ test "any log gives what its opposite gives with --newest-first, and only a back
     expect opposite.stderr.lines().join("\n") == mirrored.join("\n")
   })
 }
+
+const no_login = "This command doesn't sign in, so the relay has to accept its mail without a login"
+
+test "a relay that wants a login is explained, and the notices stay unsent" with scenarios {
+  with_tool(() => {
+    set_peer("smtp", :status(530))
+    why = "the relay isn't accepting mail right now (530 at recipients). {no_login}"
+    expect send() == CommandResult {
+      exit_code: 1,
+      stdout: "{morning_report}\n0 of 2 notices sent.\n",
+      stderr: "call-park-recall: stopped, because the relay can't be used: {why}\n",
+    }
+
+    expect send("--dry-run").stdout == "{morning_report}{morning_notices}"
+  })
+}
