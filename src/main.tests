@@ -650,3 +650,45 @@ test "a relay that wants a login is explained, and the notices stay unsent" with
     expect send("--dry-run").stdout == "{morning_report}{morning_notices}"
   })
 }
+
+// The steps of a conversation with the relay, and its reply to each when all is well.
+table Step    | reply: Str {
+  greeting    | "220 relay.test"
+  hello       | "250-relay.test\r\n250 STARTTLS"
+  tls         | "220 go on"
+  sender      | "250 sender"
+  recipients  | "250 recipient"
+  data        | "354 go on"
+  end_of_data | "250 queued"
+}
+
+// The message has the relay's code and the step, and no advice but this command's own.
+fn check_refusal(refused: Step, code: Int) {
+  scenarios.listen_at("relay", 2525)
+  flags = if refused is :tls { "" } else { "--no-tls" }
+  process = start_command("{inputs} --relay 127.0.0.1:2525 --sent sent {flags}")
+  for step in Step.all[..Int(refused)] {
+    if step is not :tls { _ = scenarios.write("relay", "{step.reply}\r\n", 2s) }
+  }
+
+  // A refused EHLO may be followed by a HELO.
+  _ = scenarios.write("relay", "{code} no\r\n".repeat(if refused is :hello { 2 } else { 1 }), 2s)
+  scenarios.close("relay")
+
+  expect process.wait_for_exit(1m) == 1
+  advice = if code == 530 { ". {no_login}" } else { "" }
+  expect process.stderr().lines()[0].ends_with(" ({code} at {refused.name}){advice}")
+  expect send("--no-tls").exit_code == 0 and mail_counts() == (1, 1)
+}
+
+type RefusalCode = Int where 400 <= it <= 599
+
+test "a refusal at any step is told in words that fit this command" (step: Step, code: RefusalCode)
+    with scenarios {
+  with_tool(() => check_refusal(step, code))
+}
+
+test "each refusal that has to do with a login is told in words that fit this command"
+    with scenarios {
+  with_tool(() => check_refusal(each(Step.all), each(454, 530, 534, 535, 538)))
+}
