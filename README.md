@@ -19,7 +19,8 @@ To send them, name your relay, and a file in which to record what has been maile
       --orbits 701-720 --from pbx@example.com --relay localhost:25 --no-tls --sent sent.log
 
 Without `--no-tls`, the relay has to offer TLS with a certificate that this machine trusts. The
-command doesn't sign in.
+command doesn't sign in, so the relay has to accept its mail without a login. If the relay answers 530,
+the message says so, and the notices stay unsent.
 
 Use the same `--sent` file every time. A later run, even on an export that overlaps, then mails only
 what hasn't gone out, and a dry run shows only that. If the connection or the machine fails just as

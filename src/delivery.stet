@@ -132,10 +132,19 @@ pub fn deliver(post: Post, notice: Notice, edit file: SentFile) -> Outcome {
 fn outcome_of(verdict: error.Verdict<Text>) -> Outcome {
   match verdict {
     :done(_) => :sent
-    :outcome_unknown(e) => :unconfirmed(e.operator_message())
-    :give_up(e, _) | :retry(e) | :busy(e) if not e.had_no_effect() =>
-      :unconfirmed(e.operator_message())
-    :give_up(e, _) | :retry(e) => :refused(e.operator_message())
-    :busy(e) => :relay_down(e.operator_message())
+    :outcome_unknown(e) => :unconfirmed(explain(e))
+    :give_up(e, _) | :retry(e) | :busy(e) if not e.had_no_effect() => :unconfirmed(explain(e))
+    :give_up(e, _) | :retry(e) => :refused(explain(e))
+    :busy(e) => :relay_down(explain(e))
   }
+}
+
+// The mail library's message, less its advice, which names functions that this command doesn't
+// offer. The relay's code is only in that message, as in "… (530 at sender. The relay may want …)".
+fn explain(e: error.Error) -> Text {
+  message = e.operator_message()
+  (facts, advice) = message.cut_text(". The relay may want ")
+  text = if advice is none { message } else { "{facts})" }
+  if not text.contains("(530 ") { return text }
+  "{text}. This command doesn't sign in, so the relay has to accept its mail without a login"
 }

@@ -671,8 +671,11 @@ fn check_refusal(refused: Step, code: Int) {
     if step is not :tls { _ = scenarios.write("relay", "{step.reply}\r\n", 2s) }
   }
 
-  // A refused EHLO may be followed by a HELO.
-  _ = scenarios.write("relay", "{code} no\r\n".repeat(if refused is :hello { 2 } else { 1 }), 2s)
+  // An EHLO that's refused for good is followed by a HELO.
+  for _ in 0..if refused is :hello and code >= 500 { 2 } else { 1 } {
+    _ = scenarios.write("relay", "{code} no\r\n", 2s)
+  }
+
   scenarios.close("relay")
 
   expect process.wait_for_exit(1m) == 1
