@@ -695,3 +695,28 @@ test "each refusal that has to do with a login is told in words that fit this co
     with scenarios {
   with_tool(() => check_refusal(each(Step.all), each(454, 530, 534, 535, 538)))
 }
+
+test "a notice isn't mailed again when an export has another call parked in that second"
+    with scenarios {
+  with_tool(() => {
+    rows: [(Int, Str)] = [
+      (0, "park,c1,201,555-0101"),
+      (0, "park,c2,202,555-0102"),
+      (45, "recall,c1,201,"),
+      (60, "recall,c2,202,"),
+      (65, "hangup,c2,,"),
+      (90, "hangup,c1,,"),
+    ]
+
+    // The first export ends before c1 hangs up.
+    write_file("log.csv", log_file(rows[..5]))
+    expect send().exit_code == 0 and mail_counts() == (0, 1)
+    id = "a1c29c5d62fcd4afc77f64a22dfb3003"
+    expect read_file("sent") == "sending {id}\nsent {id}\n"
+
+    shown = preview(rows, "--sent sent").stdout
+    expect shown.contains("To: Ann Lee") and not shown.contains("To: Bo Diaz")
+    expect shown.ends_with("Dry run: 1 of 2 notices would be sent.\n")
+    expect send().exit_code == 0 and mail_counts() == (1, 1)
+  })
+}

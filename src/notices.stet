@@ -4,7 +4,7 @@ part proofs/notices
 import codec
 import sha256
 import smtp
-import ./events { Event, Stamp }
+import ./events { Event, Park, Stamp }
 import ./extensions { Directory }
 import ./parks
 import ./replay { Stay }
@@ -40,6 +40,10 @@ spec fn is_abandoned(stay: Stay) -> Bool {
   stay.rang is not none and stay.end is some(end) and end.how is :hung_up
 }
 
+spec fn is_same_park(a: Stay, b: Stay) -> Bool {
+  a.parked.moment == b.parked.moment and a.call == b.call and a.park == b.park
+}
+
 pub fn for_stays(stays: [Stay], directory: Directory) -> List<Notice> uses nothing {
   proved require every stay in stays { directory.has(stay.park.parker) }
 
@@ -53,17 +57,33 @@ pub fn for_stays(stays: [Stay], directory: Directory) -> List<Notice> uses nothi
       and notice.stay.end?.at == notice.hung_up
   }
 
+  // Only the same call's parks count as twins, so no other call can change a notice's id.
+  claim every index, notice in result {
+    notice.twins == result[..index].count(earlier => is_same_park(earlier.stay, notice.stay))
+  }
+
   // So if the stays are a log's, these are the notices that it calls for.
   claim every log: List<Event> {
     if replay.matches_log(stays, log) { match_log(result, log, directory) }
   }
 
-  var notices = List<Notice>(), counts = Map<Text, Int>()
+  var notices = List<Notice>(), counts = Map<(Moment, Text, Park), Int>()
   for stay in stays {
+    invariant every park: (Moment, Text, Park) {
+      (counts.get(park) else 0) == notices.count(
+        notice => (notice.stay.parked.moment, notice.stay.call, notice.stay.park) == park
+      )
+    }
+
+    invariant every index, notice in notices {
+      notice.twins == notices[..index].count(earlier => is_same_park(earlier.stay, notice.stay))
+    }
+
     if stay.rang is some(rang) and stay.end is some(end) and end.how is :hung_up {
       parker = directory.get(stay.park.parker) else panic("events.parse has checked each parker")
-      twins = counts.get(park_text(stay)) else 0
-      counts.increment(park_text(stay))
+      park = (stay.parked.moment, stay.call, stay.park)
+      twins = counts.get(park) else 0
+      counts.increment(park)
       notices.push(Notice { stay, owner: parker.owner, rang, hung_up: end.at, twins })
     }
   }
@@ -86,6 +106,13 @@ fn park_text(stay: Stay) -> Text {
 pub fn Notice.id(self) -> Id {
   event = if @twins == 0 { park_text(@stay) } else { "{park_text(@stay)}\n{@twins}" }
   Id.of(codec.hex(sha256.sha256(event)[..16])) else panic("16 bytes are 32 hex digits")
+}
+
+// Nothing else goes into an id: not the orbit, the owner, the offset, the ring or the hangup.
+pub proof fn id_goes_by_park_and_twins(a: Notice, b: Notice) {
+  require is_same_park(a.stay, b.stay), a.twins == b.twins
+
+  claim a.id() == b.id()
 }
 
 pub fn Notice.label(self) -> Text {

@@ -1,5 +1,5 @@
 import ./orbits { Range }
-import ./samples { directory, log }
+import ./samples { Call, Parker, Second, directory, log }
 
 fn notices_of(rows: [(Int, Str)], first_orbit: u16 = 701) -> List<Notice> {
   for_stays(
@@ -93,4 +93,28 @@ test "an id depends on the park's exact time, and not on its offset or the owner
 
   changed.stay.parked.moment += 1us
   expect changed.id() != notice.id()
+}
+
+// Each is a park that rings back and is abandoned at once.
+type Abandoned = (Second, Call, Parker)
+
+fn ids_of_call_a(abandoned: [Abandoned], newest_first: Bool) -> List<Id> {
+  drawn = abandoned.sorted_by(park => park.0).flat_map(((second, call, parker)) => {
+    [samples.Kind.park, :recall, :hangup].map(kind => (second, kind, call, parker))
+  })
+
+  text = samples.file_of(if newest_first { drawn.reversed() } else { drawn })
+  log = events.parse(text, directory(), newest_first) catch e { panic("the sample is valid: {e}") }
+  for_stays(replay.run(log, Range { first: 1, last: 1 }).stays, directory())
+    .filter(notice => notice.stay.call == "a")
+    .map(notice => notice.id())
+}
+
+test "a call's ids are the same whatever other calls an export holds, and whichever way it runs" (
+  abandoned: List<Abandoned>,
+  newest_first: Bool,
+) {
+  alone = ids_of_call_a(abandoned.filter(park => park.1 is :a), newest_first: false)
+  expect ids_of_call_a(abandoned, newest_first) == alone
+  expect Set.of(alone).size == alone.size
 }
