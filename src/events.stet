@@ -1,4 +1,6 @@
 // The exchange's event log.
+part proofs/events
+
 import time
 import ./extensions { Directory }
 import ./rows { Row }
@@ -38,6 +40,13 @@ pub fn parse(text: Str, directory: Directory, newest_first: Bool = false) -> Lis
     is_in_time_order(result) and has_known_parkers(result, directory)
   }
 
+  // Among one call's rows at one time, no stretch is kept twice running.
+  claim if succeeds {
+    every moment: Moment {
+      every call: Text { has_no_overlap(actions_of(at_time(result, moment), call)) }
+    }
+  }
+
   // A log whose rows can be read is refused just if it runs backwards and has a tie.
   claim read_events failed _
     or (last read_events returned all and fails == is_misordered(as_asked(all, newest_first)))
@@ -62,6 +71,27 @@ spec fn is_misordered(log: [Event]) -> Bool {
     and any later in 0..log.size {
       any earlier in 0..later { log[earlier].at.moment == log[later].at.moment }
     }
+}
+
+spec fn at_time(log: [Event], moment: Moment) -> [Event] {
+  log.filter(event => event.at.moment == moment)
+}
+
+spec fn actions_of(log: [Event], call: Str) -> [Action] {
+  log.filter(event => event.call == call).map(event => event.action)
+}
+
+// Whether the `size` actions before `end` are the same as the `size` before those.
+spec fn comes_twice(actions: [Action], end: Int, size: Int) -> Bool {
+  1 <= size
+    and 2 * size <= end <= actions.size
+    and actions[end - size..end] == actions[end - 2 * size..end - size]
+}
+
+spec fn has_no_overlap(actions: [Action]) -> Bool {
+  every end in 0..=actions.size {
+    every size in 1..=end { not comes_twice(actions, end, size) }
+  }
 }
 
 spec fn is_repeat(a: Event, b: Event) -> Bool {
@@ -111,59 +141,117 @@ fn runs_backwards_with_tie(events: [Event]) -> Bool {
 }
 
 fn drop_repeats(edit events: List<Event>) {
-  claim every event in old events {
-    any kept in events { is_repeat(kept, event) }
+  proved require is_in_time_order(events)
+
+  claim has_same_events(events, old events) and is_in_time_order(events)
+  claim every moment: Moment {
+    every call: Text { has_no_overlap(actions_of(at_time(events, moment), call)) }
   }
 
-  claim every kept in events { (old events).has(kept) }
-  claim if is_in_time_order(old events) { is_in_time_order(events) }
+  var counted = List<Event>(), start = 0
+  while start < events.size {
+    invariant 0 <= start <= events.size
+    invariant has_same_events(counted, events[..start]) and is_in_time_order(counted)
+    invariant every kept in counted {
+      every i in start..events.size { kept.at.moment < events[i].at.moment }
+    }
 
-  // The first of equal rows always counts. A later one does if the call really did that again.
-  real = real_lines(events)
-  var seen = Set<(Moment, Text, Action)>(), counted = List<Event>()
-  for event in events {
-    is_first = seen.add((event.at.moment, event.call, event.action))
-    if is_first or real.has(event.line) { counted.push(event) }
+    invariant every moment: Moment {
+      every call: Text { has_no_overlap(actions_of(at_time(counted, moment), call)) }
+    }
+
+    var end = start + 1
+    while end < events.size and events[end].at.moment == events[start].at.moment { end += 1 }
+    kept = without_repeats(events[start..end])
+    proof next_tick_keeps_rule(counted, kept, events[start].at.moment)
+    counted.append(kept)
+    start = end
   }
 
   events = counted
 }
 
-// The earliest lines that tell what each call did at each time, once overlaps are taken out.
-fn real_lines(events: [Event]) -> Set<Int> {
-  var lines = Set<Int>()
-  for tick in events.chunks_by(event => event.at.moment) {
-    for _, of_call in tick.group_by(event => event.call) {
-      actions = without_overlaps(of_call)
-      var found = 0
-      for event in of_call {
-        if actions.get(found) == event.action {
-          lines.add(event.line)
-          found += 1
-        }
-      }
+// Of events that are all at one time, keeps the earliest that tell what each call really did.
+fn without_repeats(tick: [Event]) -> List<Event> {
+  proved require every event in tick { event.at.moment == tick[0].at.moment }
+
+  claim has_same_events(result, tick)
+  claim every call: Text { has_no_overlap(actions_of(result, call)) }
+
+  var real = Map<Text, List<Action>>()
+  for call, of_call in tick.group_by(event => event.call) {
+    invariant every done, actions in real { stands_for(actions, actions_of(tick, done)) }
+
+    prove of_call == tick.filter(event => event.call == call)
+    prove of_call.map(event => event.action) == actions_of(tick, call)
+    real[call] = without_overlaps(of_call.map(event => event.action))
+  }
+
+  prove every event in tick { real.has(event.call) }
+  prove every call, actions in real { stands_for(actions, actions_of(tick, call)) }
+
+  var kept = List<Event>(), found = Map<Text, Int>()
+  for at, event in tick {
+    invariant every one in kept { tick.has(one) }
+    invariant every call, actions in real {
+      (found.get(call) else 0) == found_in(actions, actions_of(tick[..at], call))
+        and actions_of(kept, call) == actions[..found.get(call) else 0]
+    }
+
+    proof actions_grow(tick[..at], event)
+    proof actions_grow(kept, event)
+    prove tick[..at + 1] == tick[..at] + [event]
+    if real[event.call].get(found.get(event.call) else 0) == event.action {
+      kept.push(event)
+      found.increment(event.call)
     }
   }
 
-  lines
+  prove every call, actions in real { actions_of(kept, call) == actions }
+  prove every call: Text { has_no_overlap(actions_of(kept, call)) } by {
+    prove if not real.has(call) { actions_of(kept, call).size == 0 }
+  }
+
+  prove every event in tick {
+    any one in kept { is_repeat(one, event) }
+  } by {
+    has_action(tick, event.call, event.action)
+    has_action(kept, event.call, event.action)
+  }
+
+  kept
 }
 
 // Where exports overlap, a stretch of a call's rows comes twice running. So park, pickup, park,
 // pickup is one park and its pickup, but park, pickup, park leaves the call parked.
-fn without_overlaps(events: [Event]) -> List<Action> {
+fn without_overlaps(logged: [Action]) -> List<Action> {
+  claim stands_for(result, logged)
+
   var actions = List<Action>()
-  for event in events {
-    actions.push(event.action)
-    for size in 1..=actions.size / 2 {
-      start = actions.size - size
-      if actions[start..] == actions[start - size..start] {
-        actions.truncate(start)
-        break
-      }
-    }
+  for at, action in logged {
+    invariant stands_for(actions, logged[..at])
+
+    spec before = actions
+    actions.push(action)
+    size = repeated_at_end(actions)
+    proof step_stands_for(before, logged[..at], action, size)
+    prove logged[..at + 1] == logged[..at] + [action]
+    actions.truncate(actions.size - size)
   }
 
   actions
+}
+
+// The size of the shortest stretch that comes twice at the end, or 0 if none does.
+fn repeated_at_end(actions: [Action]) -> Int {
+  claim is_repeated_at_end(actions, result)
+
+  for size in 1..=actions.size / 2 {
+    start = actions.size - size
+    if actions[start..] == actions[start - size..start] { return size }
+  }
+
+  0
 }
 
 // Returns the events in the file's order. `newest_first` only chooses which mistake is named.

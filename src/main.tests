@@ -720,3 +720,13 @@ test "a notice isn't mailed again when an export has another call parked in that
     expect send().exit_code == 0 and mail_counts() == (1, 1)
   })
 }
+
+test "a call that two exports both hold in one second has one notice" with scenarios {
+  with_tool(() => {
+    export: [(Int, Str)] = [(0, "park,c1,201,555-0101"), (0, "recall,c1,201,"), (0, "hangup,c1,,")]
+    joined = preview(export + export)
+    expect joined == preview(export)
+    expect joined.stdout.contains("\n1 parked call\n  1 lost: rang back, and nobody answered\n")
+    expect joined.stdout.ends_with("Dry run: 1 of 1 notice would be sent.\n")
+  })
+}

@@ -1,0 +1,90 @@
+// Why dropping repeats leaves no stretch twice running, and loses no action.
+part of events
+
+// How many of `wanted` are found in `logged`, in order, if each is taken as early as it can be.
+spec fn found_in(wanted: [Action], logged: [Action]) -> Int {
+  claim 0 <= result <= wanted.size
+
+  last = logged.last() else return 0
+  found = found_in(wanted, logged[..logged.size - 1])
+  if found < wanted.size and wanted[found] == last { found + 1 } else { found }
+}
+
+// Whether `real` has no overlap, can be picked from `logged` in order, and has each of its actions.
+spec fn stands_for(real: [Action], logged: [Action]) -> Bool {
+  has_no_overlap(real)
+    and found_in(real, logged) == real.size
+    and every action in logged { real.has(action) }
+}
+
+// Whether a stretch of this size comes twice at the end. A size of 0 says that none does.
+spec fn is_repeated_at_end(actions: [Action], size: Int) -> Bool {
+  if size == 0 {
+    every other in 1..=actions.size { not comes_twice(actions, actions.size, other) }
+  } else {
+    comes_twice(actions, actions.size, size)
+  }
+}
+
+proof fn prefix_is_found(wanted: [Action], size: Int, logged: [Action]) {
+  require 0 <= size <= wanted.size
+
+  claim found_in(wanted[..size], logged) == min(found_in(wanted, logged), size)
+
+  if logged.size > 0 { prefix_is_found(wanted, size, logged[..logged.size - 1]) }
+}
+
+proof fn step_has_no_overlap(real: [Action], action: Action, size: Int) {
+  require has_no_overlap(real), is_repeated_at_end(real + [action], size)
+
+  claim has_no_overlap((real + [action])[..real.size + 1 - size])
+
+  next = (real + [action])[..real.size + 1 - size]
+  prove every end in 0..=next.size {
+    every other in 1..=end { not comes_twice(next, end, other) }
+  } by {
+    prove if end <= real.size {
+      comes_twice(next, end, other) == comes_twice(real, end, other)
+    }
+  }
+}
+
+proof fn step_stands_for(real: [Action], logged: [Action], action: Action, size: Int) {
+  require stands_for(real, logged), is_repeated_at_end(real + [action], size)
+
+  claim stands_for((real + [action])[..real.size + 1 - size], logged + [action])
+
+  longer = real + [action]
+  end = longer.size - size
+  step_has_no_overlap(real, action, size)
+  prefix_is_found(longer, real.size, logged)
+  prove longer[..real.size] == real and (logged + [action])[..logged.size] == logged
+  prove found_in(longer, logged + [action]) == longer.size
+  prefix_is_found(longer, end, logged + [action])
+  prove every i in 0..longer.size { longer[..end].has(longer[i]) } by {
+    prove if i >= end {
+      longer[i] == longer[end..longer.size][i - end] and longer[i] == longer[..end][i - size]
+    }
+  }
+}
+
+proof fn actions_grow(log: [Event], event: Event) {
+  claim every call: Text {
+    actions_of(log + [event], call)
+      == actions_of(log, call) + if event.call == call { [event.action] } else { [] }
+  }
+}
+
+proof fn has_action(log: [Event], call: Str, action: Action) {
+  claim actions_of(log, call).has(action)
+    == any event in log { event.call == call and event.action == action }
+}
+
+proof fn next_tick_keeps_rule(earlier: [Event], tick: [Event], now: Moment) {
+  require every event in earlier { event.at.moment < now }
+  require every event in tick { event.at.moment == now }
+
+  claim every moment: Moment {
+    at_time(earlier + tick, moment) == if moment == now { tick } else { at_time(earlier, moment) }
+  }
+}
