@@ -94,6 +94,12 @@ spec fn has_no_overlap(actions: [Action]) -> Bool {
   }
 }
 
+spec fn keeps_real_rows(kept: [Event], all: [Event]) -> Bool {
+  every call: Text {
+    if has_no_overlap(actions_of(all, call)) { actions_of(kept, call) == actions_of(all, call) }
+  }
+}
+
 spec fn is_repeat(a: Event, b: Event) -> Bool {
   a.at.moment == b.at.moment and a.call == b.call and a.action == b.action
 }
@@ -148,6 +154,11 @@ fn drop_repeats(edit events: List<Event>) {
     every call: Text { has_no_overlap(actions_of(at_time(events, moment), call)) }
   }
 
+  // Without such a stretch, a call loses none of its rows, so a real second park counts.
+  claim every moment: Moment {
+    keeps_real_rows(at_time(events, moment), at_time(old events, moment))
+  }
+
   var counted = List<Event>(), start = 0
   while start < events.size {
     invariant 0 <= start <= events.size
@@ -160,10 +171,20 @@ fn drop_repeats(edit events: List<Event>) {
       every call: Text { has_no_overlap(actions_of(at_time(counted, moment), call)) }
     }
 
+    invariant every moment: Moment {
+      keeps_real_rows(at_time(counted, moment), at_time(events[..start], moment))
+    }
+
+    invariant every done in events[..start] {
+      every i in start..events.size { done.at.moment < events[i].at.moment }
+    }
+
     var end = start + 1
     while end < events.size and events[end].at.moment == events[start].at.moment { end += 1 }
     kept = without_repeats(events[start..end])
-    proof next_tick_keeps_rule(counted, kept, events[start].at.moment)
+    proof at_time_grows(counted, kept, events[start].at.moment)
+    proof at_time_grows(events[..start], events[start..end], events[start].at.moment)
+    prove events[..end] == events[..start] + events[start..end]
     counted.append(kept)
     start = end
   }
@@ -175,7 +196,7 @@ fn drop_repeats(edit events: List<Event>) {
 fn without_repeats(tick: [Event]) -> List<Event> {
   proved require every event in tick { event.at.moment == tick[0].at.moment }
 
-  claim has_same_events(result, tick)
+  claim has_same_events(result, tick) and keeps_real_rows(result, tick)
   claim every call: Text { has_no_overlap(actions_of(result, call)) }
 
   var real = Map<Text, List<Action>>()

@@ -11,10 +11,12 @@ spec fn found_in(wanted: [Action], logged: [Action]) -> Int {
 }
 
 // Whether `real` has no overlap, can be picked from `logged` in order, and has each of its actions.
+// If `logged` has no overlap either, they're the same.
 spec fn stands_for(real: [Action], logged: [Action]) -> Bool {
   has_no_overlap(real)
     and found_in(real, logged) == real.size
-    and every action in logged { real.has(action) }
+    and (every action in logged { real.has(action) })
+    and if has_no_overlap(logged) { real == logged }
 }
 
 // Whether a stretch of this size comes twice at the end. A size of 0 says that none does.
@@ -57,6 +59,14 @@ proof fn step_stands_for(real: [Action], logged: [Action], action: Action, size:
   longer = real + [action]
   end = longer.size - size
   step_has_no_overlap(real, action, size)
+  prove if has_no_overlap(logged + [action]) { has_no_overlap(logged) } by {
+    prove every at in 0..=logged.size {
+      every other in 1..=at {
+        comes_twice(logged, at, other) == comes_twice(logged + [action], at, other)
+      }
+    }
+  }
+
   prefix_is_found(longer, real.size, logged)
   prove longer[..real.size] == real and (logged + [action])[..logged.size] == logged
   prove found_in(longer, logged + [action]) == longer.size
@@ -80,7 +90,7 @@ proof fn has_action(log: [Event], call: Str, action: Action) {
     == any event in log { event.call == call and event.action == action }
 }
 
-proof fn next_tick_keeps_rule(earlier: [Event], tick: [Event], now: Moment) {
+proof fn at_time_grows(earlier: [Event], tick: [Event], now: Moment) {
   require every event in earlier { event.at.moment < now }
   require every event in tick { event.at.moment == now }
 
