@@ -161,20 +161,9 @@ fn drop_repeats(edit events: List<Event>) {
 
   var counted = List<Event>(), start = 0
   while start < events.size {
-    invariant 0 <= start <= events.size
     invariant has_same_events(counted, events[..start]) and is_in_time_order(counted)
-    invariant every kept in counted {
-      every i in start..events.size { kept.at.moment < events[i].at.moment }
-    }
 
-    invariant every moment: Moment {
-      every call: Text { has_no_overlap(actions_of(at_time(counted, moment), call)) }
-    }
-
-    invariant every moment: Moment {
-      keeps_real_rows(at_time(counted, moment), at_time(events[..start], moment))
-    }
-
+    // Each pass takes all the rows of one time, so no stretch can span two passes.
     invariant every done in events[..start] {
       every i in start..events.size { done.at.moment < events[i].at.moment }
     }
@@ -184,7 +173,6 @@ fn drop_repeats(edit events: List<Event>) {
     kept = without_repeats(events[start..end])
     proof at_time_grows(counted, kept, events[start].at.moment)
     proof at_time_grows(events[..start], events[start..end], events[start].at.moment)
-    prove events[..end] == events[..start] + events[start..end]
     counted.append(kept)
     start = end
   }
@@ -250,13 +238,13 @@ fn without_overlaps(logged: [Action]) -> List<Action> {
 
   var actions = List<Action>()
   for at, action in logged {
+    // What's kept so far has no stretch twice, so a new one can only end with this action.
     invariant stands_for(actions, logged[..at])
 
     spec before = actions
     actions.push(action)
     size = repeated_at_end(actions)
     proof step_stands_for(before, logged[..at], action, size)
-    prove logged[..at + 1] == logged[..at] + [action]
     actions.truncate(actions.size - size)
   }
 

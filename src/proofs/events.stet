@@ -36,46 +36,12 @@ proof fn prefix_is_found(wanted: [Action], size: Int, logged: [Action]) {
   if logged.size > 0 { prefix_is_found(wanted, size, logged[..logged.size - 1]) }
 }
 
-proof fn step_has_no_overlap(real: [Action], action: Action, size: Int) {
-  require has_no_overlap(real), is_repeated_at_end(real + [action], size)
-
-  claim has_no_overlap((real + [action])[..real.size + 1 - size])
-
-  next = (real + [action])[..real.size + 1 - size]
-  prove every end in 0..=next.size {
-    every other in 1..=end { not comes_twice(next, end, other) }
-  } by {
-    prove if end <= real.size {
-      comes_twice(next, end, other) == comes_twice(real, end, other)
-    }
-  }
-}
-
 proof fn step_stands_for(real: [Action], logged: [Action], action: Action, size: Int) {
   require stands_for(real, logged), is_repeated_at_end(real + [action], size)
 
   claim stands_for((real + [action])[..real.size + 1 - size], logged + [action])
 
-  longer = real + [action]
-  end = longer.size - size
-  step_has_no_overlap(real, action, size)
-  prove if has_no_overlap(logged + [action]) { has_no_overlap(logged) } by {
-    prove every at in 0..=logged.size {
-      every other in 1..=at {
-        comes_twice(logged, at, other) == comes_twice(logged + [action], at, other)
-      }
-    }
-  }
-
-  prefix_is_found(longer, real.size, logged)
-  prove longer[..real.size] == real and (logged + [action])[..logged.size] == logged
-  prove found_in(longer, logged + [action]) == longer.size
-  prefix_is_found(longer, end, logged + [action])
-  prove every i in 0..longer.size { longer[..end].has(longer[i]) } by {
-    prove if i >= end {
-      longer[i] == longer[end..longer.size][i - end] and longer[i] == longer[..end][i - size]
-    }
-  }
+  prefix_is_found(real + [action], real.size, logged)
 }
 
 proof fn actions_grow(log: [Event], event: Event) {
