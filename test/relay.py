@@ -96,4 +96,13 @@ with socketserver.ThreadingTCPServer(("127.0.0.1", 0), Relay) as server:
     refuses.clear()
     run(port, 0, "--no-tls")
     assert sorted(mails) == sorted(expected)
+
+    # The same rows in the opposite order give the same report, and nobody is mailed again.
+    report = run(port, 0, "--no-tls").stdout
+    with open("events.csv") as file:
+        header, *rows = file
+    with open("events.csv", "w") as file:
+        file.writelines([header, *reversed(rows)])
+    assert run(port, 0, "--no-tls", "--newest-first").stdout == report
+    assert sorted(mails) == sorted(expected)
     server.shutdown()
