@@ -47,6 +47,8 @@ None.
   owner's address doesn't mail it again. Abandoned parks that are alike in all four go by their order.
 - A notice that the relay refuses doesn't hold up the others, and the next run tries it again. A relay
   that can't be used stops the run.
+- A refusal's message has the relay's code and the step that it refused, and no advice about settings
+  that this command doesn't have.
 - An unconfirmed notice stays unconfirmed if the relay refuses its resend, so mailing it still takes
   `--resend-unconfirmed`.
 - A last line of the `--sent` file that a crash tore is dropped. Any other damage, or a file that

@@ -63,9 +63,8 @@ be noticed in a log that's mixed, or all at one time.** Such a log is replayed a
 order can lose a notice or make a false one. Joining exports that overlap usually makes a mixed log.
 
 Exports may be joined into one log, even if they overlap. Keep one header, and put the oldest on top,
-or the newest with `--newest-first`.
-A call gets its notice only from a log that has its park, its recall and its hangup, so start each
-export a little before the last one ended.
+or the newest with `--newest-first`. A call gets its notice only from a log that has its park, its
+recall and its hangup, so start each export a little before the last one ended.
 
 ## How sure it is
 
@@ -77,8 +76,10 @@ what the claims mean by a call's ring, its end and its being abandoned.
 The replay:
 - A log whose rows can be read is refused just if it runs backwards and has two rows at one time.
 - The events are put in time order. None is made up, and a row is dropped only if an equal one, for
-  the same call and time, is kept. Which of those are an overlap's repeats is only tested, and the
-  rest of this section is about the rows that are kept.
+  the same call and time, is kept.
+- Among one call's rows at one time, no stretch is kept twice running. If they have no such stretch once
+  they're in order, they're all kept. Which copy of a repeated row stays is only tested, and the rest of
+  this section is about the rows that are kept.
 - Each park is replayed once, with the first ring and the pickup, hangup or new park that the log has
   for it.
 - Each park gets the lowest free orbit in `--orbits`, and gets none only when all are busy. An orbit
@@ -90,6 +91,8 @@ The replay:
 The notices:
 - Each park that the log shows to have rung back and then hung up has exactly one notice, and no other
   has one. It holds that park's caller and times, and the owner of the extension that parked it.
+- A notice's id goes only by its park's time, call, extension and caller, and by how many earlier
+  notices are about a park that's alike in all four. So another call's notices can't change it.
 - Nothing else is mailed, and each mail is addressed to that owner alone.
 
 Sending:
@@ -109,7 +112,9 @@ Sending:
 - They take the events, the owners and the `--sent` file's statuses as they were read. Reading is only
   tested.
 - Sending knows a notice by its id, which is a hash of its park. That different parks get different
-  ids, and that a park keeps its id in another export, is only tested.
+  ids is only tested, and so is that a park keeps its id all the way from another export's file, in
+  either order. An export that's read in the wrong order unnoticed may blame another park of that call,
+  which has another id.
 - They're about one run. That the next run sees what this one recorded, even after a power cut, is
   only tested.
 - They trust the libraries: that the mail library sends what it's given, asks before it completes a
@@ -122,8 +127,8 @@ Sending:
 
 - Reading the command line and the files, and the order of events with the same time.
 - That a log gives the same report and notices as its opposite gives with `--newest-first`.
-- The wording of the report, the warnings and the notices, why the report says that a call was lost,
-  and which notices a dry run prints.
+- The wording of the report, the warnings, the relay's refusals and the notices, why the report says
+  that a call was lost, and which notices a dry run prints.
 - Generated exports that overlap, from the file to the mailbox, and that dropping their repeats never
   changes who was left parked or what became of them.
 - That a notice goes out only after its recall is in the printed report.
@@ -132,4 +137,4 @@ Sending:
 
 ### Checked at run time
 
-That a notice's id is 32 hex digits, and that each cell that's read is in its file's header and its row.
+That a notice's id is 32 hex digits, that each cell that's read is in its file's header and its row.
