@@ -11,9 +11,16 @@ None.
 5. Replaying the same log gives the same orbits and the same notices.
 6. A dry run sends nothing and changes nothing.
 7. Nobody is mailed twice about one call unless the administrator asks for it, whatever other calls an
-   export holds and whichever way it runs. A notice that didn't go out is never passed off as sent.
+   export holds, whichever way it runs, and even if some runs use `--carry` and some don't. A notice
+   that didn't go out is never passed off as sent.
 8. A log gives the same report and notices as its rows in the opposite order give with
    `--newest-first`, or both are refused.
+9. Within the limits that README.md gives, exports that are given in order with `--carry` give the
+   same orbits and notices as one joined log, wherever they're cut.
+10. If a run with `--carry` is killed or a write fails, giving the same export again loses no call and
+    no notice.
+11. A dry run or a refusal leaves the `--carry` file untouched, and the file doesn't grow with the
+    number of exports.
 
 ## Other rules
 - Events are replayed in time order, and those with the same time in the file's order, or in its
@@ -26,15 +33,15 @@ None.
 - A call is recalled only if the log has a ring for it. One whose timeout ran out with no ring is
   reported as lost with no recall, and gets no notice.
 - A call that hangs up before its recall isn't abandoned. It's reported as lost, and gets no notice.
-- A recall finishes only with a pickup, a hangup or a new park of that call. It's dated by its first
-  ring, and counts even if it rang before the timeout or at another extension.
+- A recall finishes only with a pickup, a hangup or a new park of that call, or when a carried call is
+  given up. It's dated by its first ring, and counts even if it rang before the timeout or at another
+  extension.
 - A call that's parked while it's already parked starts afresh, under its new parker.
 - A call that finds every orbit busy gets none, but is still followed, and gets a notice if it rings
   back and is abandoned.
-- A run replays one log, and saves no open calls. A call that's still parked or ringing when the log
-  ends has no notice until a later log has its park, its recall and its hangup, so exports have to
-  overlap.
-- The orbits are all free when the log begins.
+- Without `--carry`, a run saves no open calls. A call that's still parked or ringing when the log ends
+  has no notice until a later log has its park, its recall and its hangup, so exports have to overlap.
+- The orbits are all free when the log begins, but for those of carried calls.
 - A pickup or a recall of a call that isn't parked is ignored with a warning, and a hangup of one
   silently.
 - With no ring logged, a hangup exactly at the timeout counts as before the recall was due.
@@ -54,3 +61,22 @@ None.
 - A last line of the `--sent` file that a crash tore is dropped. Any other damage, or a file that
   can't be opened, stops the run with exit code 2.
 - A run waits for any other that's sending with the same `--sent` file.
+
+With `--carry`:
+- If an earlier run replayed any row, the report begins `Continuing from TIME, with N earlier rows left
+  out.` TIME is the latest time replayed, with its last new row's offset. N counts the export's rows
+  before that time, repeats included.
+- Rows at that very time count as in the joined log, but nothing that was replayed is undone. So after
+  park, pickup, park, one more pickup ends the second park, which the joined log would have dropped
+  along with it. Either way the call has left, and it gets no notice that the joined log doesn't have.
+- Carried calls come first in the report, in the order that they were parked, with all their lines and
+  ` (carried over)` after the heading. They count in the totals.
+- A given-up call's last line is `=> given up, with no end in the log`, which comes last in the totals.
+  A later pickup or recall of it is that of a call that isn't parked.
+- An unlisted parker or an orbit outside `--orbits` is refused even for a call that this run would give
+  up. A carried call that has no orbit doesn't get one later.
+- Carried notices come first, in their old order, and count in the last line and the exit code. Once
+  the `--sent` file shows one as sent, it's no longer counted or checked.
+- An empty file is damaged, and so is refused.
+- The file moves on last, after the report and the mail. A first run that's killed may leave a file that
+  says that nothing has been replayed.
