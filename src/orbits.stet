@@ -20,9 +20,16 @@ fn Range.parse(text: Str) -> Range? {
   if first <= last { Range { first, last } } else { none }
 }
 
-// `holders` has a place for each orbit up to the highest that was ever used, so a wide range costs
-// nothing. A holder is whatever number the caller knows its call by.
-pub type Lot { pub readonly range: Range, holders: List<Size?> = [] }
+pub fn Range.has(self, orbit: Int) -> Bool { @first <= orbit <= @last }
+
+// `holders` has a place for each orbit up to the highest that was ever assigned, and `beyond` has
+// the restored calls above that, so a wide range costs nothing. A holder is whatever number the
+// caller knows its call by.
+pub type Lot {
+  pub readonly range: Range,
+  holders: List<Size?> = [],
+  beyond: Map<Int, Size> = Map(),
+}
   claim @holders.size - 1 <= @range.last - @range.first
 
 pub fn Lot.new(range: Range) -> Lot {
@@ -34,7 +41,22 @@ pub fn Lot.new(range: Range) -> Lot {
 
 pub spec fn Lot.holder(self, orbit: Int) -> Size? {
   index = orbit - @range.first
-  if 0 <= index < @holders.size { @holders[index] } else { none }
+  if 0 <= index < @holders.size { @holders[index] } else { @beyond.get(orbit) }
+}
+
+// Puts `holder` back in the orbit that an earlier run gave it.
+pub fn Lot.restore(edit self, orbit: Orbit, holder: Size) {
+  require @range.has(orbit)
+
+  claim @range == old @range
+  claim (old self).holder(orbit) is none and @holder(orbit) == holder
+  claim every other: Int { other == orbit or @holder(other) == (old self).holder(other) }
+
+  if orbit - @range.first < @holders.size or @beyond.has(orbit) {
+    panic("each orbit is restored once, before it can be assigned")
+  }
+
+  @beyond[orbit] = holder
 }
 
 // Gives `holder` the lowest free orbit, or returns none if every orbit is busy.
@@ -56,10 +78,19 @@ pub fn Lot.assign(edit self, holder: Size) -> Orbit? {
     result == other or @holder(other) == (old self).holder(other)
   }
 
-  index = @holders.find_where(held => held is none) else @holders.size
-  if index > @range.last - @range.first { return none }
-  if index == @holders.size { @holders.push(holder) } else { @holders[index] = holder }
-  @range.first + index
+  if @holders.find_where(held => held is none) is some(index) {
+    @holders[index] = holder
+    return @range.first + index
+  }
+
+  while @holders.size <= @range.last - @range.first {
+    orbit = @range.first + @holders.size
+    restored = @beyond.swap_remove(orbit)
+    @holders.push(restored else holder)
+    if restored is none { return orbit }
+  }
+
+  none
 }
 
 pub fn Lot.release(edit self, orbit: Orbit) {
@@ -69,5 +100,6 @@ pub fn Lot.release(edit self, orbit: Orbit) {
   claim @holder(orbit) is none
   claim every other: Int { other == orbit or @holder(other) == (old self).holder(other) }
 
-  @holders[orbit - @range.first] = none
+  index = orbit - @range.first
+  if 0 <= index < @holders.size { @holders[index] = none } else { _ = @beyond.swap_remove(orbit) }
 }

@@ -26,3 +26,18 @@ test "a range may be as wide or as high as numbers go" {
   expect high.assign(0) == top
   expect high.assign(1) is none
 }
+
+test "a restored call keeps its orbit until it's released, however high that is" {
+  top = Int.max_value()
+  var lot = Lot(Range { first: 0, last: top })
+  for holder, orbit in [1, 2, 4, top] { lot.restore(Orbit(orbit), Size(holder)) }
+  lot.release(4)
+  expect lot.assign(4) == 0
+  expect lot.assign(5) == 3
+  expect lot.assign(6) == 4
+
+  lot.release(top)
+  lot.release(2)
+  expect lot.assign(7) == 2
+  expect lot.assign(8) == 5
+}

@@ -141,6 +141,19 @@ fn Exchange.park(edit self, call: Str, park: Park, at: Stamp) {
   @waiting[call] = index
 }
 
+// Takes up a call that an earlier run left parked or ringing.
+fn Exchange.restore(edit self, stay: Stay) {
+  require stay.end is none and not @waiting.has(stay.call)
+
+  claim @now == old @now and @lot.range == old @lot.range
+  claim @stays == old @stays + [stay]
+
+  index = @stays.size
+  if stay.orbit is some(orbit) { @lot.restore(orbit, index) }
+  @stays.push(stay)
+  @waiting[stay.call] = index
+}
+
 // Returns false if the call isn't parked. A call that's ringing back keeps its orbit.
 fn Exchange.ring(edit self, call: Str, at: Stamp) -> Bool {
   index = @waiting.get(call) else return false
@@ -187,7 +200,8 @@ fn Exchange.apply(edit self, event: Event) -> Bool {
 }
 
 // This uses no clock, file or random number, so the same log always gives the same replay.
-pub fn run(log: [Event], range: Range) -> Replay uses nothing {
+// `carried` are the calls that were already waiting when the log began. Their stays come first.
+pub fn run(log: [Event], range: Range, carried: [Stay] = []) -> Replay uses nothing {
   require every i in 1..log.size { log[i - 1].at.moment <= log[i].at.moment }
   proved require events.is_in_time_order(log)
 
@@ -197,8 +211,9 @@ pub fn run(log: [Event], range: Range) -> Replay uses nothing {
   // Two callers are never in one orbit. This goes by the clock, and not by the order of the rows.
   claim orbits_are_never_shared(result.stays)
 
-  first = log.first() else return Replay {}
-  var exchange = Exchange { lot: Lot(range), now: first.at.moment }, strays = List<Event>()
+  now = log.first()?.at.moment else Moment.epoch()
+  var exchange = Exchange { lot: Lot(range), now }, strays = List<Event>()
+  for stay in carried { exchange.restore(stay) }
   for at, event in log {
     invariant exchange.lot.range == range and is_replay_of(exchange.stays, log[..at], range)
 

@@ -99,3 +99,20 @@ test "a replay matches a plain model" (steps: List<Step>) {
   range = Range { first: 5, last: each(5, 6, 7) }
   expect run(events_of(steps), range).stays == model(events_of(steps), range)
 }
+
+test "a replay that takes up the waiting calls goes on as the whole log does" (
+  steps: List<Step>,
+  cut: u8,
+) {
+  range = Range { first: 5, last: each(5, 6, 7) }
+  whole = events_of(steps)
+  at = cut % (whole.size + 1)
+  before = model(whole[..at], range)
+
+  var expected = List<Stay>()
+  for index, stay in model(whole, range) {
+    if index >= before.size or before[index].end is none { expected.push(stay) }
+  }
+
+  expect run(whole[at..], range, before.filter(stay => stay.end is none)).stays == expected
+}
