@@ -27,9 +27,8 @@ pub data Event { line: Int, at: Stamp, call: Text, action: Action }
 // The log runs against the direction that was asked for, so its ties would be replayed backwards.
 pub data WrongOrder { is_newest_first: Bool }
 
-// Returns the events in time order. Those with the same time keep the file's order, or its opposite
-// if it's `newest_first`. Rows that only repeat what their call has just done are left out, so
-// exports that overlap can be joined.
+// Returns every row's event, in time order. Those with the same time keep the file's order, or its
+// opposite if it's `newest_first`.
 pub fn parse(text: Str, directory: Directory, newest_first: Bool = false) -> List<Event>
     uses nothing {
   claim if succeeds {
@@ -38,13 +37,6 @@ pub fn parse(text: Str, directory: Directory, newest_first: Bool = false) -> Lis
 
   claim if succeeds {
     is_in_time_order(result) and has_known_parkers(result, directory)
-  }
-
-  // Among one call's rows at one time, no stretch is kept twice running.
-  claim if succeeds {
-    every moment: Moment {
-      every call: Text { has_no_overlap(actions_of(at_time(result, moment), call)) }
-    }
   }
 
   // A log whose rows can be read is refused just if it runs backwards and has a tie.
@@ -56,7 +48,6 @@ pub fn parse(text: Str, directory: Directory, newest_first: Bool = false) -> Lis
   if runs_backwards_with_tie(events) { fail WrongOrder { is_newest_first: not newest_first } }
 
   events.sort_by(event => event.at.moment)
-  drop_repeats(edit events)
   events
 }
 
@@ -146,7 +137,9 @@ fn runs_backwards_with_tie(events: [Event]) -> Bool {
   has_fall and has_tie
 }
 
-fn drop_repeats(edit events: List<Event>) {
+// Leaves out the rows that only repeat what their call has just done, so that exports which overlap
+// can be joined.
+pub fn drop_repeats(edit events: List<Event>) {
   proved require is_in_time_order(events)
 
   claim has_same_events(events, old events) and is_in_time_order(events)
@@ -249,6 +242,48 @@ fn without_overlaps(logged: [Action]) -> List<Action> {
   }
 
   actions
+}
+
+// Of an export's rows at one time, returns those that are still to be replayed. `replayed` is what
+// `drop_repeats` kept of the earlier exports' rows at that time.
+pub fn not_yet_replayed(tick: [Event], replayed: [Event]) -> List<Event> {
+  claim every event in result { tick.has(event) }
+
+  earlier = replayed.group_by(event => event.call)
+  var wanted = Map<Text, List<Action>>()
+  for call, of_call in tick.group_by(event => event.call) {
+    done = earlier.get(call)?.map(event => event.action) else []
+    wanted[call] = added_to(done, of_call.map(event => event.action)).reversed()
+  }
+
+  var added = List<Event>()
+  for event in tick {
+    if wanted[event.call].last() == event.action {
+      _ = wanted[event.call].pop()
+      added.push(event)
+    }
+  }
+
+  added
+}
+
+// What a call has to do after `done`, to end up as `done` and `logged` would leave it in one log.
+// That log may drop a stretch that began in `done`, as when a pickup follows park, pickup, park.
+// The second park can't be undone, so the rest of such a stretch is replayed to finish it.
+fn added_to(done: [Action], logged: [Action]) -> List<Action> {
+  var joined = copy done, standing = done.size, finishing = List<Action>()
+  for action in logged {
+    joined.push(action)
+    left = joined.size - repeated_at_end(joined)
+    if left < standing {
+      finishing.extend(joined[standing..])
+      standing = left
+    }
+
+    joined.truncate(left)
+  }
+
+  if joined.starts_with(done) { joined[done.size..] } else { finishing + joined[standing..] }
 }
 
 // The size of the shortest stretch that comes twice at the end, or 0 if none does.

@@ -1,7 +1,7 @@
 import ./orbits { Range }
 import ./replay { Stay }
 import ./rows { BadLine }
-import ./samples { Drawn, directory, file_of, log, log_header, rows_of }
+import ./samples { Drawn, counted, directory, file_of, log, log_header, rows_of }
 
 fn problem(rows: Str) -> Text {
   _ = parse("{log_header}{rows}", directory()) catch BadLine(e) { return "{e.line}: {e.problem}" }
@@ -83,7 +83,7 @@ test "dropping repeats never changes who was left parked, or what became of them
   text = file_of([(0, :hangup, :a, 201)] + drawn)
   var every_row = read_events(text, directory())
   every_row.sort_by(event => event.at.moment)
-  expect lasting_stays(parse(text, directory())) == lasting_stays(every_row)
+  expect lasting_stays(counted(text)) == lasting_stays(every_row)
 }
 
 test "joined exports are read in time order, with ties in the file's order and each event once" (
@@ -109,13 +109,13 @@ test "joined exports are read in time order, with ties in the file's order and e
 
 test "a row is a repeat even if it gives its time with another offset" {
   rows = "2027-01-05T10:00:00+01:00,park,a,201,1\n2027-01-05T09:00:00Z,park,a,201,1\n"
-  expect parse("{log_header}{rows}", directory()).map(event => event.line) == [2]
+  expect counted("{log_header}{rows}").map(event => event.line) == [2]
 }
 
 test "a second park at the very same time counts after a pickup, in however many exports" {
   export = "{samples.row(0, "park,a,201,1")}{samples.row(0, "pickup,a,201,")}"
     + samples.row(0, "park,a,201,1")
-  events = parse("{log_header}{export.repeat(each(1, 2, 3))}", directory())
+  events = counted("{log_header}{export.repeat(each(1, 2, 3))}")
   expect events.map(event => event.line) == [2, 3, 4]
 }
 
@@ -124,4 +124,55 @@ test "a park and its pickup that come twice at the very same time count once" {
   events =
     log([(0, "park,a,201,1"), (0, "pickup,a,201,"), (0, "park,a,201,1"), (0, "pickup,a,201,")])
   expect events.map(event => event.line) == [2, 3]
+}
+
+// Rows of call a, all at one time. Each letter is a park, a recall, an "up" or a hangup.
+fn tick_of(letters: Str) -> List<Event> {
+  drawn = letters.bytes.map(letter => {
+    kind: samples.Kind = match letter {
+      'p' => :park
+      'r' => :recall
+      'u' => :pickup
+      else => :hangup
+    }
+
+    (samples.Second(0), kind, samples.Call.a, samples.Parker(201))
+  })
+
+  parse(file_of(drawn), directory()) catch e { panic("the sample is valid: {e}") }
+}
+
+test "rows at the time of a cut count once, and finish a stretch that can't be undone" {
+  (earlier, export, new) = each(
+    ("", "pp", "p"),
+    ("pr", "pr", ""),
+    ("pr", "prh", "h"),
+    ("pr", "rh", "h"),
+    ("pu", "pup", "p"),
+    ("pup", "pup", ""),
+    ("pup", "u", "u"),
+    ("pup", "pupu", "u"),
+    ("upu", "p", "p"),
+    ("prhp", "rhu", "rhu"),
+  )
+  expect not_yet_replayed(tick_of(export), tick_of(earlier)).map(event => event.action)
+    == tick_of(new).map(event => event.action)
+}
+
+test "the rows that a cut leaves to replay are those of the joined log, unless it undoes one" (
+  first: List<Drawn>,
+  second: List<Drawn>,
+) {
+  earlier = first.map(row => (samples.Second(0), row.1, row.2, row.3))
+  export = second.map(row => (samples.Second(0), row.1, row.2, row.3))
+  (replayed, joined) = (counted(file_of(earlier)), counted(file_of(earlier + export)))
+  both = replayed + not_yet_replayed(parse(file_of(export), directory()), replayed)
+  expect lasting_stays(both) == lasting_stays(joined)
+
+  for call in ["a", "b"] {
+    [done, all, wanted] = [replayed, both, joined].map(
+      rows => rows.filter(event => event.call == call).map(event => event.action)
+    ) else panic("there are three")
+    if wanted.starts_with(done) { expect all == wanted }
+  }
 }

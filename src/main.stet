@@ -183,10 +183,9 @@ fn replay_log(options: Options) -> List<Notice> {
   }
 
   directory = reading(options.extensions, path => extensions.parse(io.read_text(path)))
-  log = reading(
-    options.log,
-    path => events.parse(io.read_text(path), directory, options.newest_first),
-  )
+  var log =
+    reading(options.log, path => events.parse(io.read_text(path), directory, options.newest_first))
+  events.drop_repeats(edit log)
   replayed = replay.run(log, options.orbits)
   for stray in replayed.strays { warn("{options.log.text()}: {report.stray_warning(stray)}") }
   print(report.write(replayed.stays, directory))

@@ -104,7 +104,7 @@ fn ids_of_call_a(abandoned: [Abandoned], newest_first: Bool) -> List<Id> {
   })
 
   text = samples.file_of(if newest_first { drawn.reversed() } else { drawn })
-  log = events.parse(text, directory(), newest_first) catch e { panic("the sample is valid: {e}") }
+  log = samples.counted(text, newest_first)
   for_stays(replay.run(log, Range { first: 1, last: 1 }).stays, directory())
     .filter(notice => notice.stay.call == "a")
     .map(notice => notice.id())

@@ -23,9 +23,17 @@ pub fn log_file(rows: [(Int, Str)]) -> Text {
   "{log_header}{rows.map(((second, rest)) => row(second, rest)).join("")}"
 }
 
-pub fn log(rows: [(Int, Str)]) -> List<Event> {
-  events.parse(log_file(rows), directory()) catch e { panic("the sample is valid: {e}") }
+// The events of a file that count, once its repeats are dropped.
+pub fn counted(text: Str, newest_first: Bool = false) -> List<Event> {
+  var all = events.parse(text, directory(), newest_first) catch e {
+    panic("the sample is valid: {e}")
+  }
+
+  events.drop_repeats(edit all)
+  all
 }
+
+pub fn log(rows: [(Int, Str)]) -> List<Event> { counted(log_file(rows)) }
 
 // Few times and calls, so that rows often tie or repeat.
 pub type Second = Int where 0 <= it <= 3
