@@ -6,8 +6,9 @@ import ./events { Event, Park, Stamp }
 import ./orbits { Lot, Orbit, Range }
 import ./parks
 
-// `parked_again` means that the call was parked anew, with no pickup logged in between.
-pub type Ending = picked_up(extension: Text) | hung_up | parked_again
+// `parked_again` means that the call was parked anew, with no pickup logged in between. Only a
+// carried call can be `given_up`.
+pub type Ending = picked_up(extension: Text) | hung_up | parked_again | given_up
 
 pub data End { at: Stamp, how: Ending }
 

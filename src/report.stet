@@ -1,6 +1,6 @@
 // Tells the administrator what became of each parked call, and why the lost ones were lost.
 import time
-import ./events { Event }
+import ./events { Event, Stamp }
 import ./extensions { Directory }
 import ./replay { Stay }
 
@@ -13,6 +13,7 @@ table Outcome    | summary: Str {
   parked_again   | "parked again, with no pickup in the log"
   still_ringing  | "still ringing back when the log ends"
   still_parked   | "still parked when the log ends"
+  given_up       | "given up, with no end in the log"
 }
 
 fn outcome(stay: Stay, timeout: Duration) -> Outcome {
@@ -20,6 +21,7 @@ fn outcome(stay: Stay, timeout: Duration) -> Outcome {
   match end.how {
     :picked_up(_) => :picked_up
     :parked_again => :parked_again
+    :given_up => :given_up
     :hung_up if stay.rang is not none => :abandoned
     :hung_up if stay.orbit is none => :no_orbit
     // A log in whole seconds can't show which came first in a tie, so it doesn't blame the
@@ -29,19 +31,26 @@ fn outcome(stay: Stay, timeout: Duration) -> Outcome {
   }
 }
 
-// Returns a paragraph for each stay, and then the totals.
-pub fn write(stays: [Stay], directory: Directory) -> Text uses nothing {
+// What comes before the report of a run that goes on from an earlier one.
+pub fn continuation(latest: Stamp, left_out: Int) -> Text {
+  "Continuing from {latest}, with {left_out.with_noun("earlier row", "earlier rows")} left out.\n\n"
+}
+
+// Returns a paragraph for each carried call and then each other stay, and then the totals.
+pub fn write(stays: [Stay], directory: Directory, carried: [Stay] = []) -> Text uses nothing {
   proved require every stay in stays { directory.has(stay.park.parker) }
+  proved require every stay in carried { directory.has(stay.park.parker) }
 
   var text = "", counts = Map<Outcome, Int>()
-  for stay in stays {
-    parker = directory.get(stay.park.parker) else panic("events.parse has checked each parker")
-    fate = outcome(stay, parker.recall_timeout)
-    text.add("{timeline(stay, parker.recall_timeout)}  => {fate.summary}\n\n")
-    counts.increment(fate)
+  for stay in carried {
+    counts.increment(add_paragraph(edit text, stay, " (carried over)", directory))
   }
 
-  text.add("{stays.size.with_noun("parked call", "parked calls")}\n")
+  for stay in stays {
+    counts.increment(add_paragraph(edit text, stay, "", directory))
+  }
+
+  text.add("{(carried.size + stays.size).with_noun("parked call", "parked calls")}\n")
   for fate in Outcome.all {
     if counts.get(fate) is some(count) { text.add("  {count} {fate.summary}\n") }
   }
@@ -49,8 +58,15 @@ pub fn write(stays: [Stay], directory: Directory) -> Text uses nothing {
   text
 }
 
-fn timeline(stay: Stay, timeout: Duration) -> Text {
-  var text = "Call {stay.call} from {stay.park.caller_text()}\n"
+fn add_paragraph(edit text: Text, stay: Stay, remark: Str, directory: Directory) -> Outcome {
+  parker = directory.get(stay.park.parker) else panic("each parker has been checked")
+  fate = outcome(stay, parker.recall_timeout)
+  text.add("{timeline(stay, remark, parker.recall_timeout)}  => {fate.summary}\n\n")
+  fate
+}
+
+fn timeline(stay: Stay, remark: Str, timeout: Duration) -> Text {
+  var text = "Call {stay.call} from {stay.park.caller_text()}{remark}\n"
   text.add("  {stay.parked}  parked by {stay.park.parker} {stay.place()}, ")
   text.add("recall timeout {time.format_duration(timeout)}\n")
   if stay.rang is some(rang) {
@@ -63,6 +79,7 @@ fn timeline(stay: Stay, timeout: Duration) -> Text {
       :picked_up(extension) => "picked up by {extension}"
       :hung_up => "hung up"
       :parked_again => "parked again"
+      :given_up => return text
     }
 
     text.add("  {end.at}  {what} after {stay.wait_until(end.at)}\n")

@@ -70,3 +70,31 @@ test "a stray's warning names its line and its kind" {
     "line 3: ignored a recall of call b, which isn't parked",
   ]
 }
+
+test "carried calls come first, and one that's given up keeps its ring and is counted last" {
+  rows: [(Int, Str)] = [(0, "park,a,201,1"), (45, "recall,a,,"), (50, "park,b,202,2")]
+  stays = replay.run(log(rows), Range { first: 701, last: 702 }).stays
+  given_up = Stay { ..stays[0], end: replay.End { at: stays[1].parked, how: :given_up } }
+  expect write(stays[1..], directory(), carried: [given_up]) == """
+    Call a from 1 (carried over)
+      2027-01-05T09:00:00Z  parked by 201 in orbit 701, recall timeout 45s
+      2027-01-05T09:00:45Z  rang back after 45s
+      => given up, with no end in the log
+
+    Call b from 2
+      2027-01-05T09:00:50Z  parked by 202 in orbit 702, recall timeout 1m0s
+      => still parked when the log ends
+
+    2 parked calls
+      1 still parked when the log ends
+      1 given up, with no end in the log
+
+    """
+}
+
+test "a run that continues says from when, and how many rows it left out" {
+  latest = Stamp { moment: log([(5, "hangup,a,,")])[0].at.moment, offset: 60 }
+  (count, words) = each((0, "0 earlier rows"), (1, "1 earlier row"), (1200, "1,200 earlier rows"))
+  expect continuation(latest, count)
+    == "Continuing from 2027-01-05T10:00:05+01:00, with {words} left out.\n\n"
+}
