@@ -6,10 +6,10 @@ fn rows_in(text: Str) -> List<Event> {
   events.parse(text, directory()) catch e { panic("the sample is valid: {e}") }
 }
 
-// Replays an export, and moves the carry on.
+// Replays an export, and moves the carry on. No notice is ever sent.
 fn Carry.give(edit self, text: Str) -> Run {
-  run = @resume(rows_in(text), directory(), range)
-  self = @after(run)
+  run = @resume(rows_in(text), directory(), range, History())
+  self = @after(run, History())
   run
 }
 
@@ -72,10 +72,10 @@ test "a call that doesn't fit this run is refused, even if it would be given up"
   rows = rows_in(export(each(["09:00:01Z,hangup,a,,"], ["23:00:00Z,hangup,z,,"])))
   var fewer = directory()
   _ = fewer.swap_remove("202")
-  expect carry.resume(rows, fewer, range) fails :unlisted_parker(_)
+  expect carry.resume(rows, fewer, range, History()) fails :unlisted_parker(_)
 
   other = each(Range { first: 702, last: 703 }, Range { first: 1, last: 700 })
-  expect carry.resume(rows, directory(), other) fails :orbit_outside(_)
+  expect carry.resume(rows, directory(), other, History()) fails :orbit_outside(_)
 }
 
 test "a call with no orbit is carried with none, whatever the range is now" {
@@ -86,11 +86,8 @@ test "a call with no orbit is carried with none, whatever the range is now" {
     (1, "hangup,a,,"),
     (1, "hangup,b,,"),
   ])
-  run = carry.resume(rows_in(log_file([(2, "park,d,201,4")])), directory(), Range {
-    first: 1,
-    last: 1,
-  })
-
+  rows = rows_in(log_file([(2, "park,d,201,4")]))
+  run = carry.resume(rows, directory(), Range { first: 1, last: 1 }, History())
   expect run.replayed.stays.map(stay => stay.orbit) == [none, 1]
 }
 
@@ -107,6 +104,10 @@ fn exports_of(rows: [Drawn], edges: [Edge]) -> List<List<Drawn>> {
   }
 
   exports + [copy rows[end..]]
+}
+
+fn mails_of(all: [Notice]) -> List<Text> {
+  all.map(notice => "{notice.id()} {notices.preview(notice.mail(notice.owner.address))}").sorted()
 }
 
 test "wherever exports are cut, each call has the orbit, the ring and the end of the joined log" (
@@ -134,4 +135,61 @@ test "wherever exports are cut, each call has the orbit, the ring and the end of
   }
 
   expect stays == replay.run(samples.counted(file_of(rows)), range).stays
+  expect mails_of(carry.pending(directory(), History()))
+    == mails_of(notices.for_stays(stays, directory()))
+}
+
+test "a carried notice comes first, and goes to whoever owns the extension now" {
+  carry = carry_of([(0, "park,b,202,2"), (1, "park,a,201,1"), (2, "recall,a,,"), (3, "hangup,a,,")])
+  rows = rows_in(log_file([(4, "recall,b,,"), (5, "hangup,b,,")]))
+  var owners = directory()
+  owners["201"] = directory()["202"]
+  due = carry.resume(rows, owners, range, History()).notices
+  expect due.map(notice => "{notice.stay.call} {notice.owner.name}") == ["a Bo Diaz", "b Bo Diaz"]
+
+  _ = owners.swap_remove("201")
+  expect carry.resume(rows, owners, range, History()) fails :unlisted_parker(_)
+}
+
+fn ids_in(text: Str) -> List<Text> {
+  stays = replay.run(samples.counted(text), range).stays
+  notices.for_stays(stays, directory()).map(notice => "{notice.id()}")
+}
+
+// A park's twins, and repeats that span a cut, are all among one call's rows at one time.
+fn check_ids(parts: [List<samples.Kind>]) {
+  // Later exports carry the call on, and then abandon it if it's still parked.
+  later: [List<Drawn>; 2] = [[(1, :recall, :a, 201)], [(2, :hangup, :a, 201)]]
+  exports = parts.map(kinds => samples.at_once(kinds))
+
+  // A notice that a shorter joined log had can't be undone.
+  var carry = Carry {}, joined = List<Drawn>(), expected = List<Text>()
+  for rows in exports + later {
+    joined.extend(rows)
+    for id in ids_in(file_of(joined)) { expected.push_unique(id) }
+    expect carry.give(file_of(rows)).notices.map(notice => "{notice.id()}") == expected
+  }
+}
+
+test "each notice has the joined log's id, however often one call is parked at the time of a cut" (
+  parts: List<List<samples.Kind>>,
+) {
+  check_ids(parts)
+}
+
+test "twins and repeats keep the joined log's ids, wherever two cuts fall among them" {
+  kinds = each("prhprh", "prhp", "prhuprh", "prhuprhup", "rhprhp", "prprhrprh").bytes
+    .map(letter => samples.kind_of(letter))
+  for second in 0..=kinds.size {
+    for first in 0..=second {
+      check_ids([copy kinds[..first], copy kinds[first..second], copy kinds[second..]])
+    }
+  }
+}
+
+test "a call that's cut between its ring and its hangup at one time isn't its own twin" {
+  rows: [(Int, Str)] = [(1, "park,a,201,1"), (2, "recall,a,,"), (2, "hangup,a,,")]
+  var carry = carry_of(rows[..2])
+  expect carry.give(log_file(rows[2..])).notices.map(notice => "{notice.id()}")
+    == ids_in(log_file(rows))
 }

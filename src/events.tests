@@ -126,19 +126,8 @@ test "a park and its pickup that come twice at the very same time count once" {
   expect events.map(event => event.line) == [2, 3]
 }
 
-// Rows of call a, all at one time. Each letter is a park, a recall, an "up" or a hangup.
 fn tick_of(letters: Str) -> List<Event> {
-  drawn = letters.bytes.map(letter => {
-    kind: samples.Kind = match letter {
-      'p' => :park
-      'r' => :recall
-      'u' => :pickup
-      else => :hangup
-    }
-
-    (samples.Second(0), kind, samples.Call.a, samples.Parker(201))
-  })
-
+  drawn = samples.at_once(letters.bytes.map(letter => samples.kind_of(letter)))
   parse(file_of(drawn), directory()) catch e { panic("the sample is valid: {e}") }
 }
 

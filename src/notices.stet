@@ -103,8 +103,10 @@ fn park_text(stay: Stay) -> Text {
 
 // Names the notice by its park event alone, so that it's the same in any export that has the call,
 // and differs when the exchange reuses a call's id.
-pub fn Notice.id(self) -> Id {
-  event = if @twins == 0 { park_text(@stay) } else { "{park_text(@stay)}\n{@twins}" }
+pub fn Notice.id(self) -> Id { id_of(@stay, @twins) }
+
+pub fn id_of(stay: Stay, twins: Int) -> Id {
+  event = if twins == 0 { park_text(stay) } else { "{park_text(stay)}\n{twins}" }
   Id.of(codec.hex(sha256.sha256(event)[..16])) else panic("16 bytes are 32 hex digits")
 }
 

@@ -51,3 +51,16 @@ pub fn rows_of(drawn: [Drawn]) -> List<(Int, Text)> {
 }
 
 pub fn file_of(drawn: [Drawn]) -> Text { log_file(rows_of(drawn).map(row => (row.0, row.1[..]))) }
+
+// The u is for "up".
+pub table kind_of(letter: u8) -> Kind {
+  'p'  => :park
+  'r'  => :recall
+  'u'  => :pickup
+  else => :hangup
+}
+
+// Rows of one call, all at one time.
+pub fn at_once(kinds: [Kind]) -> List<Drawn> {
+  kinds.map(kind => (Second(0), kind, Call.a, Parker(201)))
+}
