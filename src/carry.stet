@@ -1,4 +1,5 @@
 // Follows calls from one export into the next.
+import bytes { Bytes }
 import ./events { Event, Park, Stamp }
 import ./extensions { Directory }
 import ./notices { Notice }
@@ -15,6 +16,8 @@ pub data Carry {
   // tell which rows are repeats, and which parks are twins.
   rows: List<Event> = [],
 }
+
+pub Carry is Bytes { is_saved = true }
 
 // A notice without its owner, whom each run looks up afresh.
 pub data Unsent { stay: Stay, rang: Stamp, hung_up: Stamp, twins: Int }

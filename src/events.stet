@@ -1,12 +1,15 @@
 // The exchange's event log.
 part proofs/events
 
+import bytes { Bytes }
 import time
 import ./extensions { Directory }
 import ./rows { Row }
 
 // A time, with the UTC offset that the log gave it, so that people are shown their own clock.
 pub data Stamp { moment: Moment, offset: time.Offset = 0 }
+
+pub Stamp is Bytes
 
 pub Stamp is Shown {
   fn text(self) -> Text { time.Timestamp.of(@moment).format_with_offset(@offset) }
