@@ -4,12 +4,13 @@ import io
 import settings
 import smtp
 import server/mail
+import ./carry { Carry, Misfit, Run }
+import ./carry_file { Damaged }
 import ./delivery { Post }
-import ./events { WrongOrder }
-import ./extensions
+import ./events { Event, WrongOrder }
+import ./extensions { Directory }
 import ./notices { Notice }
 import ./orbits
-import ./replay
 import ./report
 import ./rows { BadLine }
 import ./sent_file { History, Id, SentFile }
@@ -25,6 +26,7 @@ data Options {
   relay: settings.Peer?,     // the mail relay, which a dry run doesn't need
   no_tls: Bool,              // talk to the relay without encryption
   sent: cli.File?,           // records what has been mailed, so that nothing is mailed twice
+  carry: cli.File?,          // keeps waiting calls and unsent notices for the next export's run
   resend_unconfirmed: Bool,  // mail again what the relay may or may not have taken
   dry_run: Bool,             // print the notices instead of sending them
 }
@@ -34,7 +36,8 @@ Options is cli.Cli {
   extensions as "--extensions FILE",
   orbits as "--orbits RANGE",
   from as "--from ADDRESS",
-  sent as "--sent FILE"
+  sent as "--sent FILE",
+  carry as "--carry FILE"
 }
 
 // The ways that a run can stop. Each one holds the message for the user.
@@ -45,7 +48,7 @@ const program = "call-park-recall"
 // Runs `read`, and words its failure as one of this file's.
 fn reading<T: Owned>(
   file: cli.File,
-  read: fn(Path) -> T fails io.Error | BadLine | WrongOrder,
+  read: fn(Path) -> T fails io.Error | BadLine | WrongOrder | Damaged,
 ) -> T {
   read(file.path()) catch e {
     fail Failure.bad_input(match e {
@@ -54,7 +57,22 @@ fn reading<T: Owned>(
       WrongOrder(log) if log.is_newest_first =>
         "{file.text()}: the rows run newest first, so add --newest-first"
       WrongOrder(_) => "{file.text()}: the rows run oldest first, so leave out --newest-first"
+      Damaged(_) => "{file.text()}: this isn't a carry file, or it's damaged"
     })
+  }
+}
+
+fn unwritable(e: io.Error) -> Failure {
+  :write_failed("the carry file can't be written: {e.unquoted()}")
+}
+
+fn misfit_text(misfit: Misfit, options: Options) -> Text {
+  match misfit {
+    :older(latest) =>
+      "{options.log.text()}: this export is older than the last, which reached {latest}"
+    :unlisted_parker(stay) => "carried call {stay.call} was parked by {stay.park.parker}, which isn't in the extensions file"
+    :orbit_outside(stay) =>
+      "carried call {stay.call} is {stay.place()}, which is outside --orbits {options.orbits}"
   }
 }
 
@@ -71,7 +89,14 @@ fn dry_run(options: Options, sender: smtp.Address) {
     History()
   }
 
-  all = replay_log(options)
+  inputs = read_inputs(options)
+  saved = if options.carry is some(file) {
+    reading(file, path => carry_file.read(path))
+  } else {
+    none
+  }
+
+  all = replay_log(options, inputs, saved else Carry {}, history).notices
   due = all.filter(
     notice => delivery.should_send(history.status(notice.id()), options.resend_unconfirmed)
   )
@@ -165,50 +190,89 @@ fn totals_text(all: [Notice], sent: Int, sent_earlier: Int) -> Text {
   "{sent} of {count_text(all)} sent{earlier}.\n"
 }
 
-// Prints the report, and returns the notices that the log calls for.
-fn replay_log(options: Options) -> List<Notice> {
-  // The report is of the whole log, replayed with the orbits that were asked for.
-  claim before report.write(stays, _) {
-    last events.parse returned parsed and replay.is_replay_of(stays, parsed, options.orbits)
-  }
+data Inputs { directory: Directory, rows: List<Event> }
 
+fn read_inputs(options: Options) -> Inputs {
   // The log is read in the direction that was asked for.
   claim before events.parse(_, _, newest_first) { newest_first == options.newest_first }
 
-  // Each call that the log shows to be abandoned has one notice, for its parker's owner.
-  claim if succeeds {
-    last extensions.parse returned owners
-      and last events.parse returned parsed
-      and notices.match_log(result, parsed, owners)
+  directory = reading(options.extensions, path => extensions.parse(io.read_text(path)))
+  log = reading(
+    options.log,
+    path => events.parse(io.read_text(path), directory, options.newest_first),
+  )
+  Inputs { directory, rows: log }
+}
+
+// Prints the report, and returns the run with the notices that it calls for.
+fn replay_log(options: Options, take inputs: Inputs, earlier: Carry, history: History) -> Run {
+  Inputs { directory, rows: log } = take inputs
+  resumed = earlier.resume(log, directory, options.orbits, history) catch misfit {
+    fail Failure.bad_input(misfit_text(misfit, options))
   }
 
-  directory = reading(options.extensions, path => extensions.parse(io.read_text(path)))
-  var log =
-    reading(options.log, path => events.parse(io.read_text(path), directory, options.newest_first))
-  events.drop_repeats(edit log)
-  replayed = replay.run(log, options.orbits)
-  for stray in replayed.strays { warn("{options.log.text()}: {report.stray_warning(stray)}") }
-  print(report.write(replayed.stays, directory))
-  notices.for_stays(replayed.stays, directory)
+  for stray in resumed.replayed.strays {
+    warn("{options.log.text()}: {report.stray_warning(stray)}")
+  }
+
+  if earlier.latest is some(latest) { print(report.continuation(latest, resumed.cut.left_out)) }
+  print(report.write(resumed.replayed.stays[resumed.kept..], directory, resumed.carried))
+  resumed
+}
+
+// The carry moves on last, so a run that stops early is done again in full by the next.
+fn send_and_carry(
+  options: Options,
+  take inputs: Inputs,
+  post: Post,
+  sent: cli.File,
+  kept: cli.File,
+) -> Bool {
+  // If both options name one file, this order refuses it, where the second lock would wait forever.
+  var file = reading(sent, path => sent_file.open(path))
+  is_new = reading(kept, path => carry_file.read(path)) is none
+  turn = carry_file.take_turn(kept.path(), is_new) catch e { fail unwritable(e) }
+  earlier = reading(kept, _ => turn.read())
+
+  resumed = replay_log(options, inputs, earlier, file.history)
+  is_complete = send_all(resumed.notices, post, edit file)
+  turn.save(earlier.after(resumed, file.history)) catch e { fail unwritable(e) }
+  is_complete
 }
 
 // Returns false if a notice is still to be sent.
 fn run(options: Options) -> Bool {
   claim if options.dry_run {
-    delivery.deliver never called and sent_file.open never called
+    delivery.deliver never called
+      and sent_file.open never called
+      and carry_file.take_turn never called
+      and carry_file.Turn.save never called
   }
 
   // Any other run that ends without a failure has set about sending all of the log's notices.
   claim if succeeds and not options.dry_run {
-    last replay_log returned due and any send_all(given, _, _) returned _ { given == due }
+    last replay_log returned due and any send_all(given, _, _) returned _ { given == due.notices }
   }
 
   claim if fails :bad_input(_) { mail.try_send_smtp_if never called }
   claim never uses network except [delivery.deliver]
-  claim never uses files except [io.read, io.read_text, sent_file.open, delivery.deliver]
+  claim never uses files except [
+    io.read,
+    io.read_text,
+    io.stat,
+    io.File.read_all,
+    sent_file.open,
+    delivery.deliver,
+    carry_file.take_turn,
+    carry_file.Turn.save,
+  ]
 
   sender = smtp.Address.parse(options.from)
     else fail Failure.bad_input("--from must be one address, such as pbx@example.com")
+  if options.carry is not none and options.sent is none {
+    fail Failure.bad_input("--carry needs --sent, even in a dry run")
+  }
+
   if options.dry_run {
     dry_run(options, sender)
     return true
@@ -218,7 +282,10 @@ fn run(options: Options) -> Bool {
     else fail Failure.bad_input("give --relay and --sent, or else --dry-run")
   relay = mail.any_relay(address, start_tls: if options.no_tls { :never } else { :required })
   post = Post { relay, sender, resend_unconfirmed: options.resend_unconfirmed }
-  all = replay_log(options)
+  inputs = read_inputs(options)
+  if options.carry is some(kept) { return send_and_carry(options, inputs, post, sent, kept) }
+
+  all = replay_log(options, inputs, Carry {}, History()).notices
   var file = reading(sent, path => sent_file.open(path))
   send_all(all, post, edit file)
 }
@@ -228,7 +295,7 @@ claim never uses network except [mail.try_send_smtp_if]
 claim never uses mail.try_send_smtp_if except [send_all]
 
 claim before mail.try_send_smtp_if(_, id, message) {
-  last replay_log returned all and any notice in all {
+  last replay_log returned due and any notice in due.notices {
     id == notice.id()
       and message.to == [notice.owner]
       and message.cc.is_empty()
@@ -249,8 +316,8 @@ fn main() -> u8 {
   claim if result == 0 {
     (any cli.read<Options> failed e { e.reason is :help })
       or (last cli.read<Options> returned options and options.dry_run)
-      or (last replay_log returned all
-        and any sent_file.open returned file { are_accepted(all, file.history) })
+      or (last replay_log returned due
+        and any sent_file.open returned file { are_accepted(due.notices, file.history) })
   }
 
   claim if result == 2 { mail.try_send_smtp_if never called }

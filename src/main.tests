@@ -4,7 +4,7 @@ import system { Stdout }
 import tasks
 import server/scenarios {
   CommandResult, Checkpoint, read_file, set_disk_fault, set_certificate_problem, mail_relay_address,
-  set_peer, run_command, start_command, wait, write_file,
+  read_file_bytes, set_peer, run_command, start_command, wait, write_file,
 }
 import ./samples { Drawn, extensions_file, log_file }
 
@@ -728,5 +728,268 @@ test "a call that two exports both hold in one second has one notice" with scena
     expect joined == preview(export)
     expect joined.stdout.contains("\n1 parked call\n  1 lost: rang back, and nobody answered\n")
     expect joined.stdout.ends_with("Dry run: 1 of 1 notice would be sent.\n")
+  })
+}
+
+const first_export = """
+  time,event,call,extension,caller
+  2027-01-05T09:00:00Z,park,c1,201,555-0101
+  2027-01-05T09:00:10Z,park,c2,202,555-0102
+  2027-01-05T09:00:20Z,pickup,c1,203,
+  2027-01-05T09:00:30Z,park,c3,201,555-0103
+  2027-01-05T09:01:10Z,recall,c2,202,
+  2027-01-05T09:01:10Z,park,c4,202,555-0104
+
+  """
+
+const second_export = """
+  time,event,call,extension,caller
+  2027-01-05T09:00:30Z,park,c3,201,555-0103
+  2027-01-05T09:01:10Z,recall,c2,202,
+  2027-01-05T09:01:10Z,park,c4,202,555-0104
+  2027-01-05T09:01:10Z,pickup,c3,203,
+  2027-01-05T09:01:20Z,recall,c2,202,
+  2027-01-05T09:01:25Z,hangup,c2,,
+  2027-01-05T09:01:30Z,park,c5,201,555-0105
+
+  """
+
+const third_export = """
+  time,event,call,extension,caller
+  2027-01-05T13:01:30Z,park,c6,201,555-0106
+  2027-01-05T13:01:40Z,park,c7,202,
+  2027-01-05T13:02:15Z,recall,c6,201,
+  2027-01-05T13:02:20Z,pickup,c7,203,
+  2027-01-05T13:02:30Z,hangup,c6,,
+
+  """
+
+const first_output = """
+  Call c1 from 555-0101
+    2027-01-05T09:00:00Z  parked by 201 in orbit 701, recall timeout 45s
+    2027-01-05T09:00:20Z  picked up by 203 after 20s
+    => picked up
+
+  Call c2 from 555-0102
+    2027-01-05T09:00:10Z  parked by 202 in orbit 702, recall timeout 1m0s
+    2027-01-05T09:01:10Z  rang back after 1m0s
+    => still ringing back when the log ends
+
+  Call c3 from 555-0103
+    2027-01-05T09:00:30Z  parked by 201 in orbit 701, recall timeout 45s
+    => still parked when the log ends
+
+  Call c4 from 555-0104
+    2027-01-05T09:01:10Z  parked by 202 in orbit 703, recall timeout 1m0s
+    => still parked when the log ends
+
+  4 parked calls
+    1 picked up
+    1 still ringing back when the log ends
+    2 still parked when the log ends
+
+  0 of 0 notices sent.
+
+  """
+
+const second_report = """
+  Continuing from 2027-01-05T09:01:10Z, with 1 earlier row left out.
+
+  Call c2 from 555-0102 (carried over)
+    2027-01-05T09:00:10Z  parked by 202 in orbit 702, recall timeout 1m0s
+    2027-01-05T09:01:10Z  rang back after 1m0s
+    2027-01-05T09:01:25Z  hung up after 1m15s
+    => lost: rang back, and nobody answered
+
+  Call c3 from 555-0103 (carried over)
+    2027-01-05T09:00:30Z  parked by 201 in orbit 701, recall timeout 45s
+    2027-01-05T09:01:10Z  picked up by 203 after 40s
+    => picked up
+
+  Call c4 from 555-0104 (carried over)
+    2027-01-05T09:01:10Z  parked by 202 in orbit 703, recall timeout 1m0s
+    => still parked when the log ends
+
+  Call c5 from 555-0105
+    2027-01-05T09:01:30Z  parked by 201 in orbit 701, recall timeout 45s
+    => still parked when the log ends
+
+  4 parked calls
+    1 picked up
+    1 lost: rang back, and nobody answered
+    2 still parked when the log ends
+
+  """
+
+const repeated_report = """
+  Continuing from 2027-01-05T09:01:30Z, with 6 earlier rows left out.
+
+  Call c4 from 555-0104 (carried over)
+    2027-01-05T09:01:10Z  parked by 202 in orbit 703, recall timeout 1m0s
+    => still parked when the log ends
+
+  Call c5 from 555-0105 (carried over)
+    2027-01-05T09:01:30Z  parked by 201 in orbit 701, recall timeout 45s
+    => still parked when the log ends
+
+  2 parked calls
+    2 still parked when the log ends
+
+  """
+
+const third_report = """
+  Continuing from 2027-01-05T09:01:30Z, with 0 earlier rows left out.
+
+  Call c4 from 555-0104 (carried over)
+    2027-01-05T09:01:10Z  parked by 202 in orbit 703, recall timeout 1m0s
+    => given up, with no end in the log
+
+  Call c5 from 555-0105 (carried over)
+    2027-01-05T09:01:30Z  parked by 201 in orbit 701, recall timeout 45s
+    => still parked when the log ends
+
+  Call c6 from 555-0106
+    2027-01-05T13:01:30Z  parked by 201 in orbit 702, recall timeout 45s
+    2027-01-05T13:02:15Z  rang back after 45s
+    2027-01-05T13:02:30Z  hung up after 1m0s
+    => lost: rang back, and nobody answered
+
+  Call c7 from a withheld number
+    2027-01-05T13:01:40Z  parked by 202 in orbit 703, recall timeout 1m0s
+    2027-01-05T13:02:20Z  picked up by 203 after 40s
+    => picked up
+
+  4 parked calls
+    1 picked up
+    1 lost: rang back, and nobody answered
+    1 still parked when the log ends
+    1 given up, with no end in the log
+
+  """
+
+const c2_notice = """
+
+  From: Call park <pbx@example.com>
+  To: Bo Diaz <bo@example.com>
+  Subject: Missed parked call from 555-0102
+
+  A call parked from extension 202 rang back, and the caller
+  hung up before anyone answered.
+
+  Caller:     555-0102
+  Parked:     2027-01-05T09:00:10Z in orbit 702
+  Rang back:  2027-01-05T09:01:10Z
+  Hung up:    2027-01-05T09:01:25Z after waiting 1m15s
+  Call id:    c2
+
+  """
+
+const c6_notice = """
+
+  From: Call park <pbx@example.com>
+  To: Ann Lee <ann@example.com>
+  Subject: Missed parked call from 555-0106
+
+  A call parked from extension 201 rang back, and the caller
+  hung up before anyone answered.
+
+  Caller:     555-0106
+  Parked:     2027-01-05T13:01:30Z in orbit 702
+  Rang back:  2027-01-05T13:02:15Z
+  Hung up:    2027-01-05T13:02:30Z after waiting 1m0s
+  Call id:    c6
+
+  """
+
+fn carry_command(log: Str = "log.csv") -> Text {
+  "{send_command().replace("701-702", "701-703").replace("log.csv", log)} --no-tls --carry carry"
+}
+
+fn give(export: Str, flags: Str = "") -> CommandResult {
+  write_file("log.csv", export)
+  run_command("{carry_command()} {flags}")
+}
+
+fn upside_down(export: Str) -> Text {
+  "{samples.log_header}{export.lines()[1..].reversed().join("\n")}\n"
+}
+
+// Leaves c4 and c5 parked, and the notice about c2 unsent.
+fn give_two_with_relay_down() {
+  set_peer("smtp", :down)
+  expect give(first_export).exit_code == 0 and give(second_export).exit_code == 1
+}
+
+test "a first run with --carry prints what it does without" with scenarios {
+  with_tool(() => {
+    expect give(first_export, "--dry-run").exit_code == 0 and read_file_bytes("carry") is none
+    expect give(first_export) == CommandResult { stdout: first_output }
+  })
+}
+
+test "the next export goes on with the calls that were waiting, whichever way it runs"
+    with scenarios {
+  with_tool(() => {
+    expect give(first_export).exit_code == 0
+    saved = read_file_bytes("carry")
+    expect give(second_export, "--dry-run") == CommandResult {
+      stdout: "{second_report}{c2_notice}\nDry run: 1 of 1 notice would be sent.\n",
+    }
+
+    expect read_file_bytes("carry") == saved
+
+    set_peer("smtp", :down)
+    result = give(upside_down(second_export), "--newest-first")
+    expect result.exit_code == 1 and result.stderr.contains("relay")
+    expect result.stdout == "{second_report}\n0 of 1 notice sent.\n"
+  })
+}
+
+test "the last export may be given again, and an unsent notice is carried without its call"
+    with scenarios {
+  with_tool(() => {
+    give_two_with_relay_down()
+    expect give(second_export, "--dry-run") == CommandResult {
+      stdout: "{repeated_report}{c2_notice}\nDry run: 1 of 1 notice would be sent.\n",
+    }
+  })
+}
+
+test "a call that has waited over four hours is given up, and its orbit is free" with scenarios {
+  with_tool(() => {
+    give_two_with_relay_down()
+    expect give(third_export, "--dry-run") == CommandResult {
+      stdout: "{third_report}{c2_notice}{c6_notice}\nDry run: 2 of 2 notices would be sent.\n",
+    }
+  })
+}
+
+test "a run that can't go on from the carry is refused, and leaves it untouched" with scenarios {
+  with_tool(() => {
+    give_two_with_relay_down()
+    set_peer("smtp", :ok)
+    saved = read_file_bytes("carry")
+    mode = each("", "--dry-run")
+    expect give(first_export, mode)
+      == refusal("log.csv: this export is older than the last, which reached 2027-01-05T09:01:30Z")
+
+    write_file("log.csv", third_export)
+    command = "{carry_command()} {mode}"
+    expect run_command(command.replace("701-703", "702-704"))
+      == refusal("carried call c5 is in orbit 701, which is outside --orbits 702-704")
+    expect run_command(command.replace("--carry carry", "--carry ext.csv"))
+      == refusal("ext.csv: this isn't a carry file, or it's damaged")
+    expect run_command(command.replace("--sent sent", ""))
+      == refusal("--carry needs --sent, even in a dry run")
+    expect read_file("ext.csv") == extensions_file
+
+    // A row that would be left out is still checked.
+    expect give("{third_export}2027-01-05T08:00:00Z,park,c0,999,\n", mode)
+      == refusal("log.csv: line 7: extension 999 isn't in the extensions file")
+
+    write_file("ext.csv", extensions_file.replace("202,", "203,"))
+    expect give(samples.log_header, mode)
+      == refusal("carried call c4 was parked by 202, which isn't in the extensions file")
+    expect read_file_bytes("carry") == saved and mail_counts() == (0, 0)
   })
 }
