@@ -993,3 +993,173 @@ test "a run that can't go on from the carry is refused, and leaves it untouched"
     expect read_file_bytes("carry") == saved and mail_counts() == (0, 0)
   })
 }
+
+test "a notice is carried until the sent file shows it as sent, by whichever run" with scenarios {
+  with_tool(() => {
+    give_two_with_relay_down()
+    set_peer("smtp", :ok)
+    if each(true, false) {
+      expect give(samples.log_header).stdout.ends_with("\n1 of 1 notice sent.\n")
+    } else {
+      write_file("log.csv", "{first_export}{second_export.trim_prefix(samples.log_header)}")
+      expect send().exit_code == 0
+    }
+
+    result = give(third_export)
+    expect result.exit_code == 0 and result.stdout.ends_with("\n1 of 1 notice sent.\n")
+    expect mail_counts() == (1, 1)
+  })
+}
+
+test "a carried notice needs a listed parker only until it's sent" with scenarios {
+  with_tool(() => {
+    set_peer("smtp", :down)
+    expect give(morning()).exit_code == 1
+
+    set_peer("smtp", :ok)
+    write_file("ext.csv", extensions_file.replace("202,", "203,"))
+    expect give(samples.log_header)
+      == refusal("carried call c was parked by 202, which isn't in the extensions file")
+
+    write_file("ext.csv", extensions_file)
+    write_file("log.csv", morning())
+    expect send().exit_code == 0
+
+    write_file("ext.csv", extensions_file.replace("202,", "203,"))
+    expect give(samples.log_header).exit_code == 0 and mail_counts() == (1, 1)
+  })
+}
+
+test "an unconfirmed notice is carried, and mailed again only on request" with scenarios {
+  with_tool(() => {
+    set_peer("smtp", :drop)
+    expect give(morning()).exit_code == 1
+
+    set_peer("smtp", :ok)
+    result = give(samples.log_header)
+    expect result.exit_code == 1 and result.stdout.ends_with("\n0 of 2 notices sent.\n")
+    expect mail_counts() == (1, 1)
+    expect give(samples.log_header, "--resend-unconfirmed").exit_code == 0
+    expect mail_counts() == (2, 2)
+  })
+}
+
+test "a refused first run makes no carry file" with scenarios {
+  with_tool(() => {
+    (name, text) = each(("log.csv", "time\n"), ("ext.csv", ""), ("sent", "my notes\n"))
+    write_file(name, text)
+    result = run_command(carry_command())
+    expect result.exit_code == 2 and result.stdout.is_empty() and read_file_bytes("carry") is none
+  })
+}
+
+test "one file can't be both the sent file and the carry" with scenarios {
+  with_tool(() => {
+    expect send("--carry sent") == refusal("sent: this isn't a carry file, or it's damaged")
+  })
+}
+
+test "a carry that can't be written gives exit code 3, and the export can be given again"
+    with scenarios {
+  with_tool(() => {
+    expect send("--carry gone/carry").exit_code == 3 and mail_counts() == (0, 0)
+
+    write_file("sent", "")
+    expect give(samples.log_header).exit_code == 0
+    set_disk_fault(:full)
+    result = give(first_export)
+    expect result.exit_code == 3 and result.stderr.contains("the carry file can't be written")
+
+    set_disk_fault(:ok)
+    expect give(first_export) == CommandResult { stdout: first_output }
+  })
+}
+
+test "a run whose report is lost doesn't move the carry on" with scenarios {
+  with_tool(() => {
+    write_file("log.csv", first_export)
+    process = start_command(carry_command())
+    process.close_output()
+    expect process.wait_for_exit(1m) == 3
+    expect give(first_export) == CommandResult { stdout: first_output }
+  })
+}
+
+test "whatever fails, giving the same export again loses no call and no notice" with scenarios {
+  with_tool(() => {
+    failing = each(0, 1)
+    var printed = "", warned = ""
+    for index, export in [first_export, second_export] {
+      write_file("log.csv", export)
+      if index == failing {
+        result = simulate(() => run_command(carry_command()))
+        printed.add(result.stdout)
+        if result.exit_code == 0 { continue }
+      }
+
+      result = run_command(carry_command())
+      expect result.exit_code == if result.stderr.contains("didn't confirm") { 1 } else { 0 }
+      printed.add(result.stdout)
+      warned.add(result.stderr)
+    }
+
+    expect printed.contains(first_output.cut_text("\n0 of").0) and printed.contains(second_report)
+    expect mail_counts().1 == 1 or (mail_counts().1 == 0 and warned.contains("didn't confirm"))
+
+    last = give(third_export, "--resend-unconfirmed")
+    expect last.exit_code == 0 and last.stdout.starts_with(third_report)
+    expect mail_counts().0 == 1 and mail_counts().1 >= 1
+  })
+}
+
+test "runs that share a carry take turns, even with different sent files" with scenarios {
+  with_tool(() => {
+    set_peer("smtp", :slow(2s))
+    write_file("log.csv", morning())
+    sent_files = each(["sent", "sent", "sent"], ["one", "two", "three"])
+    results = simulate(only: [], () => tasks.map_index(3, index => {
+      run_command(carry_command().replace("--sent sent", "--sent {sent_files[index]}"))
+    }))
+
+    expect results.all(result => result.exit_code == 0) and mail_counts() == (1, 1)
+    expect results.count(result => result.stdout.starts_with("Continuing from")) == 2
+  })
+}
+
+test "the carry doesn't grow with the number of exports, even if hangups go missing"
+    with scenarios {
+  with_tool(() => {
+    var sizes = List<Int>()
+    for day in 10..20 {
+      export = "{morning()}{samples.row(130, "park,day{day},201,1")}".replace("-05T", "-{day}T")
+      for _ in 0..2 {
+        expect give(export).exit_code == 0
+        sizes.push(read_file_bytes("carry")?.size else 0)
+      }
+    }
+
+    expect Set.of(sizes).size == 1 and mail_counts() == (10, 10)
+  })
+}
+
+test "wherever two exports are cut, the same notices are mailed as from the joined log" (
+  drawn: List<Drawn>,
+  cuts: (u8, u8),
+) with scenarios {
+  with_tool(() => {
+    // A log that starts at the earliest time can't run backwards, and this row changes no stay.
+    rows = [(0, :hangup, :a, 201)] + drawn.sorted_by(row => row.0)
+    end = cuts.0 % (rows.size + 1)
+    (first, second) = (rows[..end], rows[cuts.1 % (end + 1)..])
+
+    // This has what runs without --carry mail, on the first export and then on both.
+    for log in [copy first, first + second] {
+      write_file("log.csv", samples.file_of(log))
+      expect run_command("{carry_command().cut_text(" --sent").0} --no-tls --sent plain").exit_code
+        == 0
+    }
+
+    for export in [first, second] { expect give(samples.file_of(export)).exit_code == 0 }
+    expect read_file("sent") == read_file("plain")
+  })
+}
