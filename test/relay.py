@@ -4,6 +4,7 @@ import datetime
 import email
 import email.policy
 import os
+import re
 import socketserver
 import subprocess
 import threading
@@ -69,13 +70,18 @@ def write_inputs():
     return expected
 
 
-def run(port, exit_code, *flags):
+def run(port, exit_code, *flags, sent="sent"):
     result = subprocess.run(
         [os.environ["PROGRAM"], "events.csv", "--extensions", "extensions.csv", "--orbits", "701-799",
-         "--from", "pbx@example.com", "--relay", f"127.0.0.1:{port}", "--sent", "sent", *flags],
+         "--from", "pbx@example.com", "--relay", f"127.0.0.1:{port}", "--sent", sent, *flags],
         capture_output=True, text=True, timeout=120)
     assert result.returncode == exit_code, (result.returncode, result.stderr)
     return result
+
+
+def paragraphs(report):
+    """Each call's lines in the report, by its id."""
+    return dict(re.findall(r"^Call (\S+) .*\n((?:  .*\n)+)", report, re.MULTILINE))
 
 
 expected = write_inputs()
@@ -105,4 +111,18 @@ with socketserver.ThreadingTCPServer(("127.0.0.1", 0), Relay) as server:
         file.writelines([header, *reversed(rows)])
     assert run(port, 0, "--no-tls", "--newest-first").stdout == report
     assert sorted(mails) == sorted(expected)
+
+    # Cut into exports that overlap, and given with --carry, they give the same calls and mails.
+    rows.sort(key=lambda row: row.split(",")[0])
+    mails.clear()
+    calls, sizes = {}, []
+    step = len(rows) // 7 + 1
+    for start in range(0, len(rows), step):
+        with open("events.csv", "w") as file:
+            file.writelines([header, *rows[max(start - 100, 0):start + step]])
+        calls.update(paragraphs(run(port, 0, "--no-tls", "--carry", "carry", sent="sent2").stdout))
+        sizes.append(os.path.getsize("carry"))
+    assert len(calls) == CALLS and calls == paragraphs(report)
+    assert mails == expected
+    assert max(sizes) < 20_000, sizes
     server.shutdown()
