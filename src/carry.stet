@@ -1,4 +1,6 @@
 // Follows calls from one export into the next.
+part proofs/carry
+
 import bytes { Bytes }
 import ./events { Event, Park, Stamp }
 import ./extensions { Directory }
@@ -41,8 +43,29 @@ fn Carry.is_ahead(self, moment: Moment) -> Bool {
   @latest is none or @latest is some(latest) and moment > latest.moment
 }
 
+// Whether `log` has the rows after the latest time, less their repeats. Before them it may have
+// some of the rows at that time, and nothing else.
+pub spec fn Carry.are_new_rows(self, log: [Event], rows: [Event]) -> Bool {
+  latest = @latest else return events.lacks_only_repeats(log, rows)
+  events.lacks_only_repeats(later_than(log, latest), later_than(rows, latest))
+    and every row in log { row.at.moment >= latest.moment and rows.has(row) }
+}
+
+spec fn later_than(rows: [Event], latest: Stamp) -> [Event] {
+  rows.filter(row => row.at.moment > latest.moment)
+}
+
+spec fn Carry.is_older(self, rows: [Event]) -> Bool {
+  @latest is some(latest) and rows.size > 0 and every row in rows { row.at.moment < latest.moment }
+}
+
 fn Carry.cut(self, take rows: List<Event>) -> Cut {
   proved require events.is_in_time_order(rows)
+
+  claim fails == @is_older(old rows)
+  claim if succeeds {
+    @are_new_rows(result.log, old rows) and events.is_in_time_order(result.log)
+  }
 
   latest = @latest else {
     events.drop_repeats(edit rows)
@@ -62,22 +85,66 @@ fn Carry.cut(self, take rows: List<Event>) -> Cut {
   Cut { left_out, log: added + rows, joined }
 }
 
+spec fn is_stale(stay: Stay, log: [Event]) -> Bool {
+  log.size > 0
+    and log[0].at.moment > stay.parked.moment + 4h
+    and every row in log { row.call != stay.call }
+}
+
 // Returns the calls, with an end for each one that's given up.
 fn give_up_stale(calls: [Stay], log: [Event]) -> List<Stay> {
-  first = log.first() else return calls
-  var stale = Set.of(
-    calls.filter(stay => first.at.moment - stay.parked.moment > patience).map(stay => stay.call)
-  )
-  if not stale.is_empty() {
-    for event in log { _ = stale.swap_remove(event.call) }
+  claim result.size == calls.size
+  claim every index, stay in calls {
+    if is_stale(stay, log) {
+      result[index] == Stay { ..stay, end: End { at: log[0].at, how: :given_up } }
+    } else {
+      result[index] == stay
+    }
   }
 
+  first = log.first() else return calls
+  var silent = Set.of(calls.map(stay => stay.call))
+  for event in log { _ = silent.swap_remove(event.call) }
+
   end = End { at: first.at, how: :given_up }
-  calls.map(stay => if stale.has(stay.call) { Stay { ..stay, end } } else { stay })
+  calls.map(stay => {
+    is_old = first.at.moment - stay.parked.moment > patience
+    if is_old and silent.has(stay.call) { Stay { ..stay, end } } else { stay }
+  })
+}
+
+spec fn is_sent(one: Unsent, history: History) -> Bool {
+  history.status(notices.id_of(one.stay, one.twins)) is :sent
+}
+
+spec fn Carry.has_owners(self, directory: Directory, history: History) -> Bool {
+  every one in @unsent { directory.has(one.stay.park.parker) or is_sent(one, history) }
+}
+
+// Whether `pending` has each carried notice that isn't sent, for its parker's owner, and no other.
+spec fn Carry.are_pending(self, pending: [Notice], directory: Directory, history: History) -> Bool {
+  pending.size <= @unsent.size
+    and (every one in @unsent {
+      is_sent(one, history) or any notice in pending { is_kept_as(notice, one) }
+    })
+    and every notice in pending {
+      directory.get(notice.stay.park.parker)?.owner == notice.owner
+        and any one in @unsent { is_kept_as(notice, one) and not is_sent(one, history) }
+    }
+}
+
+pub spec fn is_kept_as(notice: Notice, one: Unsent) -> Bool {
+  one.stay == notice.stay
+    and one.rang == notice.rang
+    and one.hung_up == notice.hung_up
+    and one.twins == notice.twins
 }
 
 // The earlier runs' notices that are still to be sent, for whoever owns each extension now.
 fn Carry.pending(self, directory: Directory, history: History) -> List<Notice> {
+  claim succeeds == @has_owners(directory, history)
+  claim if succeeds { @are_pending(result, directory, history) }
+
   var pending = List<Notice>()
   for unsent in @unsent {
     Unsent { stay, rang, hung_up, twins } = unsent
@@ -117,26 +184,88 @@ fn renumbered(notice: Notice, before: Twins, joined: Twins) -> Notice? {
   if twins < at_once { Notice { ..notice, twins } } else { none }
 }
 
-// The carried notices, and then those that this run has `found`.
-fn Carry.due(
+// Whether `kept` are the notices that were `found`, but for their twins. One may only be left out
+// if its call was parked and abandoned at one time, which isn't a new time, or if it's already
+// `pending`.
+spec fn Carry.stand_for(self, kept: [Notice], found: [Notice], pending: [Notice]) -> Bool {
+  latest = @latest else return kept == found
+  kept.size <= found.size
+    and (every one in kept {
+      any notice in found { is_same_but_twins(one, notice) }
+    })
+    and every notice in found {
+      (any one in kept { is_same_but_twins(one, notice) })
+        or notice.hung_up.moment == notice.stay.parked.moment <= latest.moment
+        or any one in pending {
+          any twins: Int { one.id() == notices.id_of(notice.stay, twins) }
+        }
+    }
+}
+
+spec fn is_same_but_twins(a: Notice, b: Notice) -> Bool {
+  a.stay == b.stay and a.owner == b.owner and a.rang == b.rang and a.hung_up == b.hung_up
+}
+
+// The notices that this run has `found`, as the joined log has them, less any that are `pending`.
+fn Carry.as_joined(
   self,
   take found: List<Notice>,
   joined: [Event],
-  directory: Directory,
-  history: History,
+  pending: [Notice],
 ) -> List<Notice> {
-  var due = @pending(directory, history)
-  pending_ids = Set.of(due.map(notice => notice.id()))
+  claim @stand_for(result, old found, pending)
+
+  if @latest is none { return found }
+
+  pending_ids = Set.of(pending.map(notice => notice.id()))
   (before, after) = (count_twins(@rows), count_twins(joined))
-  for notice in take found {
+  var kept = List<Notice>()
+  for notice in found {
     if @is_ahead(notice.stay.parked.moment) {
-      due.push(notice)
+      kept.push(notice)
     } else if renumbered(notice, before, after) is some(same) and not pending_ids.has(same.id()) {
-      due.push(same)
+      kept.push(same)
     }
   }
 
-  due
+  kept
+}
+
+// The carried calls that aren't given up.
+pub spec fn Carry.waiting(self, log: [Event]) -> [Stay] {
+  @calls.filter(stay => not is_stale(stay, log))
+}
+
+// Whether the run replayed the export's new rows, after the calls that were waiting.
+pub spec fn Carry.is_replayed_by(self, run: Run, rows: [Event], range: Range) -> Bool {
+  log = run.cut.log
+  @are_new_rows(log, rows)
+    and replay.is_replay_of(
+      run.replayed.stays,
+      replay.as_rows(@waiting(log)) + log,
+      range,
+      @waiting(log),
+    )
+    and run.kept == @waiting(log).size
+    and run.carried.size == @calls.size
+}
+
+// Whether the run's notices are the carried ones that aren't sent yet, and then those of the calls
+// that it found abandoned.
+pub spec fn Carry.has_notices_in(self, run: Run, directory: Directory, history: History) -> Bool {
+  any count in 0..=run.notices.size {
+    @are_pending(run.notices[..count], directory, history) and any found: List<Notice> {
+      notices.match_log(found, replay.as_rows(@waiting(run.cut.log)) + run.cut.log, directory)
+        and @stand_for(run.notices[count..], found, run.notices[..count])
+    }
+  }
+}
+
+spec fn Carry.fits(self, directory: Directory, range: Range, history: History) -> Bool {
+  (every stay in @calls {
+    directory.has(stay.park.parker)
+      and if stay.orbit is some(orbit) { range.first <= orbit <= range.last }
+  }) and @has_owners(directory, history)
 }
 
 // Replays what's new in an export, whose `rows` are all that `events.parse` returned.
@@ -147,7 +276,16 @@ pub fn Carry.resume(
   range: Range,
   history: History,
 ) -> Run uses nothing {
-  proved require events.is_in_time_order(rows)
+  require every stay in @calls { stay.end is none }
+  proved require events.is_in_time_order(rows) and events.has_known_parkers(rows, directory)
+
+  claim fails == (@is_older(old rows) or not @fits(directory, range, history))
+  claim if succeeds { @is_replayed_by(result, old rows, range) }
+  claim if succeeds { @has_notices_in(result, directory, history) }
+  claim if succeeds {
+    (every stay in result.replayed.stays { directory.has(stay.park.parker) })
+      and every stay in result.carried { directory.has(stay.park.parker) }
+  }
 
   cut = @cut(rows)
   for stay in @calls {
@@ -156,6 +294,7 @@ pub fn Carry.resume(
   }
 
   var carried = give_up_stale(@calls, cut.log), kept = 0
+  proof unended_are_waiting(@calls, carried, cut.log)
   replayed = replay.run(cut.log, range, carried.filter(stay => stay.end is none))
   for edit stay in carried {
     if stay.end is none {
@@ -164,12 +303,34 @@ pub fn Carry.resume(
     }
   }
 
-  due = @due(notices.for_stays(replayed.stays, directory), cut.joined, directory, history)
-  Run { cut, replayed, kept, carried, notices: due }
+  pending = @pending(directory, history)
+  found = notices.for_stays(replayed.stays, directory)
+  proof notices.stays_speak_for_log(
+    found,
+    replayed.stays,
+    replay.as_rows(@waiting(cut.log)) + cut.log,
+    directory,
+  )
+  fresh = @as_joined(found, cut.joined, pending)
+  prove (pending + fresh)[..pending.size] == pending and (pending + fresh)[pending.size..] == fresh
+  Run { cut, replayed, kept, carried, notices: pending + fresh }
 }
 
 // The carry for the run after this one, which has left the sent file with this `history`.
 pub fn Carry.after(self, run: Run, history: History) -> Carry uses nothing {
+  // No call that's still waiting is lost, and no notice that hasn't been sent. Nothing else is
+  // kept.
+  claim result.calls == run.replayed.stays.filter(stay => stay.end is none)
+  claim every notice in run.notices {
+    history.status(notice.id()) is :sent or any one in result.unsent { is_kept_as(notice, one) }
+  }
+
+  claim every one in result.unsent {
+    any notice in run.notices {
+      is_kept_as(notice, one) and history.status(notice.id()) is not :sent
+    }
+  }
+
   latest = run.cut.log.last()?.at else @latest
   calls = run.replayed.stays.filter(stay => stay.end is none)
   unsent = run.notices

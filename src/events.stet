@@ -105,6 +105,17 @@ spec fn has_same_events(log: [Event], all: [Event]) -> Bool {
   }) and (every kept in log { all.has(kept) })
 }
 
+// Whether `kept` is `all` without its repeats: among one call's rows at one time, no stretch is
+// kept twice running. Without such a stretch, a call loses none of its rows, so a real second park
+// counts.
+pub spec fn lacks_only_repeats(kept: [Event], all: [Event]) -> Bool {
+  has_same_events(kept, all)
+    and (every moment: Moment {
+      every call: Text { has_no_overlap(actions_of(at_time(kept, moment), call)) }
+    })
+    and every moment: Moment { keeps_real_rows(at_time(kept, moment), at_time(all, moment)) }
+}
+
 pub spec fn is_in_time_order(log: [Event]) -> Bool {
   every later in 0..log.size {
     every earlier in 0..later { log[earlier].at.moment <= log[later].at.moment }
@@ -145,15 +156,7 @@ fn runs_backwards_with_tie(events: [Event]) -> Bool {
 pub fn drop_repeats(edit events: List<Event>) {
   proved require is_in_time_order(events)
 
-  claim has_same_events(events, old events) and is_in_time_order(events)
-  claim every moment: Moment {
-    every call: Text { has_no_overlap(actions_of(at_time(events, moment), call)) }
-  }
-
-  // Without such a stretch, a call loses none of its rows, so a real second park counts.
-  claim every moment: Moment {
-    keeps_real_rows(at_time(events, moment), at_time(old events, moment))
-  }
+  claim lacks_only_repeats(events, old events) and is_in_time_order(events)
 
   var counted = List<Event>(), start = 0
   while start < events.size {

@@ -136,6 +136,14 @@ fn send_all(all: [Notice], post: Post, edit file: SentFile) -> Bool {
       and not delivery.was_accepted(id)
   }
 
+  // Nothing else comes to count as sent.
+  claim if succeeds {
+    every id: Id {
+      (file.history.status(id) is :sent)
+        == ((old file).history.status(id) is :sent or delivery.was_accepted(id))
+    }
+  }
+
   claim never fails :bad_input(_)
 
   var sent = 0, sent_earlier = 0, is_in_doubt = false
@@ -190,11 +198,19 @@ fn totals_text(all: [Notice], sent: Int, sent_earlier: Int) -> Text {
   "{sent} of {count_text(all)} sent{earlier}.\n"
 }
 
-data Inputs { directory: Directory, rows: List<Event> }
+type Inputs { directory: Directory, rows: List<Event> }
+  claim events.is_in_time_order(@rows) and events.has_known_parkers(@rows, @directory)
 
 fn read_inputs(options: Options) -> Inputs {
   // The log is read in the direction that was asked for.
   claim before events.parse(_, _, newest_first) { newest_first == options.newest_first }
+
+  claim if succeeds {
+    last extensions.parse returned owners
+      and last events.parse returned parsed
+      and identical(result.directory, owners)
+      and result.rows == parsed
+  }
 
   directory = reading(options.extensions, path => extensions.parse(io.read_text(path)))
   log = reading(
@@ -206,6 +222,20 @@ fn read_inputs(options: Options) -> Inputs {
 
 // Prints the report, and returns the run with the notices that it calls for.
 fn replay_log(options: Options, take inputs: Inputs, earlier: Carry, history: History) -> Run {
+  // The report is of all the new rows, replayed with the orbits that were asked for.
+  claim before report.write(stays, _, carried) {
+    last Carry.resume returned done
+      and earlier.is_replayed_by(done, (old inputs).rows, options.orbits)
+      and stays == done.replayed.stays[done.kept..]
+      and carried == done.carried
+  }
+
+  // Each call that they show to be abandoned has one notice, for its parker's owner.
+  claim if succeeds {
+    earlier.is_replayed_by(result, (old inputs).rows, options.orbits)
+      and earlier.has_notices_in(result, (old inputs).directory, history)
+  }
+
   Inputs { directory, rows: log } = take inputs
   resumed = earlier.resume(log, directory, options.orbits, history) catch misfit {
     fail Failure.bad_input(misfit_text(misfit, options))
@@ -254,7 +284,15 @@ fn run(options: Options) -> Bool {
     last replay_log returned due and any send_all(given, _, _) returned _ { given == due.notices }
   }
 
-  claim if fails :bad_input(_) { mail.try_send_smtp_if never called }
+  // With --carry, it has also saved what the next run needs.
+  claim if succeeds and not options.dry_run and options.carry is not none {
+    carry_file.Turn.save returned _
+  }
+
+  claim if fails :bad_input(_) {
+    mail.try_send_smtp_if never called and carry_file.Turn.save never called
+  }
+
   claim never uses network except [delivery.deliver]
   claim never uses files except [
     io.read,
@@ -303,6 +341,32 @@ claim before mail.try_send_smtp_if(_, id, message) {
   }
 }
 
+// What's replayed is what the files hold, and only --carry brings in anything from an earlier run.
+claim before replay_log(options, inputs, earlier, _) {
+  last read_inputs returned given
+    and identical(given, inputs)
+    and if options.carry is none {
+      earlier == Carry {}
+    } else if options.dry_run {
+      last carry_file.read returned saved and earlier == (saved else Carry {})
+    } else {
+      last carry_file.Turn.read returned saved and earlier == saved
+    }
+}
+
+// The carry only moves on once the report is printed and the sending is over. It then has each call
+// that's still waiting, and each notice that the relay hasn't accepted.
+claim before carry_file.Turn.save(_, next) {
+  send_all returned _
+    and last replay_log returned done
+    and next.calls == done.replayed.stays.filter(stay => stay.end is none)
+    and every notice in done.notices {
+      (any sent_file.open returned file { file.history.status(notice.id()) is :sent })
+        or delivery.was_accepted(notice.id())
+        or any one in next.unsent { carry.is_kept_as(notice, one) }
+    }
+}
+
 // The sending starts from what the sent file says, and does what the command line asked for.
 claim before send_all(_, post, file) {
   last cli.read<Options> returned options
@@ -320,7 +384,9 @@ fn main() -> u8 {
         and any sent_file.open returned file { are_accepted(due.notices, file.history) })
   }
 
-  claim if result == 2 { mail.try_send_smtp_if never called }
+  claim if result == 2 {
+    mail.try_send_smtp_if never called and carry_file.Turn.save never called
+  }
 
   // Nothing gets round the claims on `run` and `send_all`.
   claim never uses files except [run]

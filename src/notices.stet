@@ -44,27 +44,39 @@ spec fn is_same_park(a: Stay, b: Stay) -> Bool {
   a.parked.moment == b.parked.moment and a.call == b.call and a.park == b.park
 }
 
+// Whether each abandoned call has exactly one notice, and no other call has any. It's for the
+// parker's owner, and has that call's times.
+spec fn match_stays(notices: [Notice], stays: [Stay], directory: Directory) -> Bool {
+  notices.map(notice => notice.stay) == stays.filter(stay => is_abandoned(stay))
+    and every notice in notices {
+      directory.get(notice.stay.park.parker)?.owner == notice.owner
+        and notice.stay.rang == notice.rang
+        and notice.stay.end?.at == notice.hung_up
+    }
+}
+
+// So if the stays are a log's, those are the notices that it calls for.
+pub proof fn stays_speak_for_log(
+  notices: [Notice],
+  stays: [Stay],
+  log: [Event],
+  directory: Directory,
+) {
+  require match_stays(notices, stays, directory), replay.matches_log(stays, log)
+
+  claim match_log(notices, log, directory)
+
+  abandoned_stays_match(stays, parks.positions(log), log)
+}
+
 pub fn for_stays(stays: [Stay], directory: Directory) -> List<Notice> uses nothing {
   proved require every stay in stays { directory.has(stay.park.parker) }
 
-  // Each abandoned call has exactly one notice, and no other call has any.
-  claim result.map(notice => notice.stay) == stays.filter(stay => is_abandoned(stay))
-
-  // It's for the parker's owner, and has that call's times.
-  claim every notice in result {
-    directory.get(notice.stay.park.parker)?.owner == notice.owner
-      and notice.stay.rang == notice.rang
-      and notice.stay.end?.at == notice.hung_up
-  }
+  claim match_stays(result, stays, directory)
 
   // Only the same call's parks count as twins, so no other call can change a notice's id.
   claim every index, notice in result {
     notice.twins == result[..index].count(earlier => is_same_park(earlier.stay, notice.stay))
-  }
-
-  // So if the stays are a log's, these are the notices that it calls for.
-  claim every log: List<Event> {
-    if replay.matches_log(stays, log) { match_log(result, log, directory) }
   }
 
   var notices = List<Notice>(), counts = Map<(Moment, Text, Park), Int>()
@@ -86,12 +98,6 @@ pub fn for_stays(stays: [Stay], directory: Directory) -> List<Notice> uses nothi
       counts.increment(park)
       notices.push(Notice { stay, owner: parker.owner, rang, hung_up: end.at, twins })
     }
-  }
-
-  prove every log: List<Event> {
-    if replay.matches_log(stays, log) { match_log(notices, log, directory) }
-  } by {
-    abandoned_stays_match(stays, parks.positions(log), log)
   }
 
   notices

@@ -88,9 +88,24 @@ spec fn got_lowest_free(stays: [Stay], log: [Event], range: Range, index: Int) -
   }
 }
 
-pub spec fn is_replay_of(stays: [Stay], log: [Event], range: Range) -> Bool {
+// The parks and rings that would leave these calls waiting as they are. Claims put them before the
+// log, and so judge a carried call just as they do any other.
+pub spec fn as_rows(carried: [Stay]) -> [Event] {
+  stay = carried.last() else return []
+  parked = as_rows(carried[..carried.size - 1]) + [row_of(stay, stay.parked, :park(stay.park))]
+  if stay.rang is some(at) { parked + [row_of(stay, at, :recall)] } else { parked }
+}
+
+spec fn row_of(stay: Stay, at: Stamp, action: events.Action) -> Event {
+  Event { line: 0, at, call: stay.call, action }
+}
+
+// The log's first parks are those of the `carried` calls, which keep their orbits.
+pub spec fn is_replay_of(stays: [Stay], log: [Event], range: Range, carried: [Stay]) -> Bool {
   matches_log(stays, log)
-    and every index in 0..stays.size { got_lowest_free(stays, log, range, index) }
+    and carried.size <= stays.size
+    and (every index, stay in carried { stays[index].orbit == stay.orbit })
+    and every index in carried.size..stays.size { got_lowest_free(stays, log, range, index) }
 }
 
 // Whether each call had left its orbit by the time that a later call was given it.
@@ -145,9 +160,11 @@ fn Exchange.park(edit self, call: Str, park: Park, at: Stamp) {
 // Takes up a call that an earlier run left parked or ringing.
 fn Exchange.restore(edit self, stay: Stay) {
   require stay.end is none and not @waiting.has(stay.call)
+  proved require every other in @stays { other.end is none }
 
   claim @now == old @now and @lot.range == old @lot.range
   claim @stays == old @stays + [stay]
+  claim every other in old @stays { other.call != stay.call }
 
   index = @stays.size
   if stay.orbit is some(orbit) { @lot.restore(orbit, index) }
@@ -207,21 +224,43 @@ pub fn run(log: [Event], range: Range, carried: [Stay] = []) -> Replay uses noth
   proved require events.is_in_time_order(log)
 
   // Each park has a stay, with the log's ring and end, and with the lowest orbit that was free.
-  claim is_replay_of(result.stays, log, range)
+  claim is_replay_of(result.stays, as_rows(carried) + log, range, carried)
+
+  // No parker is made up.
+  claim every stay in result.stays {
+    (any earlier in carried { earlier.park == stay.park })
+      or any event in log { event.action == :park(stay.park) }
+  }
 
   // Two callers are never in one orbit. This goes by the clock, and not by the order of the rows.
   claim orbits_are_never_shared(result.stays)
 
   now = log.first()?.at.moment else Moment.epoch()
   var exchange = Exchange { lot: Lot(range), now }, strays = List<Event>()
-  for stay in carried { exchange.restore(stay) }
+  for at, stay in carried {
+    invariant exchange.lot.range == range
+      and exchange.now == now
+      and exchange.stays == carried[..at]
+    invariant matches_log(carried[..at], as_rows(carried[..at]))
+
+    exchange.restore(stay)
+    proof restored_matches_log(carried[..at], stay)
+    prove carried[..at + 1] == carried[..at] + [stay]
+  }
+
+  spec earlier = as_rows(carried)
   for at, event in log {
-    invariant exchange.lot.range == range and is_replay_of(exchange.stays, log[..at], range)
+    invariant exchange.lot.range == range
+    invariant is_replay_of(exchange.stays, earlier + log[..at], range, carried)
+    invariant every stay in exchange.stays {
+      (any one in carried { one.park == stay.park })
+        or any one in log { one.action == :park(stay.park) }
+    }
 
     spec before = exchange.stays
     if not exchange.apply(event) { strays.push(event) }
-    proof step_is_replay(before, exchange.stays, log[..at], event, range)
-    prove log[..at + 1] == log[..at] + [event]
+    proof step_is_replay(before, exchange.stays, earlier + log[..at], event, range, carried)
+    prove earlier + log[..at + 1] == earlier + log[..at] + [event]
   }
 
   Replay { stays: exchange.stays, strays }

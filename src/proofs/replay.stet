@@ -60,6 +60,21 @@ proof fn step_matches_log(before: [Stay], after: [Stay], log: [Event], event: Ev
   }
 }
 
+proof fn restored_matches_log(stays: [Stay], stay: Stay) {
+  require matches_log(stays, as_rows(stays)), stay.end is none
+  require every other in stays { other.call != stay.call }
+
+  claim matches_log(stays + [stay], as_rows(stays + [stay]))
+
+  park = row_of(stay, stay.parked, :park(stay.park))
+  parked = stays + [Stay { ..stay, rang: none }]
+  prove (stays + [stay])[..stays.size] == stays
+  step_matches_log(stays, parked, as_rows(stays), park)
+  if stay.rang is some(at) {
+    step_matches_log(parked, stays + [stay], as_rows(stays) + [park], row_of(stay, at, :recall))
+  }
+}
+
 // Whether a call is in this orbit now, waiting or ringing back.
 spec fn is_busy(stays: [Stay], orbit: Int) -> Bool {
   any stay in stays { stay.orbit == orbit and stay.end is none }
@@ -90,18 +105,27 @@ proof fn busy_at_last_park(stays: [Stay], log: [Event], orbit: Int) {
   }
 }
 
-proof fn step_is_replay(before: [Stay], after: [Stay], log: [Event], event: Event, range: Range) {
-  require is_replay_of(before, log, range), is_step(before, event, after)
+proof fn step_is_replay(
+  before: [Stay],
+  after: [Stay],
+  log: [Event],
+  event: Event,
+  range: Range,
+  carried: [Stay],
+) {
+  require is_replay_of(before, log, range, carried), is_step(before, event, after)
   require if event.action is :park(_) {
     is_lowest_free(after[before.size].orbit, after[..before.size], range)
   }
 
-  claim is_replay_of(after, log + [event], range)
+  claim is_replay_of(after, log + [event], range, carried)
 
   step_matches_log(before, after, log, event)
 
   // A later event doesn't change which orbits were busy when an earlier stay began.
-  prove every index in 0..before.size { got_lowest_free(after, log + [event], range, index) } by {
+  prove every index in carried.size..before.size {
+    got_lowest_free(after, log + [event], range, index)
+  } by {
     prove every orbit in range.first..=range.last {
       was_busy(after, log + [event], index, orbit) == was_busy(before, log, index, orbit)
     }
