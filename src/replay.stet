@@ -241,26 +241,19 @@ pub fn run(log: [Event], range: Range, carried: [Stay] = []) -> Replay uses noth
     invariant exchange.lot.range == range
       and exchange.now == now
       and exchange.stays == carried[..at]
-    invariant matches_log(carried[..at], as_rows(carried[..at]))
 
     exchange.restore(stay)
     proof restored_matches_log(carried[..at], stay)
-    prove carried[..at + 1] == carried[..at] + [stay]
   }
 
   spec earlier = as_rows(carried)
   for at, event in log {
-    invariant exchange.lot.range == range
+    // The stays are always the replay of the carried calls' rows and the log so far.
     invariant is_replay_of(exchange.stays, earlier + log[..at], range, carried)
-    invariant every stay in exchange.stays {
-      (any one in carried { one.park == stay.park })
-        or any one in log { one.action == :park(stay.park) }
-    }
 
     spec before = exchange.stays
     if not exchange.apply(event) { strays.push(event) }
     proof step_is_replay(before, exchange.stays, earlier + log[..at], event, range, carried)
-    prove earlier + log[..at + 1] == earlier + log[..at] + [event]
   }
 
   Replay { stays: exchange.stays, strays }

@@ -68,7 +68,6 @@ proof fn restored_matches_log(stays: [Stay], stay: Stay) {
 
   park = row_of(stay, stay.parked, :park(stay.park))
   parked = stays + [Stay { ..stay, rang: none }]
-  prove (stays + [stay])[..stays.size] == stays
   step_matches_log(stays, parked, as_rows(stays), park)
   if stay.rang is some(at) {
     step_matches_log(parked, stays + [stay], as_rows(stays) + [park], row_of(stay, at, :recall))
