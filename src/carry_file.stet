@@ -37,7 +37,16 @@ pub unique type Turn { path: Path, lock: io.Appender }
 pub fn take_turn(path: Path, is_new: Bool) -> Turn {
   // There has to be a file to lock, and a kill mustn't leave an empty one, which would be refused.
   if is_new {
-    io.save_new(path, encode(Carry {})) catch io.Error { reason: :exists, .. } {}
+    io.save_new(path, encode(Carry {})) catch io.Error { reason: :exists, .. } {
+      // Another run got there first, or else the name is a link to a file that's still to be made.
+      if io.stat(path) is none {
+        io.update(path, found => if found is some(contents) {
+          copy contents
+        } else {
+          encode(Carry {})
+        })
+      }
+    }
   }
 
   // Unlike `io.lock`, this locks the file that has the name once the wait is over.

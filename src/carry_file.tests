@@ -1,3 +1,4 @@
+import file_details
 import system { FakeDisk }
 import tasks
 import ./events { Stamp }
@@ -60,4 +61,10 @@ test "runs that find no file at once still take turns, and each sees the last on
   }))
 
   expect read("carry")?.latest?.moment == Moment.epoch() + 3s
+}
+
+test "a first turn makes the file that a link leads to" {
+  file_details.make_symlink("elsewhere", "carry")
+  expect take_turn("carry", is_new: read("carry") is none).read() == Carry {}
+  expect read("elsewhere") == Carry {}
 }
