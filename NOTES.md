@@ -1,7 +1,10 @@
 # Notes
 
 ## Open questions
-None.
+- With `--carry`, "nothing already replayed is undone" and "the same orbits and notices as one joined
+  log" clash if one call has the same row twice at the very time where an export ends. For now nothing
+  is undone, and the call ends up as the joined log leaves it (see the rule below). README.md lists that
+  as a fourth limit. Is that what's wanted?
 
 ## Rules that must always hold
 1. No orbit is given to a call while another call waits in it, or is still ringing back from it.
@@ -80,3 +83,4 @@ With `--carry`:
 - An empty file is damaged, and so is refused.
 - The file moves on last, after the report and the mail. A first run that's killed may leave a file that
   says that nothing has been replayed.
+- A file that can't be made or opened for writing stops a real run with exit code 3 before the report.

@@ -32,7 +32,43 @@ add `--resend-unconfirmed`, which mails it again with the same Message-ID.
 | 0 | The relay has accepted every notice, or this was a dry run |
 | 1 | A notice wasn't sent, or is unconfirmed |
 | 2 | An option or a file is wrong, and nothing was sent |
-| 3 | The output or the `--sent` file couldn't be written |
+| 3 | The output, the `--sent` file or the `--carry` file couldn't be written |
+
+## Running it on each export
+
+To follow calls from one export into the next, give the exports in order, each with the same `--sent`
+file and the same `--carry` file:
+
+    out/call-park-recall export-0905.csv --extensions example/extensions.csv \
+      --orbits 701-720 --from pbx@example.com --relay localhost:25 --no-tls \
+      --sent sent.log --carry carry.dat
+
+- After exit code 0 or 1, go on to the next export. A notice that wasn't sent is carried, and each
+  later run tries it first. An unconfirmed one still takes `--resend-unconfirmed`.
+- After exit code 2 or 3, or if the run was killed, mend the cause and **give the same export again**.
+  The last export can always be given again, but one whose rows are all before the latest time that
+  has been replayed is refused as older.
+
+The first run makes the file. It holds the latest time that has been replayed, the calls that are still
+parked or ringing, and the unsent notices. A dry run reads it and leaves it as it is, and needs `--sent`
+too. Real runs that share it take turns. A damaged file is refused. Removing it starts afresh, and
+forgets those calls and notices.
+
+Exports may overlap, and each may run either way. The report begins with the time that it continues
+from, and then has the carried calls. Owners and timeouts come from this run's extensions file. The run
+is refused if a carried call's or notice's parker isn't in it, or if a carried call's orbit is outside
+`--orbits`.
+
+The orbits and notices are those of one joined log, within these limits:
+- **A row that arrives late is left out.** Any row before the latest time that has been replayed is
+  taken to be overlap. So one row that's dated far ahead shuts out all the exports after it.
+- **A gap between exports can't be noticed.** Start each export no later than the last one ended.
+- **A given-up call is forgotten.** A carried call is given up if it has no new row, and was parked
+  more than four hours before the first new row. Its orbit is free, and it gets no notice even if a
+  later export has its hangup.
+- Nothing that has been replayed is undone. This only shows if one call has the same row twice at the
+  very time where an export ends. Calls may then get other orbits than in the joined log, and a notice
+  that the joined log would drop as a repeat stays.
 
 ## The files
 
@@ -63,15 +99,17 @@ be noticed in a log that's mixed, or all at one time.** Such a log is replayed a
 order can lose a notice or make a false one. Joining exports that overlap usually makes a mixed log.
 
 Exports may be joined into one log, even if they overlap. Keep one header, and put the oldest on top,
-or the newest with `--newest-first`. A call gets its notice only from a log that has its park, its
-recall and its hangup, so start each export a little before the last one ended.
+or the newest with `--newest-first`. Without `--carry`, a call gets its notice only from a log that has
+its park, its recall and its hangup, so start each export a little before the last one ended.
 
 ## How sure it is
 
 ### Proved
 
 These hold for every log, from the point where its rows have been read as events. src/parks.stet says
-what the claims mean by a call's ring, its end and its being abandoned.
+what the claims mean by a call's ring, its end and its being abandoned. With `--carry`, the log is
+the new rows, after the parks and rings of the carried calls that aren't given up, and the part on
+`--carry` says what differs.
 
 The replay:
 - A log whose rows can be read is refused just if it runs backwards and has two rows at one time.
@@ -95,6 +133,23 @@ The notices:
   notices are about a park that's alike in all four. So another call's notices can't change it.
 - Nothing else is mailed, and each mail is addressed to that owner alone.
 
+With `--carry`:
+- Rows after the latest time already replayed are kept as above, and no row before it is replayed.
+  Which rows at that very time are new is only tested.
+- A run whose files can be read is refused for what's carried just if its export is older, a carried
+  call or unsent notice has an unlisted parker, or a carried call's orbit is outside `--orbits`.
+- A carried call is left out of the replay just if it has no new row, and was parked more than four
+  hours before the first one. Each other carried call keeps its orbit, or its lack of one.
+- Each carried notice that the `--sent` file doesn't show as sent comes before the new ones, for
+  whoever owns the extension now. That they keep their order is only tested.
+- An abandoned park can only go without a new notice if it was parked and abandoned at one time that an
+  earlier run reached, or if a carried notice has an id of that park. That it's then a repeat, that no
+  park has two, and that the ids are the joined log's, is only tested.
+- The file moves on only after the report and the sending. What's saved has each call that's still
+  waiting, and each notice that the relay hasn't accepted. That it has the right latest time and rows
+  is only tested. A real run that ends with neither a refusal nor a failed write has saved it, and a
+  run with exit code 2 hasn't.
+
 Sending:
 - Each notice has one turn, in order, unless the run stops because the relay can't be used or because
   the output or the `--sent` file can't be written. In its turn it's offered to the relay once if it's
@@ -109,8 +164,8 @@ Sending:
 
 ### Where the proofs stop
 
-- They take the events, the owners and the `--sent` file's statuses as they were read. Reading is only
-  tested.
+- They take the events, the owners, the carry and the `--sent` file's statuses as they were read.
+  Reading is only tested.
 - Sending knows a notice by its id, which is a hash of its park. That different parks get different
   ids is only tested, and so is that a park keeps its id all the way from another export's file, in
   either order. An export that's read in the wrong order unnoticed may blame another park of that call,
@@ -131,10 +186,16 @@ Sending:
   that a call was lost, and which notices a dry run prints.
 - Generated exports that overlap, from the file to the mailbox, and that dropping their repeats never
   changes who was left parked or what became of them.
+- That exports which are cut anywhere and given with `--carry` give the joined log's orbits and
+  notices, and that runs with and without it don't mail a notice twice.
+- That a damaged `--carry` file is refused, that a refusal doesn't make one, that it doesn't grow, that
+  runs which share it take turns, and that giving an export again after a crash or a failed write loses
+  nothing. How carried and given-up calls are shown in the report.
 - That a notice goes out only after its recall is in the printed report.
 - That across runs a notice goes out once or is reported, through simulated crashes, disk and relay
   failures, and runs at the same time. TLS is tested only in simulation.
 
 ### Checked at run time
 
-That a notice's id is 32 hex digits, that each cell that's read is in its file's header and its row.
+That a notice's id is 32 hex digits, that each cell that's read is in its file's header and its row,
+and that the carried calls haven't ended, and share no id or orbit.
