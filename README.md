@@ -67,8 +67,8 @@ The orbits and notices are those of one joined log, within these limits:
   more than four hours before the first new row. Its orbit is free, and it gets no notice even if a
   later export has its hangup.
 - Nothing that has been replayed is undone. This only shows if one call has the same row twice at the
-  very time where an export ends. Calls may then get other orbits than in the joined log, and a notice
-  that the joined log would drop as a repeat stays.
+  very time where an export ends. Calls may then get other orbits than in the joined log, that call's
+  notices may come in another order, and one that the joined log would drop as a repeat stays.
 
 ## The files
 

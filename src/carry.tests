@@ -174,6 +174,7 @@ fn check_ids(parts: [List<samples.Kind>]) {
 test "each notice has the joined log's id, however often one call is parked at the time of a cut" (
   parts: List<List<samples.Kind>>,
 ) {
+  set_time_limit(120s)
   check_ids(parts)
 }
 

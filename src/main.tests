@@ -1142,6 +1142,18 @@ test "the carry doesn't grow with the number of exports, even if hangups go miss
   })
 }
 
+// Compares what --carry mails with what runs without it do, on the first export and then on both.
+fn check_mailed_as_joined(first: [Drawn], second: [Drawn]) {
+  plain = "{carry_command().cut_text(" --sent").0} --no-tls --sent plain"
+  for log in [copy first, first + second] {
+    write_file("log.csv", samples.file_of(log))
+    expect run_command(plain).exit_code == 0
+  }
+
+  for export in [first, second] { expect give(samples.file_of(export)).exit_code == 0 }
+  expect read_file("sent")?.lines().sorted() == read_file("plain")?.lines().sorted()
+}
+
 test "wherever two exports are cut, the same notices are mailed as from the joined log" (
   drawn: List<Drawn>,
   cuts: (u8, u8),
@@ -1150,16 +1162,18 @@ test "wherever two exports are cut, the same notices are mailed as from the join
     // A log that starts at the earliest time can't run backwards, and this row changes no stay.
     rows = [(0, :hangup, :a, 201)] + drawn.sorted_by(row => row.0)
     end = cuts.0 % (rows.size + 1)
-    (first, second) = (rows[..end], rows[cuts.1 % (end + 1)..])
+    check_mailed_as_joined(rows[..end], rows[cuts.1 % (end + 1)..])
+  })
+}
 
-    // This has what runs without --carry mail, on the first export and then on both.
-    for log in [copy first, first + second] {
-      write_file("log.csv", samples.file_of(log))
-      expect run_command("{carry_command().cut_text(" --sent").0} --no-tls --sent plain").exit_code
-        == 0
-    }
-
-    for export in [first, second] { expect give(samples.file_of(export)).exit_code == 0 }
-    expect read_file("sent") == read_file("plain")
+// The joined log drops Ann's second park and keeps her third. With --carry the second can't be
+// undone, and stands for the third, so that notice goes out before Bo's.
+test "a repeat that spans a cut may change the order of the notices, but not which are mailed"
+    with scenarios {
+  with_tool(() => {
+    ann = samples.at_once([:park, :recall, :hangup])
+    bo = ann.map(row => (row.0, row.1, row.2, samples.Parker(202)))
+    check_mailed_as_joined(ann + ann[..1], ann[1..] + bo + ann)
+    expect mail_counts() == (4, 2) and read_file("sent") != read_file("plain")
   })
 }
