@@ -5,6 +5,9 @@
   log" clash if one call has the same row twice at the very time where an export ends. For now nothing
   is undone, and the call ends up as the joined log leaves it (see the rule below). README.md lists that
   as a fourth limit. Is that what's wanted?
+- The rule that a stretch counts once can miss an overlap, and then a joined log gets a false notice. It
+  takes five or more rows of one call at one time, such as park, and then recall, park, recall, hangup
+  twice. Should that change for runs without `--carry`? For now it's as before.
 
 ## Rules that must always hold
 1. No orbit is given to a call while another call waits in it, or is still ringing back from it.
@@ -72,6 +75,7 @@ With `--carry`:
 - Rows at that very time count as in the joined log, but nothing that was replayed is undone. So after
   park, pickup, park, one more pickup ends the second park, which the joined log would have dropped
   along with it. Either way the call has left, and it gets no notice that the joined log doesn't have.
+- If an export's rows at that time are just the ones that the last export had, none of them is new.
 - Carried calls come first in the report, in the order that they were parked, with all their lines and
   ` (carried over)` after the heading. They count in the totals.
 - A given-up call's last line is `=> given up, with no end in the log`, which comes last in the totals.

@@ -66,9 +66,10 @@ The orbits and notices are those of one joined log, within these limits:
 - **A given-up call is forgotten.** A carried call is given up if it has no new row, and was parked
   more than four hours before the first new row. Its orbit is free, and it gets no notice even if a
   later export has its hangup.
-- Nothing that has been replayed is undone. This only shows if one call has the same row twice at the
-  very time where an export ends. Calls may then get other orbits than in the joined log, that call's
-  notices may come in another order, and one that the joined log would drop as a repeat stays.
+- Nothing that has been replayed is undone. This only shows if one call has the same row twice at one
+  time, and an export ends at that time or two overlap there. Calls may then get other orbits than in
+  the joined log, that call's notices may come in another order, and they may differ in those that are
+  about a repeat.
 
 ## The files
 

@@ -2,7 +2,7 @@
 part proofs/carry
 
 import bytes { Bytes }
-import ./events { Event, Park, Stamp }
+import ./events { Action, Event, Park, Stamp }
 import ./extensions { Directory }
 import ./notices { Notice }
 import ./orbits { Range }
@@ -17,7 +17,11 @@ pub data Carry {
   // The joined log's rows at the latest time, and each waiting call's at the time of its park. They
   // tell which rows are repeats, and which parks are twins.
   rows: List<Event> = [],
+  ending: Rows = [],  // the last export's own rows at the latest time
 }
+
+// Rows at one time, as their calls and actions.
+pub type Rows = List<(Text, Action)>
 
 pub Carry is Bytes { is_saved = true }
 
@@ -32,6 +36,7 @@ pub data Cut {
   left_out: Int,        // how many are before that time
   log: List<Event>,     // the new rows
   joined: List<Event>,  // the carry's rows, as they are once this export is joined to them
+  ending: Rows,         // the export's own rows at its last time
 }
 
 // `replayed` begins with the `kept` carried calls that weren't given up. `carried` has all of them.
@@ -59,6 +64,10 @@ spec fn Carry.is_older(self, rows: [Event]) -> Bool {
   @latest is some(latest) and rows.size > 0 and every row in rows { row.at.moment < latest.moment }
 }
 
+fn rows_at(rows: [Event], at: Stamp) -> Rows {
+  rows.filter_map(row => if row.at.moment == at.moment { (row.call, row.action) } else { none })
+}
+
 fn Carry.cut(self, take rows: List<Event>) -> Cut {
   proved require events.is_in_time_order(rows)
 
@@ -67,22 +76,27 @@ fn Carry.cut(self, take rows: List<Event>) -> Cut {
     @are_new_rows(result.log, old rows) and events.is_in_time_order(result.log)
   }
 
+  ending = if rows.last() is some(last) { rows_at(rows, last.at) } else { @ending }
   latest = @latest else {
     events.drop_repeats(edit rows)
-    return Cut { left_out: 0, log: rows, joined: [] }
+    return Cut { left_out: 0, log: rows, joined: [], ending }
   }
 
   left_out = rows.count(row => row.at.moment < latest.moment)
   if left_out == rows.size and left_out > 0 { fail Misfit.older(latest) }
 
-  tick = rows.filter(row => row.at.moment == latest.moment)
+  // Dropping repeats can miss some, so it mustn't be relied on for an export that's given again.
+  is_given_again = rows_at(rows, latest) == @ending
+  tick = rows.filter(row => row.at.moment == latest.moment and not is_given_again)
   var joined = (@rows + tick).sorted_by(row => row.at.moment)
   events.drop_repeats(edit joined)
 
   added = events.not_yet_replayed(tick, @rows.filter(row => row.at.moment == latest.moment))
   rows.retain(row => row.at.moment > latest.moment)
+  prove rows == later_than(old rows, latest)
   events.drop_repeats(edit rows)
-  Cut { left_out, log: added + rows, joined }
+  prove later_than(added + rows, latest) == rows
+  Cut { left_out, log: added + rows, joined, ending }
 }
 
 spec fn is_stale(stay: Stay, log: [Event]) -> Bool {
@@ -345,5 +359,5 @@ pub fn Carry.after(self, run: Run, history: History) -> Carry uses nothing {
   parked = Map.of(calls, stay => (stay.call, stay.parked.moment))
   var rows = run.cut.joined + run.cut.log.filter(row => @is_ahead(row.at.moment))
   rows.retain(row => latest?.moment == row.at.moment or parked.get(row.call) == row.at.moment)
-  Carry { latest, calls, unsent, rows }
+  Carry { latest, calls, unsent, rows, ending: run.cut.ending }
 }

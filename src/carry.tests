@@ -163,9 +163,13 @@ fn check_ids(parts: [List<samples.Kind>]) {
   exports = parts.map(kinds => samples.at_once(kinds))
 
   // A notice that a shorter joined log had can't be undone.
-  var carry = Carry {}, joined = List<Drawn>(), expected = List<Text>()
+  var carry = Carry {}, joined = List<Drawn>(), last = List<Drawn>(), expected = List<Text>()
   for rows in exports + later {
-    joined.extend(rows)
+    if not rows.is_empty() and rows != last {
+      joined.extend(rows)
+      last = rows
+    }
+
     for id in ids_in(file_of(joined)) { expected.push_unique(id) }
     expect carry.give(file_of(rows)).notices.map(notice => "{notice.id()}") == expected
   }
@@ -193,4 +197,21 @@ test "a call that's cut between its ring and its hangup at one time isn't its ow
   var carry = carry_of(rows[..2])
   expect carry.give(log_file(rows[2..])).notices.map(notice => "{notice.id()}")
     == ids_in(log_file(rows))
+}
+
+fn check_given_again(first: [Drawn], last: [Drawn]) {
+  var carry = Carry {}
+  for rows in [first, last] { _ = carry.give(file_of(rows)) }
+  before = copy carry
+  expect carry.give(file_of(last)).cut.log.is_empty() and carry == before
+}
+
+test "giving the last export again changes nothing" (first: List<Drawn>, last: List<Drawn>) {
+  check_given_again(first.filter(row => row.0 == 0), last.filter(row => row.0 == 0))
+  check_given_again(first.filter(row => row.0 == 0), last.sorted_by(row => row.0))
+}
+
+// The first two rows of the second export are dropped as a repeat, but wouldn't be the next time.
+test "an export that began partway through a repeat makes no second notice if it's given again" {
+  check_given_again(samples.at_once([:park]), samples.at_once([:recall, :park, :recall, :hangup]))
 }

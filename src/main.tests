@@ -1145,7 +1145,12 @@ test "the carry doesn't grow with the number of exports, even if hangups go miss
 // Compares what --carry mails with what runs without it do, on the first export and then on both.
 fn check_mailed_as_joined(first: [Drawn], second: [Drawn]) {
   plain = "{carry_command().cut_text(" --sent").0} --no-tls --sent plain"
-  for log in [copy first, first + second] {
+
+  // Rows before the latest time are left out, and so are the very same rows at that time.
+  latest = first.last()?.0 else 0
+  at_latest = [first, second].map(rows => samples.file_of(rows.filter(row => row.0 == latest)))
+  new = second.filter(row => row.0 > latest or (row.0 == latest and at_latest[0] != at_latest[1]))
+  for log in [copy first, first + new] {
     write_file("log.csv", samples.file_of(log))
     expect run_command(plain).exit_code == 0
   }
@@ -1175,5 +1180,16 @@ test "a repeat that spans a cut may change the order of the notices, but not whi
     bo = ann.map(row => (row.0, row.1, row.2, samples.Parker(202)))
     check_mailed_as_joined(ann + ann[..1], ann[1..] + bo + ann)
     expect mail_counts() == (4, 2) and read_file("sent") != read_file("plain")
+  })
+}
+
+// Joined to itself, this export has a stretch that isn't seen to come twice, and so another notice.
+test "rows that overlap make no second notice, even if a joined log would miss the repeat"
+    with scenarios {
+  with_tool(() => {
+    rows = samples.at_once("hrhphrhprphpr".bytes.map(letter => samples.kind_of(letter)))
+      + [(1, :hangup, :a, 201)]
+    for _ in 0..2 { expect give(samples.file_of(rows)).exit_code == 0 }
+    expect mail_counts() == (1, 0)
   })
 }
