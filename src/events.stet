@@ -160,6 +160,7 @@ pub fn drop_repeats(edit events: List<Event>) {
 
   var counted = List<Event>(), start = 0
   while start < events.size {
+    // What's counted stands for all the rows so far.
     invariant has_same_events(counted, events[..start]) and is_in_time_order(counted)
 
     // Each pass takes all the rows of one time, so no stretch can span two passes.
