@@ -65,7 +65,11 @@ spec fn Carry.is_older(self, rows: [Event]) -> Bool {
 }
 
 fn rows_at(rows: [Event], at: Stamp) -> Rows {
-  rows.filter_map(row => if row.at.moment == at.moment { (row.call, row.action) } else { none })
+  proved require events.is_in_time_order(rows)
+
+  start = rows.partition_point(row => row.at.moment < at.moment)
+  end = rows.partition_point(row => row.at.moment <= at.moment)
+  rows[start..end].map(row => (row.call, row.action))
 }
 
 fn Carry.cut(self, take rows: List<Event>) -> Cut {
@@ -115,6 +119,8 @@ fn give_up_stale(calls: [Stay], log: [Event]) -> List<Stay> {
       result[index] == stay
     }
   }
+
+  if calls.is_empty() { return [] }
 
   first = log.first() else return calls
   var silent = Set.of(calls.map(stay => stay.call))
