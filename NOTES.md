@@ -1,13 +1,7 @@
 # Notes
 
 ## Open questions
-- With `--carry`, "nothing already replayed is undone" and "the same orbits and notices as one joined
-  log" clash if one call has the same row twice at the very time where an export ends. For now nothing
-  is undone, and the call ends up as the joined log leaves it (see the rule below). README.md lists that
-  as a fourth limit. Is that what's wanted?
-- The rule that a stretch counts once can miss an overlap, and then a joined log gets a false notice. It
-  takes five or more rows of one call at one time, such as park, and then recall, park, recall, hangup
-  twice. Should that change for runs without `--carry`? For now it's as before.
+None.
 
 ## Rules that must always hold
 1. No orbit is given to a call while another call waits in it, or is still ringing back from it.
@@ -35,7 +29,8 @@
   quoting is named where it's found from the top, since the rows below it can't be told apart.
 - Among one call's rows at one time, a stretch that comes twice running counts once, so that exports
   which overlap can be joined. So park, pickup, park, pickup is one park, even if the call really did
-  that, and park, pickup, park is two.
+  that, and park, pickup, park is two. Among five or more such rows an overlap can be missed, as in
+  park, and then recall, park, recall, hangup twice.
 - A call is recalled only if the log has a ring for it. One whose timeout ran out with no ring is
   reported as lost with no recall, and gets no notice.
 - A call that hangs up before its recall isn't abandoned. It's reported as lost, and gets no notice.

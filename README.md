@@ -103,6 +103,9 @@ Exports may be joined into one log, even if they overlap. Keep one header, and p
 or the newest with `--newest-first`. Without `--carry`, a call gets its notice only from a log that has
 its park, its recall and its hangup, so start each export a little before the last one ended.
 
+Joining has one limit: **an overlap can be missed among five or more rows of one call at one time.** The
+repeated rows then count as real, which can make a false notice.
+
 ## How sure it is
 
 ### Proved
