@@ -21,6 +21,8 @@ None.
     no notice.
 11. A dry run or a refusal leaves the `--carry` file untouched, and the file doesn't grow with the
     number of exports.
+12. A notice's `Also lost:` line never points to another number's call, or to a call that wasn't lost.
+    It has no bearing on which calls get a notice, or whom it goes to.
 
 ## Other rules
 - Events are replayed in time order, and those with the same time in the file's order, or in its
@@ -50,6 +52,9 @@ None.
   extension that's listed twice or a park by an unlisted one stops the run before anything is sent.
 - An extension is matched as text, so 0201 isn't 201. An orbit is a number, so 071 prints as 71.
 - Times are shown with the offset that the log gave them.
+- A notice ends with `Also lost:` if a parked call from the same number was lost, in any of the four
+  ways, before its park and by one hour at most. It gives the last such hangup to be replayed. Numbers
+  are matched as text, and a withheld one matches nothing. The call's id plays no part.
 - Each replay works out the same notices, and the `--sent` file keeps any from being mailed twice.
 - A notice is known by its park's time, call, extension and caller, so changing the orbit range or an
   owner's address doesn't mail it again. Abandoned parks that are alike in all four go by their order.
@@ -79,6 +84,10 @@ With `--carry`:
   up. A carried call that has no orbit doesn't get one later.
 - Carried notices come first, in their old order, and count in the last line and the exit code. Once
   the `--sent` file shows one as sent, it's no longer counted or checked.
+- `Also lost:` counts the calls that earlier runs saw lost, even if their parker is no longer listed. A
+  carried call or notice keeps the line that it had, however long it waits. A given-up call isn't lost.
+- A file from before there was an `Also lost:` line still opens. The calls and notices in it get no such
+  line, and calls that were lost before it was saved aren't named.
 - An empty file is damaged, and so is refused.
 - The file moves on last, after the report and the mail. A first run that's killed may leave a file that
   says that nothing has been replayed.
