@@ -3,6 +3,7 @@ part proofs/replay
 
 import time
 import ./events { Event, Park, Stamp }
+import ./losses { Loss, Losses }
 import ./orbits { Lot, Orbit, Range }
 import ./parks
 
@@ -17,9 +18,10 @@ pub data Stay {
   call: Text,
   park: Park,
   parked: Stamp,
-  orbit: Orbit?,        // none if every orbit was busy
-  rang: Stamp? = none,  // the recall's first ring
-  end: End? = none,     // none while the call waits or rings
+  orbit: Orbit?,            // none if every orbit was busy
+  rang: Stamp? = none,      // the recall's first ring
+  end: End? = none,         // none while the call waits or rings
+  also_lost: Loss? = none,  // this caller's last call to be lost in the hour before the park
 }
 
 pub fn Stay.place(self) -> Text {
@@ -30,8 +32,8 @@ pub fn Stay.place(self) -> Text {
 pub fn Stay.wait_until(self, at: Stamp) -> Text { time.format_duration(at.moment - @parked.moment) }
 
 // `stays` are in the order that they began. `strays` are the pickups and recalls of calls that
-// weren't parked, which suggest that the log is incomplete.
-pub data Replay { stays: List<Stay> = [], strays: List<Event> = [] }
+// weren't parked, which suggest that the log is incomplete. `losses` are for a replay that goes on.
+pub data Replay { stays: List<Stay> = [], strays: List<Event> = [], losses: Losses = Losses() }
 
 // Whether `end` is what this event does to a parked call.
 pub spec fn is_ended_by(end: End?, event: Event) -> Bool {
@@ -120,7 +122,13 @@ spec fn orbits_are_never_shared(stays: [Stay]) -> Bool {
 }
 
 // The exchange at `now`. Both `waiting` and the lot know a stay by its index in `stays`.
-type Exchange { lot: Lot, now: Moment, stays: List<Stay> = [], waiting: Map<Text, Size> = Map() }
+type Exchange {
+  lot: Lot,
+  now: Moment,
+  losses: Losses,
+  stays: List<Stay> = [],
+  waiting: Map<Text, Size> = Map(),
+}
   claim every call, index in @waiting {
     index < @stays.size and @stays[index].call == call and @stays[index].end is none
   }
@@ -153,7 +161,8 @@ fn Exchange.park(edit self, call: Str, park: Park, at: Stamp) {
 
   index = @stays.size
   orbit = @lot.assign(index)
-  @stays.push(Stay { call, park, parked: at, orbit })
+  also_lost = @losses.before(park.caller, at.moment)
+  @stays.push(Stay { call, park, parked: at, orbit, also_lost })
   @waiting[call] = index
 }
 
@@ -185,6 +194,7 @@ fn Exchange.finish(edit self, call: Str, end: End) -> Bool {
 
   index = @waiting.swap_remove(call) else return false
   if @stays[index].orbit is some(orbit) { @lot.release(orbit) }
+  if end.how is :hung_up { @losses.add(@stays[index].park, end.at) }
   @stays[index].end = end
   true
 }
@@ -219,7 +229,9 @@ fn Exchange.apply(edit self, event: Event) -> Bool {
 
 // This uses no clock, file or random number, so the same log always gives the same replay.
 // `carried` are the calls that were already waiting when the log began. Their stays come first.
-pub fn run(log: [Event], range: Range, carried: [Stay] = []) -> Replay uses nothing {
+// `lost` has the calls that were lost before it.
+pub fn run(log: [Event], range: Range, carried: [Stay] = [], lost: Losses = Losses()) -> Replay
+    uses nothing {
   require every i in 1..log.size { log[i - 1].at.moment <= log[i].at.moment }
   proved require events.is_in_time_order(log)
 
@@ -236,7 +248,7 @@ pub fn run(log: [Event], range: Range, carried: [Stay] = []) -> Replay uses noth
   claim orbits_are_never_shared(result.stays)
 
   now = log.first()?.at.moment else Moment.epoch()
-  var exchange = Exchange { lot: Lot(range), now }, strays = List<Event>()
+  var exchange = Exchange { lot: Lot(range), now, losses: lost }, strays = List<Event>()
   for at, stay in carried {
     invariant exchange.lot.range == range
       and exchange.now == now
@@ -256,5 +268,5 @@ pub fn run(log: [Event], range: Range, carried: [Stay] = []) -> Replay uses noth
     proof step_is_replay(before, exchange.stays, earlier + log[..at], event, range, carried)
   }
 
-  Replay { stays: exchange.stays, strays }
+  Replay { stays: exchange.stays, strays, losses: exchange.losses }
 }

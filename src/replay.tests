@@ -37,17 +37,63 @@ test "a pickup or a recall of a call that isn't parked is a stray" {
   expect replay.stays.is_empty() and replay.strays.map(event => event.line) == [2, 3]
 }
 
-// Few calls and orbits, so that events often meet.
+test "of a caller's hangups at one time, a later park names the last to be replayed" {
+  (first, second, parker) = each(("a", "b", "202"), ("b", "a", "201"))
+  stays = replayed([
+    (0, "park,a,201,1"),
+    (1, "park,b,202,1"),
+    (5, "hangup,{first},,"),
+    (5, "hangup,{second},,"),
+    (6, "park,c,201,1"),
+  ]).stays
+  expect stays[2].also_lost?.parker == parker
+}
+
+test "hangups at the very time of a park don't hide the one before them" {
+  stays = replayed([
+    (0, "park,a,202,1"),
+    (1, "park,b,201,1"),
+    (2, "park,c,201,1"),
+    (3, "hangup,a,,"),
+    (5, "hangup,b,,"),
+    (5, "hangup,c,,"),
+    (5, "park,d,201,1"),
+  ]).stays
+  expect stays[3].also_lost?.parker == "202"
+}
+
+test "a lost call is named for exactly one hour" {
+  (wait, is_named) = each((0s, false), (1us, true), (1h, true), (1h + 1us, false))
+  var rows = log([(0, "park,a,202,1"), (0, "hangup,a,,"), (0, "park,b,201,1")])
+  rows[2].at.moment += wait
+  stays = run(rows, Range { first: 1, last: 1 }).stays
+  expect (stays[1].also_lost is not none) == is_named
+}
+
+// Few calls, callers and orbits, so that events often meet.
 type Call = a | b | c | d
 type Kind = park | recall | pickup | hangup
-data Step { call: Call, kind: Kind, is_later: Bool }
+
+table Caller | number: Str {
+  withheld   | ""
+  plain      | "5550101"
+  dashed     | "555-0101"
+}
+
+table Gap   | seconds: Int {
+  second    | 1
+  half_hour | 1800
+  hour      | 3600
+}
+
+data Step { call: Call, kind: Kind, caller: Caller, gap: Gap? }
 
 fn events_of(steps: [Step]) -> List<Event> {
   var second = 0, made = List<Event>()
   for line, step in steps {
-    if step.is_later { second += 1 }
+    if step.gap is some(gap) { second += gap.seconds }
     action: events.Action = match step.kind {
-      :park => :park(Park { parker: "parker {line}", caller: "caller {line}" })
+      :park => :park(Park { parker: "parker {line}", caller: step.caller.number })
       :recall => :recall
       :pickup => :pickup("picker {line}")
       :hangup => :hangup
@@ -61,7 +107,7 @@ fn events_of(steps: [Step]) -> List<Event> {
 }
 
 // The model keeps no state. It looks ahead in the log for each park's end and its ring, and back
-// for the orbits that were in use.
+// for the orbits that were in use and the calls that were lost.
 fn model(log: [Event], range: Range) -> List<Stay> {
   var stays = List<Stay>(), last_lines = List<Int>()
   for index, event in log {
@@ -88,7 +134,17 @@ fn model(log: [Event], range: Range) -> List<Stay> {
       if is_free { orbit = candidate }
     }
 
-    stays.push(Stay { call: event.call, park, parked: event.at, orbit, rang, end })
+    var fits = List<(Int, Loss)>()
+    for i, stay in stays {
+      some(End { at, how: :hung_up }) = stay.end else continue
+      is_same_number = stay.park.caller == park.caller and park.caller != ""
+      if is_same_number and at.moment < event.at.moment <= at.moment + 60m {
+        fits.push((last_lines[i], Loss { hung_up: at, parker: stay.park.parker }))
+      }
+    }
+
+    also_lost = fits.max_by(fit => fit.0)?.1
+    stays.push(Stay { call: event.call, park, parked: event.at, orbit, rang, end, also_lost })
     last_lines.push(closing?.line else log.size)
   }
 
@@ -114,5 +170,7 @@ test "a replay that takes up the waiting calls goes on as the whole log does" (
     if index >= before.size or before[index].end is none { expected.push(stay) }
   }
 
-  expect run(whole[at..], range, before.filter(stay => stay.end is none)).stays == expected
+  earlier = run(whole[..at], range).losses
+  waiting = before.filter(stay => stay.end is none)
+  expect run(whole[at..], range, waiting, earlier).stays == expected
 }

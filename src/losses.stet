@@ -1,0 +1,30 @@
+// Remembers whose calls were lost, so that a notice can say when its caller is lost a second time.
+import ./events { Park, Stamp }
+
+// A parked call whose caller hung up. That's so of the report's four `lost:` outcomes, and no
+// other.
+pub data Loss { hung_up: Stamp, parker: Text }
+
+// A park at the very time of a number's `last` loss can't name it, and names `before_it` instead.
+data Latest { last: Loss, before_it: Loss? }
+
+// Follows a replay, so it only answers for times from the last hangup that it was given.
+pub type Losses { by_caller: Map<Text, Latest> = Map() }
+
+const memory = 1h
+
+pub fn Losses.new() -> Losses { Losses {} }
+
+// The last of this number's calls that was lost in the hour before `moment`.
+pub fn Losses.before(self, caller: Str, moment: Moment) -> Loss? {
+  Latest { last, before_it } = try @by_caller.get(caller)
+  if last.hung_up.moment >= moment { return before_it }
+  if moment - last.hung_up.moment <= memory { last } else { none }
+}
+
+pub fn Losses.add(edit self, park: Park, hung_up: Stamp) {
+  if park.caller.is_empty() { return }  // A withheld number matches nothing.
+
+  before_it = @before(park.caller, hung_up.moment)
+  @by_caller[park.caller] = Latest { last: Loss { hung_up, parker: park.parker }, before_it }
+}
