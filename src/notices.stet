@@ -141,7 +141,7 @@ pub fn Notice.mail(self, sender: smtp.Address) -> smtp.Mail uses nothing {
 }
 
 fn Notice.body(self) -> Text {
-  """
+  text = """
     A call parked from extension {@stay.park.parker} rang back, and the caller
     hung up before anyone answered.
 
@@ -152,6 +152,8 @@ fn Notice.body(self) -> Text {
     Call id:    {@stay.call}
 
     """
+  loss = @stay.also_lost else return text
+  "{text}Also lost:  {loss.hung_up}, parked by {loss.parker}\n"
 }
 
 // Shows a mail as its reader would see it, without the encodings that it travels in.
