@@ -4,6 +4,7 @@ part proofs/carry
 import bytes { Bytes }
 import ./events { Action, Event, Park, Stamp }
 import ./extensions { Directory }
+import ./losses { Losses }
 import ./notices { Notice }
 import ./orbits { Range }
 import ./replay { End, Replay, Stay }
@@ -17,7 +18,8 @@ pub data Carry {
   // The joined log's rows at the latest time, and each waiting call's at the time of its park. They
   // tell which rows are repeats, and which parks are twins.
   rows: List<Event> = [],
-  ending: Rows = [],  // the last export's own rows at the latest time
+  ending: Rows = [],          // the last export's own rows at the latest time
+  losses: Losses = Losses(),  // those that a park at the latest time, or after it, could name
 }
 
 // Rows at one time, as their calls and actions.
@@ -315,7 +317,7 @@ pub fn Carry.resume(
 
   var carried = give_up_stale(@calls, cut.log), kept = 0
   proof unended_are_waiting(@calls, carried, cut.log)
-  replayed = replay.run(cut.log, range, carried.filter(stay => stay.end is none))
+  replayed = replay.run(cut.log, range, carried.filter(stay => stay.end is none), @losses)
   for edit stay in carried {
     if stay.end is none {
       stay = replayed.stays[kept]
@@ -365,5 +367,8 @@ pub fn Carry.after(self, run: Run, history: History) -> Carry uses nothing {
   parked = Map.of(calls, stay => (stay.call, stay.parked.moment))
   var rows = run.cut.joined + run.cut.log.filter(row => @is_ahead(row.at.moment))
   rows.retain(row => latest?.moment == row.at.moment or parked.get(row.call) == row.at.moment)
-  Carry { latest, calls, unsent, rows, ending: run.cut.ending }
+
+  var lost = run.replayed.losses
+  if latest is some(now) { lost.forget_old(now.moment) }
+  Carry { latest, calls, unsent, rows, ending: run.cut.ending, losses: lost }
 }

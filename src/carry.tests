@@ -95,8 +95,8 @@ test "a call with no orbit is carried with none, whatever the range is now" {
 data Edge { size: u8, overlap: u8 }
 
 // Cuts the rows into exports that are in order, and leave no gap.
-fn exports_of(rows: [Drawn], edges: [Edge]) -> List<List<Drawn>> {
-  var exports = List<List<Drawn>>(), end = 0
+fn exports_of<T: Copy + Owned>(rows: [T], edges: [Edge]) -> List<List<T>> {
+  var exports = List<List<T>>(), end = 0
   for edge in edges {
     start = max(end - edge.overlap % 8, 0)
     end = min(end + edge.size % 8, rows.size)
@@ -214,4 +214,59 @@ test "giving the last export again changes nothing" (first: List<Drawn>, last: L
 // The first two rows of the second export are dropped as a repeat, but wouldn't be the next time.
 test "an export that began partway through a repeat makes no second notice if it's given again" {
   check_given_again(samples.at_once([:park]), samples.at_once([:recall, :park, :recall, :hangup]))
+}
+
+// A call that may ring, and hangs up. Times are in half hours, and too few to give a call up.
+data Visit { parked: Halves, wait: Halves, rings: Bool, parker: samples.Parker, is_regular: Bool }
+type Halves = Int where 0 <= it <= 4
+
+fn row_at(halves: Int, rest: Str) -> Text {
+  "{(9 + halves / 2).zero_pad(2)}:{(halves % 2 * 30).zero_pad(2)}:00Z,{rest}"
+}
+
+test "wherever exports are cut, each notice names the lost call that it does in the joined log" (
+  visits: List<Visit>,
+  edges: List<Edge>,
+) {
+  var rows = List<Text>()
+  for call, visit in visits {
+    caller = if visit.is_regular { "1" } else { "2" }
+    rows.push(row_at(visit.parked, "park,{call},{visit.parker},{caller}"))
+    if visit.rings { rows.push(row_at(visit.parked, "recall,{call},,")) }
+    rows.push(row_at(visit.parked + visit.wait, "hangup,{call},,"))
+  }
+
+  rows.sort_by(row => row.cut(',').0)
+  var carry = Carry {}
+  for part in exports_of(rows, edges) { _ = carry.give(export(part.map(row => row[..]))) }
+
+  joined = replay.run(samples.counted(export(rows.map(row => row[..]))), range).stays
+  expect mails_of(carry.pending(directory(), History()))
+    == mails_of(notices.for_stays(joined, directory()))
+}
+
+test "a lost call is carried for an hour, and no longer" {
+  var carry = carry_of([(0, "park,a,201,1"), (0, "hangup,a,,")])
+  _ = carry.give(export(["10:00:00Z,hangup,z,,"]))
+  expect carry.give(export(["10:00:00Z,park,b,201,1"])).replayed.stays[0].also_lost is not none
+
+  _ = carry.give(export(["10:00:00.000001Z,hangup,z,,"]))
+  expect carry.losses == Losses()
+}
+
+test "a caller who is lost in every export doesn't make the carry grow" {
+  var carry = Carry {}, sizes = List<Int>()
+  for second in 0..50 {
+    _ = carry.give(log_file([(second, "park,a,201,1"), (second, "hangup,a,,")]))
+    sizes.push(bytes.encode(carry).size)
+  }
+
+  expect Set.of(sizes[1..]).size == 1
+}
+
+test "a given-up call isn't lost, even if a later export has its hangup" {
+  var carry = carry_of([(0, "park,a,201,1")])
+  _ = carry.give(export(["13:00:01Z,park,b,201,1"]))
+  run = carry.give(export(["13:00:02Z,hangup,a,,", "13:00:03Z,park,c,201,1"]))
+  expect run.replayed.stays.map(stay => stay.also_lost) == [none, none]
 }

@@ -1,4 +1,5 @@
 // Remembers whose calls were lost, so that a notice can say when its caller is lost a second time.
+import bytes { Bytes }
 import ./events { Park, Stamp }
 
 // A parked call whose caller hung up. That's so of the report's four `lost:` outcomes, and no
@@ -10,6 +11,8 @@ data Latest { last: Loss, before_it: Loss? }
 
 // Follows a replay, so it only answers for times from the last hangup that it was given.
 pub type Losses { by_caller: Map<Text, Latest> = Map() }
+
+pub Losses is Bytes
 
 const memory = 1h
 
@@ -27,4 +30,9 @@ pub fn Losses.add(edit self, park: Park, hung_up: Stamp) {
 
   before_it = @before(park.caller, hung_up.moment)
   @by_caller[park.caller] = Latest { last: Loss { hung_up, parker: park.parker }, before_it }
+}
+
+// Drops the numbers that no park from `now` on can match.
+pub fn Losses.forget_old(edit self, now: Moment) {
+  @by_caller.retain((_, latest) => now - latest.last.hung_up.moment <= memory)
 }

@@ -1,4 +1,5 @@
 // These tests run the real main on a simulated machine.
+import codec
 import net { Net }
 import system { Stdout }
 import tasks
@@ -1432,5 +1433,54 @@ test "a lost call counts even if its own notice has been sent" with scenarios {
       Dry run: 1 of 3 notices would be sent.
 
       """
+  })
+}
+
+test "with --carry, the line outlasts the export, the hour, a relay that's down and the parker"
+    with scenarios {
+  with_tool(() => {
+    expect give(log_file([(0, "park,a,202,1"), (20, "hangup,a,,")])).exit_code == 0
+
+    write_file("ext.csv", extensions_file.replace("202,", "203,"))
+    expect give(log_file([(30, "park,b,201,1"), (75, "recall,b,,")])).exit_code == 0
+    expect give("{samples.log_header}2027-01-05T11:00:00Z,hangup,z,,\n").exit_code == 0
+
+    set_peer("smtp", :down)
+    expect give("{samples.log_header}2027-01-05T12:00:00Z,hangup,b,,\n").exit_code == 1
+
+    set_peer("smtp", :ok)
+    ending = "Call id:    b\nAlso lost:  2027-01-05T09:00:20Z, parked by 202\n"
+    expect give(samples.log_header, "--dry-run").stdout.contains(ending)
+    expect give(samples.log_header).exit_code == 0 and mail_counts() == (1, 0)
+    expect mailed_bodies()[0].ends_with(ending)
+  })
+}
+
+// Saved by the last release without `Also lost:`. Call a's notice is unsent, and call b is parked.
+// Both are from number 1.
+const older_carry = """
+  63616c6c2d7061726b2d726563616c6c2063617272792066696c650a576b6c5bd175f74064b61211e2776832b8592afb
+  6114850e8bc9dcd94e719d0785360323091a3cc541af9982c6c102c71ec02af0d44e640600a104d82b9acd0cd71bd882
+  c6c102c71e40a6d1d44e64060082c6c102c71e80e8e0d44e64060000869a12241fd82b5837c16d737482c6c102c71e00
+  64c2d44e64060082ad424ead82c6c102c71e80e8e0d44e640600c09acd82c6c102c71e40a6d1d44e640600416182d83c
+  929443323031413119bd02a1069a12241fd82b5837c16d737482c6c102c71ec02af0d44e640600e0e0416282d83c9294
+  43323032413119bd0261624162c1c16d82d83c9294433230324131a104fc015837ad429bea05416282c6c102c71ec02a
+  f0d44e640600c1c16d82d83c9294433230324131
+  """
+
+test "a carry from before lost calls were kept goes on, and names those that are lost from then on"
+    with scenarios {
+  with_tool(() => {
+    write_file("carry", codec.from_hex(older_carry.replace("\n", "")) else panic("it's hex"))
+    rows: [(Int, Str)] = [
+      (4, "recall,b,,"),
+      (5, "hangup,b,,"),
+      (6, "park,c,201,1"),
+      (7, "recall,c,,"),
+      (8, "hangup,c,,"),
+    ]
+    expect give(log_file(rows)).exit_code == 0
+    expect mailed_bodies().map(body => body.cut_text("Call id:    ").1 else "")
+      == ["a\n", "b\n", "c\nAlso lost:  2027-01-05T09:00:05Z, parked by 202\n"]
   })
 }
