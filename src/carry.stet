@@ -268,6 +268,12 @@ pub spec fn Carry.is_replayed_by(self, run: Run, rows: [Event], range: Range) ->
       range,
       @waiting(log),
     )
+    and replay.has_last_losses(
+      run.replayed.stays,
+      replay.as_rows(@waiting(log)) + log,
+      @waiting(log),
+      @losses,
+    )
     and run.kept == @waiting(log).size
     and run.carried.size == @calls.size
 }
@@ -278,6 +284,7 @@ pub spec fn Carry.has_notices_in(self, run: Run, directory: Directory, history: 
   any count in 0..=run.notices.size {
     @are_pending(run.notices[..count], directory, history) and any found: List<Notice> {
       notices.match_log(found, replay.as_rows(@waiting(run.cut.log)) + run.cut.log, directory)
+        and (every notice in found { run.replayed.stays.has(notice.stay) })
         and @stand_for(run.notices[count..], found, run.notices[..count])
     }
   }
@@ -352,6 +359,9 @@ pub fn Carry.after(self, run: Run, history: History) -> Carry uses nothing {
       is_kept_as(notice, one) and history.status(notice.id()) is not :sent
     }
   }
+
+  // No lost call is forgotten while a park could still name it.
+  claim if result.latest is some(now) { result.losses.agrees_with(run.replayed.losses, now.moment) }
 
   latest = run.cut.log.last()?.at else @latest
   calls = run.replayed.stays.filter(stay => stay.end is none)

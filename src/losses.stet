@@ -20,19 +20,46 @@ pub fn Losses.new() -> Losses { Losses {} }
 
 // The last of this number's calls that was lost in the hour before `moment`.
 pub fn Losses.before(self, caller: Str, moment: Moment) -> Loss? {
+  if caller.is_empty() { return none }  // A withheld number matches nothing.
+
   Latest { last, before_it } = try @by_caller.get(caller)
   if last.hung_up.moment >= moment { return before_it }
   if moment - last.hung_up.moment <= memory { last } else { none }
 }
 
 pub fn Losses.add(edit self, park: Park, hung_up: Stamp) {
-  if park.caller.is_empty() { return }  // A withheld number matches nothing.
+  // Only later parks from that number are affected. They name this loss for an hour, and then none.
+  claim every caller: Text {
+    every moment: Moment {
+      if moment >= hung_up.moment {
+        @before(caller, moment)
+          == if caller != park.caller or caller == "" or moment == hung_up.moment {
+            (old self).before(caller, moment)
+          } else if moment <= hung_up.moment + 1h {
+            Loss { hung_up, parker: park.parker }
+          } else {
+            none
+          }
+      }
+    }
+  }
 
   before_it = @before(park.caller, hung_up.moment)
   @by_caller[park.caller] = Latest { last: Loss { hung_up, parker: park.parker }, before_it }
 }
 
+// Whether both name the same loss, for any park from `now` on.
+pub spec fn Losses.agrees_with(self, other: Losses, now: Moment) -> Bool {
+  every caller: Text {
+    every moment: Moment {
+      if moment >= now { @before(caller, moment) == other.before(caller, moment) }
+    }
+  }
+}
+
 // Drops the numbers that no park from `now` on can match.
 pub fn Losses.forget_old(edit self, now: Moment) {
+  claim @agrees_with(old self, now)
+
   @by_caller.retain((_, latest) => now - latest.last.hung_up.moment <= memory)
 }

@@ -1,6 +1,7 @@
 // What the log itself says about each park. Claims judge the replay and the notices by this, so it
 // keeps no state and shares no code with them. A park is known by its position in the log.
-import ./events { Event }
+import ./events { Event, Park }
+import ./losses { Loss }
 
 pub spec fn positions(log: [Event]) -> [Int] {
   claim every at in result { 0 <= at < log.size and log[at].action is :park(_) }
@@ -55,3 +56,30 @@ pub spec fn is_abandoned(log: [Event], at: Int) -> Bool {
 }
 
 pub spec fn abandoned(log: [Event]) -> [Int] { positions(log).filter(at => is_abandoned(log, at)) }
+
+// The park that the call is still in when the log ends.
+pub spec fn open_park(log: [Event], call: Str) -> Park? {
+  last = try log.last()
+  if last.call != call or last.action is :recall { return open_park(log[..log.size - 1], call) }
+  if last.action is :park(park) { park } else { none }
+}
+
+// The last hangup before `moment` of a parked call from this number, unless it's over an hour old.
+// If the log has no such hangup at all, `earlier` stands.
+pub spec fn last_loss(log: [Event], caller: Str, moment: Moment, earlier: Loss?) -> Loss? {
+  last = log.last() else return earlier
+  rest = log[..log.size - 1]
+  if last.action is :hangup
+      and last.at.moment < moment
+      and open_park(rest, last.call) is some(park)
+      and park.caller == caller
+      and caller != "" {
+    if moment <= last.at.moment + 1h {
+      Loss { hung_up: last.at, parker: park.parker }
+    } else {
+      none
+    }
+  } else {
+    last_loss(rest, caller, moment, earlier)
+  }
+}

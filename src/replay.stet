@@ -1,5 +1,5 @@
 // Replays the log, to find out what became of each parked call.
-part proofs/replay
+part proofs/replay, proofs/losses
 
 import time
 import ./events { Event, Park, Stamp }
@@ -121,6 +121,32 @@ spec fn orbits_are_never_shared(stays: [Stay]) -> Bool {
   }
 }
 
+// Whether each stay has the loss that the log, after those already `lost`, gives its caller. The
+// `carried` calls keep the ones that they had.
+pub spec fn has_last_losses(stays: [Stay], log: [Event], carried: [Stay], lost: Losses) -> Bool {
+  every index, stay in stays {
+    stay.also_lost
+      == if index < carried.size {
+        carried[index].also_lost
+      } else {
+        loss_for(stay.park.caller, stay.parked.moment, log, lost)
+      }
+  }
+}
+
+spec fn loss_for(caller: Str, moment: Moment, log: [Event], lost: Losses) -> Loss? {
+  parks.last_loss(log, caller, moment, lost.before(caller, moment))
+}
+
+// Whether `loss` is one of these stays, from this number, whose caller hung up in the hour before.
+spec fn is_real(loss: Loss, stays: [Stay], caller: Str, moment: Moment) -> Bool {
+  loss.hung_up.moment < moment <= loss.hung_up.moment + 1h and any stay in stays {
+    stay.park.caller == caller
+      and stay.park.parker == loss.parker
+      and stay.end == End { at: loss.hung_up, how: :hung_up }
+  }
+}
+
 // The exchange at `now`. Both `waiting` and the lot know a stay by its index in `stays`.
 type Exchange {
   lot: Lot,
@@ -172,7 +198,7 @@ fn Exchange.restore(edit self, stay: Stay) {
   proved require every other in @stays { other.end is none }
 
   claim @now == old @now and @lot.range == old @lot.range
-  claim @stays == old @stays + [stay]
+  claim @stays == old @stays + [stay] and identical(@losses, old @losses)
   claim every other in old @stays { other.call != stay.call }
 
   index = @stays.size
@@ -206,6 +232,7 @@ fn Exchange.apply(edit self, event: Event) -> Bool {
 
   claim @now == event.at.moment and @lot.range == old @lot.range
   claim is_step(old @stays, event, @stays)
+  claim is_loss_step(old self, event, self)
   claim if event.action is :park(_) {
     is_lowest_free(@stays[old @stays.size].orbit, @stays[..old @stays.size], @lot.range)
   }
@@ -247,25 +274,47 @@ pub fn run(log: [Event], range: Range, carried: [Stay] = [], lost: Losses = Loss
   // Two callers are never in one orbit. This goes by the clock, and not by the order of the rows.
   claim orbits_are_never_shared(result.stays)
 
+  // Each park names its caller's last lost call, if that was in the hour before.
+  claim has_last_losses(result.stays, as_rows(carried) + log, carried, lost)
+
+  // None points to another number's call, or to one that wasn't lost.
+  claim every stay in result.stays[carried.size..] {
+    if stay.also_lost is some(loss) {
+      stay.park.caller != ""
+        and (is_real(loss, result.stays, stay.park.caller, stay.parked.moment)
+          or loss == lost.before(stay.park.caller, stay.parked.moment))
+    }
+  }
+
   now = log.first()?.at.moment else Moment.epoch()
   var exchange = Exchange { lot: Lot(range), now, losses: lost }, strays = List<Event>()
   for at, stay in carried {
     invariant exchange.lot.range == range
       and exchange.now == now
       and exchange.stays == carried[..at]
+      and identical(exchange.losses, lost)
 
+    invariant exchange.has_open_parks_of(as_rows(carried[..at]))
+
+    spec before = exchange
     exchange.restore(stay)
+    proof restored_has_open_parks(before, exchange, stay)
     proof restored_matches_log(carried[..at], stay)
   }
 
   spec earlier = as_rows(carried)
+  proof carried_rows_lose_nothing(carried, lost)
   for at, event in log {
     // The stays are always the replay of the carried calls' rows and the log so far.
     invariant is_replay_of(exchange.stays, earlier + log[..at], range, carried)
+    invariant exchange.has_losses_of(earlier + log[..at], carried, lost)
+    invariant exchange.has_real_losses(carried, lost)
 
-    spec before = exchange.stays
+    spec before = exchange
     if not exchange.apply(event) { strays.push(event) }
-    proof step_is_replay(before, exchange.stays, earlier + log[..at], event, range, carried)
+    proof step_is_replay(before.stays, exchange.stays, earlier + log[..at], event, range, carried)
+    proof step_has_losses(before, exchange, earlier + log[..at], event, carried, lost)
+    proof step_has_real_losses(before, exchange, event, carried, lost)
   }
 
   Replay { stays: exchange.stays, strays, losses: exchange.losses }

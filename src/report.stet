@@ -17,6 +17,10 @@ table Outcome    | summary: Str {
 }
 
 fn outcome(stay: Stay, timeout: Duration) -> Outcome {
+  // A call is reported as lost just if it could be named in an `Also lost:` line.
+  claim (result is :abandoned | :hung_up_early | :never_recalled | :no_orbit)
+    == (stay.end?.how == :hung_up)
+
   end = stay.end else return if stay.rang is none { :still_parked } else { :still_ringing }
   match end.how {
     :picked_up(_) => :picked_up
