@@ -307,7 +307,11 @@ pub fn run(log: [Event], range: Range, carried: [Stay] = [], lost: Losses = Loss
   for at, event in log {
     // The stays are always the replay of the carried calls' rows and the log so far.
     invariant is_replay_of(exchange.stays, earlier + log[..at], range, carried)
+
+    // What's remembered gives each park still to come the loss that the log so far does.
     invariant exchange.has_losses_of(earlier + log[..at], carried, lost)
+
+    // Each loss that has been named, or still could be, is a call of that number that hung up.
     invariant exchange.has_real_losses(carried, lost)
 
     spec before = exchange
