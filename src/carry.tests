@@ -270,3 +270,18 @@ test "a given-up call isn't lost, even if a later export has its hangup" {
   run = carry.give(export(["13:00:02Z,hangup,a,,", "13:00:03Z,park,c,201,1"]))
   expect run.replayed.stays.map(stay => stay.also_lost) == [none, none]
 }
+
+// The joined log drops the second hangup as a repeat, and so names the first.
+test "a hangup that can't be undone at a cut is still the last loss" {
+  first: [(Int, Str)] = [
+    (0, "park,a,202,1"),
+    (1, "hangup,a,,"),
+    (1, "park,a,201,1"),
+    (1, "hangup,a,,"),
+  ]
+  second: [(Int, Str)] = [(1, "park,a,201,1"), (2, "park,b,201,1")]
+  expect replay.run(samples.log(first + second), range).stays.last()?.also_lost?.parker == "202"
+
+  var carry = carry_of(first)
+  expect carry.give(log_file(second)).replayed.stays.last()?.also_lost?.parker == "201"
+}

@@ -12,6 +12,7 @@ import threading
 CALLS = 100_000
 ABANDON_EVERY = 500
 EXTENSIONS = 7
+NUMBERS = 3_000  # Each number calls again after this many seconds.
 
 mails = []
 refuses = {"owner3@example.com"}
@@ -43,7 +44,8 @@ class Relay(socketserver.StreamRequestHandler):
                 return self.reply("451 try later")
             else:
                 mail = email.message_from_bytes(b"".join(lines), policy=email.policy.default)
-                mails.append((recipient, mail["to"].addresses[0].display_name, mail["subject"]))
+                name, last_line = mail["to"].addresses[0].display_name, mail.get_content().splitlines()[-1]
+                mails.append((recipient, name, mail["subject"], last_line))
                 return self.reply("250 queued")
 
 
@@ -63,10 +65,14 @@ def write_inputs():
             is_abandoned = call % ABANDON_EVERY == 0
             for second, event in [(0, "park"), (45, "recall"), (60, "hangup" if is_abandoned else "pickup")]:
                 at = start + datetime.timedelta(seconds=call + second)
-                file.write(f"{at.isoformat()},{event},c{call},{n},555-{call}\n")
+                file.write(f"{at.isoformat()},{event},c{call},{n},555-{call % NUMBERS}\n")
             if is_abandoned:
-                subject = f"Missed parked call from 555-{call}"
-                expected.append((f"owner{n}@example.com", f"Müller, {n}", subject))
+                subject = f"Missed parked call from 555-{call % NUMBERS}"
+                last_line = f"Call id:    c{call}"
+                if (earlier := call - NUMBERS) >= 0:
+                    lost = start + datetime.timedelta(seconds=earlier + 60)
+                    last_line = f"Also lost:  {lost:%Y-%m-%dT%H:%M:%SZ}, parked by {earlier % EXTENSIONS}"
+                expected.append((f"owner{n}@example.com", f"Müller, {n}", subject, last_line))
     return expected
 
 
