@@ -34,6 +34,27 @@ add `--resend-unconfirmed`, which mails it again with the same Message-ID.
 | 2 | An option or a file is wrong, and nothing was sent |
 | 3 | The output, the `--sent` file or the `--carry` file couldn't be written |
 
+## When a caller is lost a second time
+
+If a notice's caller had a parked call that was lost in the hour before this park, the notice ends with
+one more line, in the mail and in a dry run. Ring that caller back first.
+
+    Call id:    c2
+    Also lost:  2027-01-05T09:00:20Z, parked by 202
+
+- The time is that call's hangup, with the offset that the log gave it, and 202 is the extension that
+  parked it.
+- Any of the report's four `lost:` outcomes counts, whoever parked the call, and whether or not it had a
+  notice.
+- The hangup has to be before this park, by one hour at most. Exactly one hour counts, and a hangup at
+  the very time of the park doesn't.
+- If several calls fit, it's the one that hung up last, or of those at one time, the last to be
+  replayed. A call that was picked up in between changes nothing.
+- Numbers are matched as text, so 5550101 isn't 555-0101. A withheld number matches nothing.
+
+Without `--carry`, the lost call's park and hangup have to be in the same log as the notice's call, so
+overlap exports by well over an hour. With `--carry`, they may be in an earlier export.
+
 ## Running it on each export
 
 To follow calls from one export into the next, give the exports in order, each with the same `--sent`
@@ -50,9 +71,13 @@ file and the same `--carry` file:
   has been replayed is refused as older.
 
 The first run makes the file. It holds the latest time that has been replayed, the calls that are still
-parked or ringing, and the unsent notices. A dry run reads it and leaves it as it is, and needs `--sent`
-too. Real runs that share it take turns. A damaged file is refused. Removing it starts afresh, and
-forgets those calls and notices.
+parked or ringing, the unsent notices, and the numbers that were lost in the last hour. A dry run reads
+it and leaves it as it is, and needs `--sent` too. Real runs that share it take turns. A damaged file is
+refused. Removing it starts afresh, and forgets all of that.
+
+A file from a release without `Also lost:` still opens. The calls and notices in it get no such line,
+and calls that were lost before it was saved aren't named. Once this release has saved the file, that
+one refuses it as damaged.
 
 Exports may overlap, and each may run either way. The report begins with the time that it continues
 from, and then has the carried calls. Owners and timeouts come from this run's extensions file. The run
@@ -64,12 +89,12 @@ The orbits and notices are those of one joined log, within these limits:
   taken to be overlap. So one row that's dated far ahead shuts out all the exports after it.
 - **A gap between exports can't be noticed.** Start each export no later than the last one ended.
 - **A given-up call is forgotten.** A carried call is given up if it has no new row, and was parked
-  more than four hours before the first new row. Its orbit is free, and it gets no notice even if a
-  later export has its hangup.
+  more than four hours before the first new row. Its orbit is free, and it gets no notice and doesn't
+  count as lost, even if a later export has its hangup.
 - Nothing that has been replayed is undone. This only shows if one call has the same row twice at one
   time, and an export ends at that time or two overlap there. Calls may then get other orbits than in
   the joined log, that call's notices may come in another order, and they may differ in those that are
-  about a repeat.
+  about a repeat. An `Also lost:` line may name a repeat that the report showed as lost.
 
 ## The files
 
@@ -111,9 +136,9 @@ repeated rows then count as real, which can make a false notice.
 ### Proved
 
 These hold for every log, from the point where its rows have been read as events. src/parks.stet says
-what the claims mean by a call's ring, its end and its being abandoned. With `--carry`, the log is
-the new rows, after the parks and rings of the carried calls that aren't given up, and the part on
-`--carry` says what differs.
+what the claims mean by a call's ring, its end, its being abandoned and its caller's last loss. With
+`--carry`, the log is the new rows, after the parks and rings of the carried calls that aren't given up,
+and the part on `--carry` says what differs.
 
 The replay:
 - A log whose rows can be read is refused just if it runs backwards and has two rows at one time.
@@ -135,6 +160,9 @@ The notices:
   has one. It holds that park's caller and times, and the owner of the extension that parked it.
 - A notice's id goes only by its park's time, call, extension and caller, and by how many earlier
   notices are about a park that's alike in all four. So another call's notices can't change it.
+- The call that it holds for `Also lost:` is the last one from its number to hang up while parked before
+  this park, if that was by one hour at most. Otherwise, or if the number is withheld, it holds none. So
+  it's never another number's call, or one that the report doesn't count as lost.
 - Nothing else is mailed, and each mail is addressed to that owner alone.
 
 With `--carry`:
@@ -144,6 +172,9 @@ With `--carry`:
   call or unsent notice has an unlisted parker, or a carried call's orbit is outside `--orbits`.
 - A carried call is left out of the replay just if it has no new row, and was parked more than four
   hours before the first one. Each other carried call keeps its orbit, or its lack of one.
+- A carried call or notice keeps its `Also lost:` call. A new park whose number has no earlier loss in
+  the new rows gets the one that the carry gives it. That this is the right one, from the earlier
+  exports, is only tested.
 - Each carried notice that the `--sent` file doesn't show as sent comes before the new ones, for
   whoever owns the extension now. That they keep their order is only tested.
 - An abandoned park can only go without a new notice if it was parked and abandoned at one time that an
@@ -186,12 +217,13 @@ Sending:
 
 - Reading the command line and the files, and the order of events with the same time.
 - That a log gives the same report and notices as its opposite gives with `--newest-first`.
-- The wording of the report, the warnings, the relay's refusals and the notices, why the report says
-  that a call was lost, and which notices a dry run prints.
+- The wording of the report, the warnings, the relay's refusals and the notices, including their
+  `Also lost:` line, why the report says that a call was lost, and which notices a dry run prints.
 - Generated exports that overlap, from the file to the mailbox, and that dropping their repeats never
   changes who was left parked or what became of them.
 - That exports which are cut anywhere and given with `--carry` give the joined log's orbits and
   notices, and that runs with and without it don't mail a notice twice.
+- That a `--carry` file from the last release opens.
 - That a damaged `--carry` file is refused, that a refusal doesn't make one, that it doesn't grow, that
   runs which share it take turns, and that giving an export again after a crash or a failed write loses
   nothing. How carried and given-up calls are shown in the report.
