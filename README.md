@@ -135,18 +135,16 @@ repeated rows then count as real, which can make a false notice.
 
 ### Proved
 
-These hold for every log, from the point where its rows have been read as events. src/parks.stet says
-what the claims mean by a call's ring, its end, its being abandoned and its caller's last loss. With
-`--carry`, the log is the new rows, after the parks and rings of the carried calls that aren't given up,
-and the part on `--carry` says what differs.
+These hold for one run on any log, once its files have been read. They're about what the command works
+out and whom it mails. **That the report and a mail's text show it correctly is only tested.**
+src/parks.stet defines a call's ring, its end, its being abandoned and its caller's last loss.
 
 The replay:
 - A log whose rows can be read is refused just if it runs backwards and has two rows at one time.
 - The events are put in time order. None is made up, and a row is dropped only if an equal one, for
   the same call and time, is kept.
-- Among one call's rows at one time, no stretch is kept twice running. If they have no such stretch once
-  they're in order, they're all kept. Which copy of a repeated row stays is only tested, and the rest of
-  this section is about the rows that are kept.
+- Among one call's rows at one time, no stretch is kept twice running. If there's no such stretch, none
+  of them is dropped as a repeat. The rest of this section is about the rows that are kept.
 - Each park is replayed once, with the first ring and the pickup, hangup or new park that the log has
   for it.
 - Each park gets the lowest free orbit in `--orbits`, and gets none only when all are busy. An orbit
@@ -158,41 +156,42 @@ The replay:
 The notices:
 - Each park that the log shows to have rung back and then hung up has exactly one notice, and no other
   has one. It holds that park's caller and times, and the owner of the extension that parked it.
-- A notice's id goes only by its park's time, call, extension and caller, and by how many earlier
-  notices are about a park that's alike in all four. So another call's notices can't change it.
-- The call that it holds for `Also lost:` is the last one from its number to hang up while parked before
-  this park, if that was by one hour at most. Otherwise, or if the number is withheld, it holds none. So
-  it's never another number's call, or one that the report doesn't count as lost.
+- The `--sent` file knows a notice by an id, which no other call can change. It goes only by the park's
+  time, call, extension and caller, and by how many earlier notices are alike in all four.
+- The call chosen for `Also lost:` is the last one from that number to be lost in the hour before the
+  park. If there's no such call, or the number is withheld, none is chosen. So it's never another
+  number's call, or one that wasn't lost.
 - Nothing else is mailed, and each mail is addressed to that owner alone.
 
-With `--carry`:
+With `--carry`, the rules above cover the new rows and the carried calls that aren't given up, with
+these changes:
 - Rows after the latest time already replayed are kept as above, and no row before it is replayed.
   Which rows at that very time are new is only tested.
 - A run whose files can be read is refused for what's carried just if its export is older, a carried
   call or unsent notice has an unlisted parker, or a carried call's orbit is outside `--orbits`.
-- A carried call is left out of the replay just if it has no new row, and was parked more than four
-  hours before the first one. Each other carried call keeps its orbit, or its lack of one.
-- A carried call or notice keeps its `Also lost:` call. A new park whose number has no earlier loss in
-  the new rows gets the one that the carry gives it. That this is the right one, from the earlier
-  exports, is only tested.
+- A carried call is given up just if it has no new row, and was parked more than four hours before the
+  first new row. Each other carried call keeps its orbit, or its lack of one.
+- A carried call or notice keeps its `Also lost:` call. Choosing the right one from an earlier export is
+  only tested.
 - Each carried notice that the `--sent` file doesn't show as sent comes before the new ones, for
   whoever owns the extension now. That they keep their order is only tested.
-- An abandoned park can only go without a new notice if it was parked and abandoned at one time that an
-  earlier run reached, or if a carried notice has an id of that park. That it's then a repeat, that no
-  park has two, and that the ids are the joined log's, is only tested.
-- The file moves on only after the report and the sending. What's saved has each call that's still
-  waiting, and each notice that the relay hasn't accepted. That it has the right latest time and rows
-  is only tested. A real run that ends with neither a refusal nor a failed write has saved it, and a
-  run with exit code 2 hasn't.
+- Each abandoned park gets a new notice, with two exceptions for repeats: a carried notice already has
+  an id of that park, or its park and hangup share one time, which an earlier run had reached. It's only
+  tested that these really are repeats, that no park gets two notices, and that the ids are the joined
+  log's.
+- A real run saves the carry after the report and the sending, unless it's refused or a write fails. A
+  run with exit code 2 never does.
+- The carry that it saves has each call that's still waiting, and each notice that the relay hasn't
+  accepted. That it has the right latest time and rows is only tested.
 
 Sending:
 - Each notice has one turn, in order, unless the run stops because the relay can't be used or because
   the output or the `--sent` file can't be written. In its turn it's offered to the relay once if it's
   unsent, or if it's unconfirmed and you gave `--resend-unconfirmed`. Otherwise it isn't offered.
 - A notice is recorded as sent only when the relay has accepted it.
-- The mail library is told to complete a mail only after the notice's mark has been written and synced.
-  It goes back to unsent only if it was unsent before, and the relay certainly didn't take it. Then it
-  always does, unless that write fails.
+- Before a mail is completed, its notice is recorded on the disk as unconfirmed.
+- If the relay certainly didn't take the mail, the notice goes back to what it was before, unless that
+  write fails. Nothing else makes it unsent again.
 - Apart from `--help` and a dry run, exit code 0 means that the relay accepted every notice in this
   run, or that the `--sent` file already had it as sent. With exit code 2, nothing was offered.
 - A dry run uses no network and writes no file.
@@ -200,17 +199,21 @@ Sending:
 ### Where the proofs stop
 
 - They take the events, the owners, the carry and the `--sent` file's statuses as they were read.
-  Reading is only tested.
+  Reading is only tested. So is that sorting keeps all the rows at one time in their order, and which
+  copy of a repeated row stays.
 - Sending knows a notice by its id, which is a hash of its park. That different parks get different
   ids is only tested, and so is that a park keeps its id all the way from another export's file, in
   either order. An export that's read in the wrong order unnoticed may blame another park of that call,
   which has another id.
-- They're about one run. That the next run sees what this one recorded, even after a power cut, is
-  only tested.
+- They say when the carry is saved and what's in it. Making, locking and writing its file is only
+  tested.
+- That the next run sees what this one recorded, even after a power cut, is only tested. So it isn't
+  proved that two runs never mail the same notice.
 - They trust the libraries: that the mail library sends what it's given, asks before it completes a
-  mail and reports the relay's answer truly, and that a sync reaches the disk. It's the mail library
-  that judges whether a relay can't be used. A mail that the relay has accepted may still not be
-  delivered.
+  mail and reports the relay's answer truly, and that a sync reaches the disk. A mail that the relay has
+  accepted may still not be delivered.
+- The mail library judges whether a relay can't be used. It takes a 530 that way, even one that's
+  about a single address, so **one owner's notice can hold up all those after it.**
 - They don't rule out a panic, or running out of memory.
 
 ### Only tested
