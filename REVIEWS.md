@@ -56,3 +56,57 @@ that README.md names, or something that an owner could fairly have wanted.
 9. Three other limits in README.md behave as it says, with exit code 0. A call that's given up gets no
    notice when its hangup comes. A hangup that's listed above its recall, in the same second, loses the
    notice. Park, and then recall, park, recall, hangup twice, all at one time, mails Ann twice.
+
+## 2027-01-07, at 3e19647
+
+**No bug found.** The code is the same as in the review above, and this one looked where that didn't.
+Its nine items still stand. The cases below are further ones, all seen in the built program.
+
+### What was tried
+- Every sequence of up to five rows of one call at one time, with two parkers, cut into two exports at
+  every place and with every overlap: 305,660 cases. `--carry` always gave the joined log's notices. The
+  joined log gave the uncut log's, but for README.md's own example of a missed overlap, in five rows.
+- Files written by real builds of earlier commits: a `--sent` file from f450ab0, and a carry file from
+  d5d11ad with waiting calls and unsent notices. Nothing was lost or mailed again.
+- The `--sent` file replaced, removed, emptied or rotated in mid-run, or reaching a size limit. Each run
+  stopped with exit code 3. The carry file or the log changed in mid-run, which did no harm.
+- Closed output streams, the output sent into the program's own files, odd file names, a log from a
+  pipe, and a reader that pauses for 75 s while a second run waits.
+- 21 reply codes for one owner at each of three steps, a relay without EHLO, replies that aren't UTF-8,
+  and a limit on connections. Names and numbers that look like mail headers or encoded words.
+- With 64 open files allowed, 3,000 mails take 6 s, and 500 over STARTTLS 3 s. Carrying 400,000 unsent
+  notices takes 2 s, and a `--sent` file of a million notices under 1 s. One call with 100,000 rows at
+  one time takes 19 s, but no exchange would log that.
+
+### For the owner to decide, worst first
+1. **With `--carry`, an export that's skipped can't be made up.** Export 2 has an abandoned call, and is
+   refused for a park by a new extension. A scheduled job goes on to export 3, which has exit code 0 and
+   no word of the gap. Once the extension is listed, export 2 is refused as older. An export of all three
+   gives `10 earlier rows left out`, exit code 0 and no notice. Running that one without `--carry`, with
+   the same `--sent`, mails just the missing notice. Should README.md, or the refusal, give that way out?
+2. **Joining newest-first exports gets round the check of their order.** c1 rings back, and its pickup
+   and hangup are in one second. Its export, newest first and without the flag, is refused. With the
+   next export joined below it, it's accepted, and Ann is told that nobody answered. The exit code is 0,
+   and the only sign is a warning of a stray pickup. Should a log that mostly falls get a warning?
+3. **Without `--carry`, a notice that failed is forgotten at the next export.** The relay is down for
+   c1's export, with exit code 1. The next export overlaps only at c1's hangup, and gives `1 of 1 notice
+   sent` and exit code 0, so Ann is never told. NOTES.md's "the next run tries it again" holds only if
+   that run's log has the whole call.
+4. **A `--sent` file that's cut short or misnamed mails people again, with no warning.** A file of two
+   notices was cut at every byte. No cut was refused, and 82 of the 158 mailed again with exit code 0.
+   Such a cut looks just like a torn last line, though NOTES.md says that any other damage stops the run.
+   A mistyped `--sent`, beside a carry file that's in use, mails the unconfirmed notices without
+   `--resend-unconfirmed`. Should a run say when it starts a new `--sent` file?
+5. **Missing hangups make the report blame the orbits.** With `--orbits 701-702`, two parks never end in
+   the log. Three days later, in the same log, a caller who hangs up after 5 s is `lost: every orbit was
+   busy`. Only a carried call is ever given up. Should a call that has held an orbit for hours get a
+   warning?
+6. **A call is given up by the age of its park, even if it has just rung.** It's parked at 09:00:00 and
+   rings at 13:00:00, as an export ends. The next has only another call's park, at 13:00:01, which gets
+   the ringing call's orbit. The hangup at 13:00:10, in a third export, gives no notice. README.md has
+   this limit, but SPEC.md says that a ringing call keeps its orbit. Should a ring restart the four hours?
+7. **Two stray quotes hide the rows between them.** In a column that's ignored, one row has `"Bob` and a
+   later one `Bob"`. That's valid CSV for one cell, so the abandoned call between them is in neither the
+   report nor the mail, and the exit code is 0. Should a cell that spans lines get a warning?
+8. **With `--carry`, an unconfirmed notice can't be marked as received.** Every later run has exit code
+   1 until `--resend-unconfirmed` mails it again, even if its owner has it already.
