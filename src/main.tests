@@ -697,6 +697,38 @@ test "each refusal that has to do with a login is told in words that fit this co
   with_tool(() => check_refusal(each(Step.all), each(454, 530, 534, 535, 538)))
 }
 
+// Plays the relay's side of one connection, and then hangs up.
+fn answer(replies: [Str]) {
+  for reply in replies { _ = scenarios.write("relay", "{reply}\r\n", 2s) }
+  scenarios.listen_at("relay", 2525)
+}
+
+// Runs the command against a relay that gives Ann's mail these replies, and would take Bo's.
+fn send_with_replies_to_ann(replies: [Str], flags: Str = "") -> CommandResult {
+  scenarios.listen_at("relay", 2525)
+  process = start_command("{inputs} --relay 127.0.0.1:2525 --sent sent --no-tls {flags}")
+  answer(replies)
+  answer(["220 relay.test", "250 hello", "250 sender", "250 recipient", "354 go on", "250 queued"])
+
+  exit_code = process.wait_for_exit(1m) else panic("it ends")
+  CommandResult { exit_code, stdout: process.stdout(), stderr: process.stderr() }
+}
+
+test "a 530 for one address refuses just that notice, which a later run sends" with scenarios {
+  with_tool(() => {
+    flags = each("", "--carry carry")
+    why = "the mail was refused (530 at recipients). {no_login}"
+    expect send_with_replies_to_ann(["220 relay.test", "250 hello", "250 sender", "530 no"], flags)
+      == CommandResult {
+        exit_code: 1,
+        stdout: "{morning_report}\nSent {bo_label}\n1 of 2 notices sent.\n",
+        stderr: "call-park-recall: couldn't send {ann_label}: {why}\n",
+      }
+
+    expect send(flags).exit_code == 0 and mail_counts() == (1, 0)
+  })
+}
+
 test "a notice isn't mailed again when an export has another call parked in that second"
     with scenarios {
   with_tool(() => {
