@@ -729,6 +729,47 @@ test "a 530 for one address refuses just that notice, which a later run sends" w
   })
 }
 
+// A relay that offers pipelining is sent DATA before it has answered for the recipient.
+type Manner = in_turn | pipelines | pipelines_and_hangs_up
+
+fn check_address_refused(code: Int, has_detail: Bool, manner: Manner) {
+  hello = if manner is :in_turn { "250 hello" } else { "250-hello\r\n250 PIPELINING" }
+  reply = if has_detail { "{code} {code / 100}.7.0 no" } else { "{code} no" }
+  replies = if manner is :pipelines { "{reply}\r\n554 no recipients" } else { reply }
+  result = send_with_replies_to_ann(["220 relay.test", hello, "250 sender", replies])
+
+  expect result.exit_code == 1 and result.stdout.ends_with("{bo_label}\n1 of 2 notices sent.\n")
+  expect result.stderr.starts_with("call-park-recall: couldn't send {ann_label}: ")
+  expect result.stderr.ends_with("{no_login}\n") == (code == 530)
+  expect send("--no-tls").exit_code == 0 and mail_counts() == (1, 0)
+}
+
+test "however the relay refuses one owner's address, another owner's notice goes" (
+  code: RefusalCode,
+  has_detail: Bool,
+  manner: Manner,
+) with scenarios {
+  with_tool(() => check_address_refused(code, has_detail, manner))
+}
+
+test "an address that's refused as if the relay were closing or wanted a login holds up nobody"
+    with scenarios {
+  with_tool(() => {
+    check_address_refused(each(421, 454, 530, 534, 535, 538), each(false, true), each(Manner.all))
+  })
+}
+
+test "a 530 at any step but the recipient's stops the run" with scenarios {
+  with_tool(() => {
+    refused = each(Step.all.filter(step => step is not :tls | :recipients))
+    accepted = Step.all[..Int(refused)].filter(step => step is not :tls).map(step => step.reply)
+    refusals: List<Str> = if refused is :hello { ["530 no", "530 no"] } else { ["530 no"] }
+    result = send_with_replies_to_ann(accepted + refusals)
+    expect result.exit_code == 1 and result.stdout.ends_with("\n0 of 2 notices sent.\n")
+    expect result.stderr.lines().size == 1 and result.stderr.contains("the relay can't be used")
+  })
+}
+
 test "a notice isn't mailed again when an export has another call parked in that second"
     with scenarios {
   with_tool(() => {
