@@ -23,6 +23,7 @@ None.
     number of exports.
 12. A notice's `Also lost:` line never points to another number's call, or to a call that wasn't lost.
     It has no bearing on which calls get a notice, or whom it goes to.
+13. A relay's refusal of one owner's address never holds up another owner's notice.
 
 ## Other rules
 - Events are replayed in time order, and those with the same time in the file's order, or in its

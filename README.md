@@ -20,7 +20,9 @@ To send them, name your relay, and a file in which to record what has been maile
 
 Without `--no-tls`, the relay has to offer TLS with a certificate that this machine trusts. The
 command doesn't sign in, so the relay has to accept its mail without a login. If the relay answers 530,
-the message says so, and the notices stay unsent.
+the message says so. A 530 in answer to a recipient refuses just that notice, as a 550 does: the message
+names it and its address, it stays as it was, and the others are tried. A 530 at any other step stops
+the run.
 
 Use the same `--sent` file every time. A later run, even on an export that overlaps, then mails only
 what hasn't gone out, and a dry run shows only that. If the connection or the machine fails just as
@@ -212,8 +214,8 @@ Sending:
 - They trust the libraries: that the mail library sends what it's given, asks before it completes a
   mail and reports the relay's answer truly, and that a sync reaches the disk. A mail that the relay has
   accepted may still not be delivered.
-- The mail library judges whether a relay can't be used. It takes a 530 that way, even one that's
-  about a single address, so **one owner's notice can hold up all those after it.**
+- The mail library judges whether a relay can't be used, and only its message tells a 530 for one
+  address from any other. So it's only tested that a refused address holds up nobody else's notice.
 - They don't rule out a panic, or running out of memory.
 
 ### Only tested

@@ -641,11 +641,12 @@ const no_login = "This command doesn't sign in, so the relay has to accept its m
 test "a relay that wants a login is explained, and the notices stay unsent" with scenarios {
   with_tool(() => {
     set_peer("smtp", :status(530))
-    why = "the relay isn't accepting mail right now (530 at recipients). {no_login}"
+    why = "the mail was refused (530 at recipients). {no_login}"
     expect send() == CommandResult {
       exit_code: 1,
       stdout: "{morning_report}\n0 of 2 notices sent.\n",
-      stderr: "call-park-recall: stopped, because the relay can't be used: {why}\n",
+      stderr: "call-park-recall: couldn't send {ann_label}: {why}\n"
+        + "call-park-recall: couldn't send {bo_label}: {why}\n",
     }
 
     expect send("--dry-run").stdout == "{morning_report}{morning_notices}"
