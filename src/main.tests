@@ -1558,3 +1558,47 @@ test "a carry from before lost calls were kept goes on, and names those that are
       == ["a\n", "b\n", "c\nAlso lost:  2027-01-05T09:00:05Z, parked by 202\n"]
   })
 }
+
+fn export_of(rows: [Str]) -> Text { "{samples.log_header}{rows.map(row => "{row}\n").join("")}" }
+
+fn too_far_ahead(line: Int, at: Str, previous: Str) -> CommandResult {
+  refusal(
+    "log.csv: line {line}: {at} is too far ahead, more than 90 days after {previous}. "
+      + "Mend the date, or start a new carry file if the gap is real"
+  )
+}
+
+const wrong_year = """
+  time,event,call,extension,caller
+  2027-01-05T13:01:20Z,hangup,c1,,
+  2072-01-05T13:01:25Z,hangup,c9,,
+  2027-01-05T13:01:30Z,pickup,c4,201,
+
+  """
+
+test "with --carry, a row that's dated far ahead is refused, and the carry is left as it was"
+    with scenarios {
+  with_tool(() => {
+    if each(true, false) { give_two_with_relay_down() }
+    set_peer("smtp", :ok)
+    saved = read_file_bytes("carry")
+    mode = each("", "--dry-run")
+    refused = too_far_ahead(3, "2072-01-05T13:01:25Z", "2027-01-05T13:01:30Z")
+    expect give(wrong_year, mode) == refused
+    expect give(upside_down(wrong_year), "{mode} --newest-first") == refused
+    expect read_file_bytes("carry") == saved and mail_counts() == (0, 0)
+
+    expect send(mode).exit_code == 0
+    expect give(third_export).exit_code == 0 and mail_counts().0 == 1
+  })
+}
+
+test "an export may begin exactly 90 days after the last one ended, and no later" with scenarios {
+  with_tool(() => {
+    expect give(export_of(["2027-01-05T14:01:11+01:00,park,c4,202,555-0104"])).exit_code == 0
+    mode = each("", "--dry-run")
+    expect give(export_of(["2027-04-05T13:01:12Z,park,c5,201,555-0105"]), mode)
+      == too_far_ahead(2, "2027-04-05T13:01:12Z", "2027-01-05T14:01:11+01:00")
+    expect give(export_of(["2027-04-05T13:01:11Z,park,c5,201,555-0105"]), mode).exit_code == 0
+  })
+}
