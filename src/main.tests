@@ -1602,3 +1602,54 @@ test "an export may begin exactly 90 days after the last one ended, and no later
     expect give(export_of(["2027-04-05T13:01:11Z,park,c5,201,555-0105"]), mode).exit_code == 0
   })
 }
+
+// How long after the row before it a row is dated.
+table Leap   | size: Duration {
+  tie        | 0s
+  day        | 24h
+  longest    | 2160h
+  just_over  | 2160h + 1us
+  wrong_year | 8760h
+}
+
+data Dated { leap: Leap, ends_export: Bool }
+type Dates = List<Dated> where it.size <= 8
+
+// Each export has all the rows so far, and one from long before that's left out after the first.
+test "the carry never moves on by more than 90 days from one row to the next" (
+  dates: Dates,
+  is_newest_first: Bool,
+) with scenarios {
+  with_tool(() => {
+    var at = events.Stamp { moment: Moment.from_seconds(1_800_000_000) }
+    var rows: List<Text> = ["{at},hangup,first,,"], first_jump: (Int, Text, Text)? = none
+    for index, dated in dates {
+      previous = "{at}"
+      at.moment += dated.leap.size
+      if first_jump is none and dated.leap is :just_over | :wrong_year {
+        first_jump = (rows.size, "{at}", previous)
+      }
+
+      rows.push("{at},hangup,{index},,")
+      if not dated.ends_export { continue }
+
+      saved = read_file_bytes("carry")
+      export = export_of(rows.map(row => row[..]))
+      result = if is_newest_first {
+        give(upside_down(export), "--newest-first")
+      } else {
+        give(export)
+      }
+
+      if first_jump is some((position, ahead, behind)) {
+        line = if is_newest_first { rows.size + 1 - position } else { position + 2 }
+        expect result == too_far_ahead(line, ahead, behind)
+        expect read_file_bytes("carry") == saved
+        return
+      }
+
+      expect result.exit_code == 0
+      if saved is none { rows.insert(0, "1999-01-01T00:00:00Z,hangup,old,,") }
+    }
+  })
+}
