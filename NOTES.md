@@ -73,6 +73,8 @@ With `--carry`:
 - If an earlier run replayed any row, the report begins `Continuing from TIME, with N earlier rows left
   out.` TIME is the latest time replayed, with its last new row's offset. N counts the export's rows
   before that time, repeats included, and has commas as the count of parked calls does.
+- A row that's `too far ahead` is the first such one to be replayed, so the earliest in time. A day is 24
+  hours. Rows that are left out as earlier aren't checked for it.
 - Rows at that very time count as in the joined log, but nothing that was replayed is undone. So after
   park, pickup, park, one more pickup ends the second park, which the joined log would have dropped
   along with it. Either way the call has left, and it gets no notice that the joined log doesn't have.

@@ -71,6 +71,9 @@ file and the same `--carry` file:
 - After exit code 2 or 3, or if the run was killed, mend the cause and **give the same export again**.
   The last export can always be given again, but one whose rows are all before the latest time that
   has been replayed is refused as older.
+- An export is refused as `too far ahead`, with exit code 2, if a new row is more than 90 days after the
+  row replayed just before it, by this run or an earlier one. Exactly 90 days is allowed. The message
+  gives the first such row's line and both times, and the carry file isn't changed or made.
 
 The first run makes the file. It holds the latest time that has been replayed, the calls that are still
 parked or ringing, the unsent notices, and the numbers that were lost in the last hour. A dry run reads
@@ -88,7 +91,10 @@ is refused if a carried call's or notice's parker isn't in it, or if a carried c
 
 The orbits and notices are those of one joined log, within these limits:
 - **A row that arrives late is left out.** Any row before the latest time that has been replayed is
-  taken to be overlap. So one row that's dated far ahead shuts out all the exports after it.
+  taken to be overlap.
+- **A jump of 90 days or less, or a wrong date on the very first row, isn't noticed.** Later exports'
+  rows before that date are then left out. After a real gap of over 90 days, start a new carry file. If
+  the old one has unsent notices, send them first, by giving it a log that's only a header.
 - **A gap between exports can't be noticed.** Start each export no later than the last one ended.
 - **A given-up call is forgotten.** A carried call is given up if it has no new row, and was parked
   more than four hours before the first new row. Its orbit is free, and it gets no notice and doesn't
@@ -169,8 +175,9 @@ With `--carry`, the rules above cover the new rows and the carried calls that ar
 these changes:
 - Rows after the latest time already replayed are kept as above, and no row before it is replayed.
   Which rows at that very time are new is only tested.
-- A run whose files can be read is refused for what's carried just if its export is older, a carried
-  call or unsent notice has an unlisted parker, or a carried call's orbit is outside `--orbits`.
+- The replay is refused just if the export is older, a new row is more than 90 days after the one before
+  it, a carried call or unsent notice has an unlisted parker, or a carried call's orbit is outside
+  `--orbits`. A first run checks the dates once more before it makes the file, which is only tested.
 - A carried call is given up just if it has no new row, and was parked more than four hours before the
   first new row. Each other carried call keeps its orbit, or its lack of one.
 - A carried call or notice keeps its `Also lost:` call. Choosing the right one from an earlier export is

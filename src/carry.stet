@@ -33,6 +33,9 @@ pub data Unsent { stay: Stay, rang: Stamp, hung_up: Stamp, twins: Int }
 // Why a run can't go on from the carry.
 pub type Misfit = older(than: Stamp) | unlisted_parker(Stay) | orbit_outside(Stay)
 
+// A row that's dated too long after the `previous` one to be believed.
+pub data Jump { row: Event, previous: Stamp }
+
 // An export's rows, divided at the latest time that has been replayed.
 pub data Cut {
   left_out: Int,        // how many are before that time
@@ -45,6 +48,7 @@ pub data Cut {
 pub data Run { cut: Cut, replayed: Replay, kept: Int, carried: List<Stay>, notices: List<Notice> }
 
 const patience = 4h
+const longest_gap = 90 * 24h
 
 fn Carry.is_ahead(self, moment: Moment) -> Bool {
   @latest is none or @latest is some(latest) and moment > latest.moment
@@ -103,6 +107,40 @@ fn Carry.cut(self, take rows: List<Event>) -> Cut {
   events.drop_repeats(edit rows)
   prove later_than(added + rows, latest) == rows
   Cut { left_out, log: added + rows, joined, ending }
+}
+
+// The time of the row that's replayed just before `log[at]`, by this run or an earlier one.
+spec fn Carry.time_before(self, log: [Event], at: Int) -> Stamp? {
+  require 0 <= at < log.size
+
+  if at == 0 { @latest } else { log[at - 1].at }
+}
+
+// Whether no row is more than 90 days after the one that's replayed just before it.
+pub spec fn Carry.has_no_jump(self, log: [Event]) -> Bool {
+  every at, row in log {
+    if @time_before(log, at) is some(previous) { row.at.moment <= previous.moment + 2160h }
+  }
+}
+
+// The first of the new rows that's too far ahead. Replaying it would shut out every later export.
+pub fn Carry.first_jump(self, log: [Event]) -> Jump? {
+  claim (result is none) == @has_no_jump(log)
+  claim if result is some(jump) {
+    any at in 0..log.size {
+      jump.row == log[at]
+        and jump.previous == @time_before(log, at)
+        and @has_no_jump(log[..at])
+        and not @has_no_jump(log[..at + 1])
+    }
+  }
+
+  for at, row in log {
+    previous = (if at == 0 { @latest } else { log[at - 1].at }) else continue
+    if row.at.moment - previous.moment > longest_gap { return Jump { row, previous } }
+  }
+
+  none
 }
 
 spec fn is_stale(stay: Stay, log: [Event]) -> Bool {

@@ -4,7 +4,7 @@ import io
 import settings
 import smtp
 import server/mail
-import ./carry { Carry, Misfit, Run }
+import ./carry { Carry, Jump, Misfit, Run }
 import ./carry_file { Damaged }
 import ./delivery { Post }
 import ./events { Event, WrongOrder }
@@ -74,6 +74,14 @@ fn misfit_text(misfit: Misfit, options: Options) -> Text {
     :orbit_outside(stay) =>
       "carried call {stay.call} is {stay.place()}, which is outside --orbits {options.orbits}"
   }
+}
+
+fn refuse_jump(options: Options, earlier: Carry, log: [Event]) {
+  Jump { row, previous } = earlier.first_jump(log) else return
+  fail Failure.bad_input(
+    "{options.log.text()}: line {row.line}: {row.at} is too far ahead, more than 90 days after "
+      + "{previous}. Mend the date, or start a new carry file if the gap is real"
+  )
 }
 
 fn print(text: Str) {
@@ -236,10 +244,25 @@ fn replay_log(options: Options, take inputs: Inputs, earlier: Carry, history: Hi
       and earlier.has_notices_in(result, (old inputs).directory, history)
   }
 
+  // With --carry, a row that's too far ahead is refused before the report. Nothing else is, if the
+  // run can go on from the carry.
+  claim before report.write(_, _, _) {
+    options.carry is none or (last Carry.resume returned done and earlier.has_no_jump(done.cut.log))
+  }
+
+  claim if fails :bad_input(_) {
+    Carry.resume failed _
+      or (options.carry is not none
+        and last Carry.resume returned done
+        and not earlier.has_no_jump(done.cut.log))
+  }
+
   Inputs { directory, rows: log } = take inputs
   resumed = earlier.resume(log, directory, options.orbits, history) catch misfit {
     fail Failure.bad_input(misfit_text(misfit, options))
   }
+
+  if options.carry is not none { refuse_jump(options, earlier, resumed.cut.log) }
 
   for stray in resumed.replayed.strays {
     warn("{options.log.text()}: {report.stray_warning(stray)}")
@@ -261,6 +284,9 @@ fn send_and_carry(
   // If both options name one file, this order refuses it, where the second lock would wait forever.
   var file = reading(sent, path => sent_file.open(path))
   is_new = reading(kept, path => carry_file.read(path)) is none
+
+  // Taking a turn makes the file, which a first export that's refused mustn't do.
+  if is_new { refuse_jump(options, Carry {}, inputs.rows) }
   turn = carry_file.take_turn(kept.path(), is_new) catch e { fail unwritable(e) }
   earlier = reading(kept, _ => turn.read())
 
