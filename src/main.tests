@@ -1653,3 +1653,35 @@ test "the carry never moves on by more than 90 days from one row to the next" (
     }
   })
 }
+
+fn cut_short(line: Int) -> CommandResult {
+  refusal(
+    "log.csv: line {line}: the last row has no line ending, so the export may be cut short. "
+      + "If it's whole, add the ending"
+  )
+}
+
+test "an export that's cut inside its last row is refused, and the whole one is mailed once"
+    with scenarios {
+  with_tool(() => {
+    whole = log_file([(60, "hangup,c1,,"), (45, "recall,c1,201,"), (0, "park,c1,201,555-0101")])
+    flags = "--newest-first {each("", "--carry carry")}"
+    write_file("log.csv", whole.trim_suffix("01\n"))
+    expect send("{flags} {each("", "--dry-run")}") == cut_short(4)
+    expect read_file_bytes("carry") is none and mail_counts() == (0, 0)
+
+    write_file("log.csv", whole)
+    expect send(flags).exit_code == 0 and mail_counts() == (1, 0)
+    expect mailed_bodies()[0].contains("Caller:     555-0101\n")
+  })
+}
+
+test "a header alone, and the extensions file, need no line ending" with scenarios {
+  with_tool(() => {
+    header = samples.log_header.trim()
+    write_file("log.csv", each("{header}", "\u{feff}\r\n\n{header}", "\"two\nlines\",{header}"))
+    expect not extensions_file.ends_with("\n")
+    expect send("--dry-run")
+      == CommandResult { stdout: "0 parked calls\n\nDry run: 0 of 0 notices would be sent.\n" }
+  })
+}
