@@ -1685,3 +1685,39 @@ test "a header alone, and the extensions file, need no line ending" with scenari
       == CommandResult { stdout: "0 parked calls\n\nDry run: 0 of 0 notices would be sent.\n" }
   })
 }
+
+// Callers whose cell can be cut inside its digits, its quotes or one of its characters.
+table Cell | written: Str {
+  withheld | ""
+  number   | "555-0101"
+  quoted   | "\"Lee, 555\""
+  accented | "Zoë 555"
+}
+
+type Cells = List<Cell> where 1 <= it.size <= 3
+
+// Whatever is cut off the last row, the run is refused, and changes nothing.
+test "a log that's cut anywhere inside a row is refused as cut short" (
+  callers: Cells,
+  is_crlf: Bool,
+  is_newest_first: Bool,
+) with scenarios {
+  with_tool(() => {
+    expect give(first_export).exit_code == 0
+    saved = read_file_bytes("carry")
+
+    ending = if is_crlf { "\r\n" } else { "\n" }
+    rows = callers.map(cell => "2027-01-05T10:00:00Z,park,z,201,{cell.written}{ending}")
+    whole = "{samples.log_header.trim()}{ending}{rows.join("")}"
+    command = "{carry_command()} {if is_newest_first { "--newest-first" } else { "" }}"
+    for size in whole.size - rows[rows.size - 1].size + 1..whole.size {
+      write_file("log.csv", whole.bytes[..size])
+      expect run_command(command) == cut_short(rows.size + 1)
+    }
+
+    expect read_file_bytes("carry") == saved
+
+    write_file("log.csv", whole)
+    expect run_command(command).exit_code == 0
+  })
+}
