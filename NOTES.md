@@ -30,6 +30,8 @@ None.
   opposite with `--newest-first`. The command never guesses the direction.
 - Of several rows that have a mistake, the first is named, or the last with `--newest-first`. Broken
   quoting is named where it's found from the top, since the rows below it can't be told apart.
+- A log that's `cut short` is refused as that, whatever mistakes its rows have. The line given is the
+  file's last. A line ending is LF or CR LF.
 - Among one call's rows at one time, a stretch that comes twice running counts once, so that exports
   which overlap can be joined. So park, pickup, park, pickup is one park, even if the call really did
   that, and park, pickup, park is two. Among five or more such rows an overlap can be missed, as in

@@ -122,6 +122,10 @@ Both are UTF-8 CSV with a header. Columns may come in any order, and others are 
 answering a recall is a `pickup`. `call` is the exchange's id for the call. A park needs the
 `extension` that parked it, and has the `caller`'s number unless that was withheld.
 
+A log whose last row has no line ending is refused as `cut short`, with exit code 2, before any report
+or mail. If the export is whole, add the ending. A header alone, and the extensions file, need none. **A
+cut at the end of a row isn't noticed,** so give only finished exports.
+
 Rows with the same time are replayed from the top down. If the exchange exports its newest row first,
 add `--newest-first`, and everything is as if the rows under the header were in the opposite order.
 Warnings and errors still give the file's own line numbers.
@@ -228,6 +232,7 @@ Sending:
 ### Only tested
 
 - Reading the command line and the files, and the order of events with the same time.
+- That a log that's cut anywhere inside its last row is refused.
 - That a log gives the same report and notices as its opposite gives with `--newest-first`.
 - The wording of the report, the warnings, the relay's refusals and the notices, including their
   `Also lost:` line, why the report says that a call was lost, and which notices a dry run prints.

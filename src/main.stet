@@ -221,10 +221,13 @@ fn read_inputs(options: Options) -> Inputs {
   }
 
   directory = reading(options.extensions, path => extensions.parse(io.read_text(path)))
-  log = reading(
-    options.log,
-    path => events.parse(io.read_text(path), directory, options.newest_first),
-  )
+  log = reading(options.log, path => {
+    contents = io.read(path)
+    rows.check_ending(contents)
+    text = contents.utf8() else fail io.error(path, :not_utf8)
+    events.parse(text, directory, options.newest_first)
+  })
+
   Inputs { directory, rows: log }
 }
 

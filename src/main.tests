@@ -1721,3 +1721,10 @@ test "a log that's cut anywhere inside a row is refused as cut short" (
     expect run_command(command).exit_code == 0
   })
 }
+
+test "a log that has its last line ending, but isn't UTF-8, is refused as that" with scenarios {
+  with_tool(() => {
+    write_file("log.csv", concat([morning(), [0xc3], "\n"]))
+    expect send() == refusal("log.csv: it isn't UTF-8 text")
+  })
+}

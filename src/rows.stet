@@ -44,6 +44,25 @@ pub fn each_row(
   }
 }
 
+// Fails if the last row under the header has no line ending. This takes bytes, and comes before
+// `each_row`, since a cut can leave half a character, an open quote or too few cells.
+pub fn check_ending(contents: [u8]) {
+  (above, some(last_line)) = contents.cut_last('\n') else return
+  if last_line.is_empty() { return }
+
+  // Unless the lines above hold the whole header, this is its end, or `each_row` will refuse it.
+  text = contents[..above.size + 1].utf8_lossy()
+  var reader = csv.reader(text, ',')
+  is_under_header = reader.next() catch _ { false }
+  if is_under_header {
+    fail BadLine {
+      line: text.count("\n") + 1,
+      problem: "the last row has no line ending, so the export may be cut short. "
+        + "If it's whole, add the ending",
+    }
+  }
+}
+
 pub fn Row.bad(self, problem: Str) -> BadLine { BadLine { line: @line, problem } }
 
 // Cells end up on a terminal and in mail, so none may hold a control character.
