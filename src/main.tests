@@ -1545,7 +1545,7 @@ const older_carry = """
 test "a carry from before lost calls were kept goes on, and names those that are lost from then on"
     with scenarios {
   with_tool(() => {
-    write_file("carry", codec.from_hex(older_carry.replace("\n", "")) else panic("it's hex"))
+    write_carry(older_carry)
     rows: [(Int, Str)] = [
       (4, "recall,b,,"),
       (5, "hangup,b,,"),
@@ -1726,5 +1726,83 @@ test "a log that has its last line ending, but isn't UTF-8, is refused as that" 
   with_tool(() => {
     write_file("log.csv", concat([morning(), [0xc3], "\n"]))
     expect send() == refusal("log.csv: it isn't UTF-8 text")
+  })
+}
+
+const strangers = """
+  time,event,call,extension,caller
+  2027-01-05T09:00:00Z,park,c1,202,anonymous
+  2027-01-05T09:00:05Z,park,c2,202,ext 7
+  2027-01-05T09:00:20Z,hangup,c1,,
+  2027-01-05T09:00:25Z,hangup,c2,,
+  2027-01-05T09:05:00Z,park,c3,201,anonymous
+  2027-01-05T09:05:10Z,park,c4,201,ext 7
+  2027-01-05T09:05:45Z,recall,c3,201,
+  2027-01-05T09:05:55Z,recall,c4,201,
+  2027-01-05T09:06:00Z,hangup,c3,,
+  2027-01-05T09:06:10Z,hangup,c4,,
+
+  """
+
+test "a caller with no digit gets no Also lost line, and is shown as the log gave it"
+    with scenarios {
+  with_tool(() => {
+    expect notice_endings(strangers) == """
+      Call id:    c3
+      Call id:    c4
+      Also lost:  2027-01-05T09:00:25Z, parked by 202
+
+      Dry run: 2 of 2 notices would be sent.
+
+      """
+    shown = send("--dry-run").stdout
+    for words in ["Call c3 from", "Subject: Missed parked call from", "Caller:    "] {
+      expect shown.contains("{words} anonymous\n")
+    }
+  })
+}
+
+test "a notice about a caller with no digit stays sent" with scenarios {
+  with_tool(() => {
+    id = "d365614a869082a2490502f45d7293b3"  // c3's
+    write_file("sent", "sending {id}\nsent {id}\n")
+    write_file("log.csv", strangers)
+    expect send().stdout.ends_with("\n1 of 2 notices sent, and 1 sent earlier.\n")
+    expect mailed_bodies().map(body => body.contains("Call id:    c4")) == [true]
+  })
+}
+
+// Saved by the last release in which `anonymous` was a number, and only a first ring was kept. All
+// three calls are from it. Call a was lost, and both the others name it. Call b's notice is unsent.
+// Call c was parked at 09:00:05, and rang at 09:00:45 and 09:00:50.
+const anonymous_carry = """
+  63616c6c2d7061726b2d726563616c6c2063617272792066696c650a8d37f5e6753892a71dfdfd7060bb1c42f61548af
+  cb0a129c0a6641bf4403511386360323091a3cc541af99e4e982c6c102c71ec09f09d84e640600a104d82b9acd0cd71b
+  d882c6c102c71ec02af0d44e64060082c6c102c71e006dffd44e64060000879a128619241fd82b5837c16d737482c6c1
+  02c71e80e8e0d44e64060082d83c9acd4332303282c6c102c71e40a6d1d44e64060082ad424ead82c6c102c71e006dff
+  d44e640600c09acd82c6c102c71ec02af0d44e640600416282d83c92944332303149616e6f6e796d6f757319bd02a107
+  9a128619241fd82b5837c16d737482c6c102c71e40af0ed54e64060082d83c9acd4332303182c6c102c71e006dffd44e
+  640600e082c6c102c71e400971d74e640600416382d83c92944332303149616e6f6e796d6f757319bd026162417ac00b
+  97a204fc015837ad429bea07416382c6c102c71e40af0ed54e640600c1c16d82d83c92944332303149616e6f6e796d6f
+  75730a417a82c6c102c71ec09f09d84e640600c00b978171a96249616e6f6e796d6f757382f8bb37dc82d83c9acd4332
+  303182c6c102c71e006dffd44e64060082d83c9acd4332303282c6c102c71e40a6d1d44e640600
+  """
+
+fn write_carry(hex: Str) {
+  write_file("carry", codec.from_hex(hex.replace("\n", "")) else panic("it's hex"))
+}
+
+test "a carry that took two strangers for one caller doesn't put that in a notice" with scenarios {
+  with_tool(() => {
+    write_carry(anonymous_carry)
+    rows: [(Int, Str)] = [
+      (60, "park,d,201,anonymous"),
+      (61, "recall,d,,"),
+      (62, "hangup,c,,"),
+      (63, "hangup,d,,"),
+    ]
+    expect give(log_file(rows)).exit_code == 0
+    expect mailed_bodies().map(body => body.cut_text("Call id:    ").1 else "")
+      == ["b\n", "c\n", "d\n"]
   })
 }
