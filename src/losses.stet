@@ -1,6 +1,7 @@
 // Remembers whose calls were lost, so that a notice can say when its caller is lost a second time.
 import bytes { Bytes }
 import ./events { Park, Stamp }
+import ./parks
 
 // A parked call whose caller hung up. That's so of the report's four `lost:` outcomes, and no
 // other.
@@ -33,7 +34,7 @@ pub fn Losses.add(edit self, park: Park, hung_up: Stamp) {
     every moment: Moment {
       if moment >= hung_up.moment {
         @before(caller, moment)
-          == if caller != park.caller or caller == "" or moment == hung_up.moment {
+          == if caller != park.caller or not parks.is_number(caller) or moment == hung_up.moment {
             (old self).before(caller, moment)
           } else if moment <= hung_up.moment + 1h {
             Loss { hung_up, parker: park.parker }

@@ -64,6 +64,11 @@ pub spec fn open_park(log: [Event], call: Str) -> Park? {
   if last.action is :park(park) { park } else { none }
 }
 
+// Whether the caller has a digit from 0 to 9. Any other could stand for anyone.
+pub spec fn is_number(caller: Str) -> Bool {
+  any byte in caller.bytes { '0' <= byte <= '9' }
+}
+
 // The last hangup before `moment` of a parked call from this number, unless it's over an hour old.
 // If the log has no such hangup at all, `earlier` stands.
 pub spec fn last_loss(log: [Event], caller: Str, moment: Moment, earlier: Loss?) -> Loss? {
@@ -73,7 +78,7 @@ pub spec fn last_loss(log: [Event], caller: Str, moment: Moment, earlier: Loss?)
       and last.at.moment < moment
       and open_park(rest, last.call) is some(park)
       and park.caller == caller
-      and caller != "" {
+      and is_number(caller) {
     if moment <= last.at.moment + 1h {
       Loss { hung_up: last.at, parker: park.parker }
     } else {

@@ -280,7 +280,7 @@ pub fn run(log: [Event], range: Range, carried: [Stay] = [], lost: Losses = Loss
   // None points to another number's call, or to one that wasn't lost.
   claim every stay in result.stays[carried.size..] {
     if stay.also_lost is some(loss) {
-      stay.park.caller != ""
+      parks.is_number(stay.park.caller)
         and (is_real(loss, result.stays, stay.park.caller, stay.parked.moment)
           or loss == lost.before(stay.park.caller, stay.parked.moment))
     }

@@ -74,10 +74,13 @@ test "a lost call is named for exactly one hour" {
 type Call = a | b | c | d
 type Kind = park | recall | pickup | hangup
 
-table Caller | number: Str {
-  withheld   | ""
-  plain      | "5550101"
-  dashed     | "555-0101"
+table Caller | number: Str | has_digit: Bool {
+  withheld   | ""          | false
+  anonymous  | "anonymous" | false
+  arabic     | "٥٥٥"       | false
+  plain      | "5550101"   | true
+  dashed     | "555-0101"  | true
+  zeros      | "id 000"    | true
 }
 
 table Gap   | seconds: Int {
@@ -137,7 +140,8 @@ fn model(log: [Event], range: Range) -> List<Stay> {
     var fits = List<(Int, Loss)>()
     for i, stay in stays {
       some(End { at, how: :hung_up }) = stay.end else continue
-      is_same_number = stay.park.caller == park.caller and park.caller != ""
+      is_same_number = stay.park.caller == park.caller
+        and Caller.all.any(caller => caller.number == park.caller and caller.has_digit)
       if is_same_number and at.moment < event.at.moment <= at.moment + 60m {
         fits.push((last_lines[i], Loss { hung_up: at, parker: stay.park.parker }))
       }

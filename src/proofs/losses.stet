@@ -37,7 +37,7 @@ spec fn loss_after(before: Exchange, event: Event, caller: Str, moment: Moment) 
       and event.at.moment < moment
       and before.park_of(event.call) is some(park)
       and park.caller == caller
-      and caller != "" {
+      and parks.is_number(caller) {
     if moment <= event.at.moment + 1h {
       Loss { hung_up: event.at, parker: park.parker }
     } else {
@@ -99,7 +99,8 @@ proof fn step_has_losses(
 
 spec fn is_sound(named: Loss?, stays: [Stay], caller: Str, moment: Moment, lost: Losses) -> Bool {
   if named is some(loss) {
-    caller != "" and (is_real(loss, stays, caller, moment) or loss == lost.before(caller, moment))
+    parks.is_number(caller)
+      and (is_real(loss, stays, caller, moment) or loss == lost.before(caller, moment))
   }
 }
 
