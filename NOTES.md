@@ -57,7 +57,8 @@ None.
 - Times are shown with the offset that the log gave them.
 - A notice ends with `Also lost:` if a parked call from the same number was lost, in any of the four
   ways, before its park and by one hour at most. It gives the last such hangup to be replayed. Numbers
-  are matched as text, and a withheld one matches nothing. The call's id plays no part.
+  are matched as text, and a caller with no digit from 0 to 9 matches nothing. The call's id plays no
+  part.
 - Each replay works out the same notices, and the `--sent` file keeps any from being mailed twice.
 - A notice is known by its park's time, call, extension and caller, so changing the orbit range or an
   owner's address doesn't mail it again. Abandoned parks that are alike in all four go by their order.
@@ -90,7 +91,8 @@ With `--carry`:
 - Carried notices come first, in their old order, and count in the last line and the exit code. Once
   the `--sent` file shows one as sent, it's no longer counted or checked.
 - `Also lost:` counts the calls that earlier runs saw lost, even if their parker is no longer listed. A
-  carried call or notice keeps the line that it had, however long it waits. A given-up call isn't lost.
+  carried call or notice keeps the line that it had, however long it waits, unless an earlier release
+  gave it to a caller with no digit. A given-up call isn't lost.
 - A file from before there was an `Also lost:` line still opens. The calls and notices in it get no such
   line, and calls that were lost before it was saved aren't named.
 - An empty file is damaged, and so is refused.

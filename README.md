@@ -52,7 +52,9 @@ one more line, in the mail and in a dry run. Ring that caller back first.
   the very time of the park doesn't.
 - If several calls fit, it's the one that hung up last, or of those at one time, the last to be
   replayed. A call that was picked up in between changes nothing.
-- Numbers are matched as text, so 5550101 isn't 555-0101. A withheld number matches nothing.
+- Numbers are matched as text, so 5550101 isn't 555-0101. A caller with no digit from 0 to 9, such as an
+  empty one or `anonymous`, matches nothing. **A stand-in with digits, such as 0000000000, counts as a
+  number.**
 
 Without `--carry`, the lost call's park and hangup have to be in the same log as the notice's call, so
 overlap exports by well over an hour. With `--carry`, they may be in an earlier export.
@@ -171,7 +173,7 @@ The notices:
 - The `--sent` file knows a notice by an id, which no other call can change. It goes only by the park's
   time, call, extension and caller, and by how many earlier notices are alike in all four.
 - The call chosen for `Also lost:` is the last one from that number to be lost in the hour before the
-  park. If there's no such call, or the number is withheld, none is chosen. So it's never another
+  park. If there's no such call, or the caller has no digit, none is chosen. So it's never another
   number's call, or one that wasn't lost.
 - Nothing else is mailed, and each mail is addressed to that owner alone.
 
@@ -185,7 +187,7 @@ these changes:
 - A carried call is given up just if it has no new row, and was parked more than four hours before the
   first new row. Each other carried call keeps its orbit, or its lack of one.
 - A carried call or notice keeps its `Also lost:` call. Choosing the right one from an earlier export is
-  only tested.
+  only tested, and so is leaving out a line that an earlier release gave a caller with no digit.
 - Each carried notice that the `--sent` file doesn't show as sent comes before the new ones, for
   whoever owns the extension now. That they keep their order is only tested.
 - Each abandoned park gets a new notice, with two exceptions for repeats: a carried notice already has

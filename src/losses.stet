@@ -19,9 +19,16 @@ const memory = 1h
 
 pub fn Losses.new() -> Losses { Losses {} }
 
+// A caller with no digit, such as an empty one or `anonymous`, could be anyone.
+pub fn can_match(caller: Str) -> Bool {
+  claim result == parks.is_number(caller)
+
+  caller.bytes.any(byte => byte.is_digit())
+}
+
 // The last of this number's calls that was lost in the hour before `moment`.
 pub fn Losses.before(self, caller: Str, moment: Moment) -> Loss? {
-  if caller.is_empty() { return none }  // A withheld number matches nothing.
+  if not can_match(caller) { return none }
 
   Latest { last, before_it } = try @by_caller.get(caller)
   if last.hung_up.moment >= moment { return before_it }

@@ -6,6 +6,7 @@ import sha256
 import smtp
 import ./events { Event, Park, Stamp }
 import ./extensions { Directory }
+import ./losses
 import ./parks
 import ./replay { Stay }
 import ./sent_file { Id }
@@ -153,6 +154,9 @@ fn Notice.body(self) -> Text {
 
     """
   loss = @stay.also_lost else return text
+
+  // A carry from an earlier release may hold a loss for a caller who has no number.
+  if not losses.can_match(@stay.park.caller) { return text }
   "{text}Also lost:  {loss.hung_up}, parked by {loss.parker}\n"
 }
 
