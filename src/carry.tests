@@ -245,6 +245,38 @@ test "wherever exports are cut, each notice names the lost call that it does in 
     == mails_of(notices.for_stays(joined, directory()))
 }
 
+// How long after the row before it a row comes.
+table Pause | size: Duration {
+  instant   | 1us
+  one_hour  | 1h
+  three     | 3h
+  four      | 4h
+}
+
+data Timed { pause: Pause, kind: samples.Kind, call: samples.Call }
+
+test "a carried call is given up just when nothing has been heard of it for over four hours" (
+  exports: List<List<Timed>>,
+) {
+  var carry = Carry {}, now = Stamp { moment: Moment.epoch() }, heard = Map<Text, Moment>()
+  for rows in exports {
+    start = now.moment + (rows.first()?.pause.size else continue)
+    silent = carry.calls.map(stay => stay.call).filter(call => {
+      start - heard[call] > 4h and rows.all(row => row.call.name != call)
+    })
+
+    var text = copy samples.log_header
+    for row in rows {
+      now.moment += row.pause.size
+      text.add("{now},{row.kind.name},{row.call.name},201,\n")
+      heard[row.call.name] = now.moment
+    }
+
+    given_up = carry.give(text).carried.filter(stay => stay.end?.how == :given_up)
+    expect given_up.map(stay => stay.call) == silent
+  }
+}
+
 test "a lost call is carried for an hour, and no longer" {
   var carry = carry_of([(0, "park,a,201,1"), (0, "hangup,a,,")])
   _ = carry.give(export(["10:00:00Z,hangup,z,,"]))
