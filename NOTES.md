@@ -24,6 +24,7 @@ None.
 12. A notice's `Also lost:` line never points to another number's call, or to a call that wasn't lost.
     It has no bearing on which calls get a notice, or whom it goes to.
 13. A relay's refusal of one owner's address never holds up another owner's notice.
+14. No call is given up within four hours of its last ring.
 
 ## Other rules
 - Events are replayed in time order, and those with the same time in the file's order, or in its
@@ -95,6 +96,8 @@ With `--carry`:
   gave it to a caller with no digit. A given-up call isn't lost.
 - A file from before there was an `Also lost:` line still opens. The calls and notices in it get no such
   line, and calls that were lost before it was saved aren't named.
+- A file from before last rings were kept has each waiting call's first ring, which counts as its last
+  until it rings again.
 - An empty file is damaged, and so is refused.
 - The file moves on last, after the report and the mail. A first run that's killed may leave a file that
   says that nothing has been replayed.

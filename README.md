@@ -82,9 +82,10 @@ parked or ringing, the unsent notices, and the numbers that were lost in the las
 it and leaves it as it is, and needs `--sent` too. Real runs that share it take turns. A damaged file is
 refused. Removing it starts afresh, and forgets all of that.
 
-A file from a release without `Also lost:` still opens. The calls and notices in it get no such line,
-and calls that were lost before it was saved aren't named. Once this release has saved the file, that
-one refuses it as damaged.
+A file from an earlier release still opens. It holds only a waiting call's first ring, so the four hours
+below count from that until the call rings again. If that release had no `Also lost:`, the calls and
+notices in the file get no such line, and calls that were lost before it was saved aren't named. Once
+this release has saved the file, an earlier one may refuse it as damaged.
 
 Exports may overlap, and each may run either way. The report begins with the time that it continues
 from, and then has the carried calls. Owners and timeouts come from this run's extensions file. The run
@@ -98,9 +99,9 @@ The orbits and notices are those of one joined log, within these limits:
   rows before that date are then left out. After a real gap of over 90 days, start a new carry file. If
   the old one has unsent notices, send them first, by giving it a log that's only a header.
 - **A gap between exports can't be noticed.** Start each export no later than the last one ended.
-- **A given-up call is forgotten.** A carried call is given up if it has no new row, and was parked
-  more than four hours before the first new row. Its orbit is free, and it gets no notice and doesn't
-  count as lost, even if a later export has its hangup.
+- **A given-up call is forgotten.** A carried call is given up if it has no new row, and its last ring,
+  or its park if it hasn't rung, was more than four hours before the first new row. Its orbit is free,
+  and it gets no notice and doesn't count as lost, even if a later export has its hangup.
 - Nothing that has been replayed is undone. This only shows if one call has the same row twice at one
   time, and an export ends at that time or two overlap there. Calls may then get other orbits than in
   the joined log, that call's notices may come in another order, and they may differ in those that are
@@ -184,8 +185,9 @@ these changes:
 - The replay is refused just if the export is older, a new row is more than 90 days after the one before
   it, a carried call or unsent notice has an unlisted parker, or a carried call's orbit is outside
   `--orbits`. A first run checks the dates once more before it makes the file, which is only tested.
-- A carried call is given up just if it has no new row, and was parked more than four hours before the
-  first new row. Each other carried call keeps its orbit, or its lack of one.
+- A carried call is given up just if it has no new row, and its last ring, or its park if it hasn't rung,
+  was more than four hours before the first new row. Each other carried call keeps its orbit, or its
+  lack of one.
 - A carried call or notice keeps its `Also lost:` call. Choosing the right one from an earlier export is
   only tested, and so is leaving out a line that an earlier release gave a caller with no digit.
 - Each carried notice that the `--sent` file doesn't show as sent comes before the new ones, for
@@ -196,8 +198,9 @@ these changes:
   log's.
 - A real run saves the carry after the report and the sending, unless it's refused or a write fails. A
   run with exit code 2 never does.
-- The carry that it saves has each call that's still waiting, and each notice that the relay hasn't
-  accepted. That it has the right latest time and rows is only tested.
+- The carry that it saves has each call that's still waiting, with the last ring that was replayed for
+  it, and each notice that the relay hasn't accepted. That it has the right latest time and rows is only
+  tested.
 
 Sending:
 - Each notice has one turn, in order, unless the run stops because the relay can't be used or because
@@ -242,7 +245,7 @@ Sending:
   changes who was left parked or what became of them.
 - That exports which are cut anywhere and given with `--carry` give the joined log's orbits and
   notices, and that runs with and without it don't mail a notice twice.
-- That a `--carry` file from the last release opens.
+- That `--carry` files from the last two releases open.
 - That a damaged `--carry` file is refused, that a refusal doesn't make one, that it doesn't grow, that
   runs which share it take turns, and that giving an export again after a crash or a failed write loses
   nothing. How carried and given-up calls are shown in the report.

@@ -145,7 +145,7 @@ pub fn Carry.first_jump(self, log: [Event]) -> Jump? {
 
 spec fn is_stale(stay: Stay, log: [Event]) -> Bool {
   log.size > 0
-    and log[0].at.moment > stay.parked.moment + 4h
+    and log[0].at.moment > stay.last_heard().moment + 4h
     and every row in log { row.call != stay.call }
 }
 
@@ -168,7 +168,7 @@ fn give_up_stale(calls: [Stay], log: [Event]) -> List<Stay> {
 
   end = End { at: first.at, how: :given_up }
   calls.map(stay => {
-    is_old = first.at.moment - stay.parked.moment > patience
+    is_old = first.at.moment - stay.last_heard().moment > patience
     if is_old and silent.has(stay.call) { Stay { ..stay, end } } else { stay }
   })
 }

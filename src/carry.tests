@@ -48,13 +48,13 @@ test "the latest time has the offset of its last new row" {
   expect carry.latest?.offset == 120
 }
 
-test "a call is given up only after four hours, and only if it has no new row" {
+test "a call is given up only four hours after its ring, and only if it has no new row" {
   (rows, is_given_up) = each(
     (export([]), false),
-    (export(["13:00:00Z,park,b,201,2", "23:00:00Z,hangup,z,,"]), false),
-    (export(["13:00:00.000001Z,park,b,201,2"]), true),
-    (export(["09:00:45Z,recall,a,,", "13:00:01Z,park,b,201,2"]), true),
-    (export(["13:00:01Z,park,b,201,2", "23:00:00Z,recall,a,,"]), false),
+    (export(["13:00:45Z,park,b,201,2", "23:00:00Z,hangup,z,,"]), false),
+    (export(["13:00:45.000001Z,park,b,201,2"]), true),
+    (export(["09:00:45Z,recall,a,,", "13:00:46Z,park,b,201,2"]), true),
+    (export(["13:00:46Z,park,b,201,2", "23:00:00Z,recall,a,,"]), false),
   )
   var carry = carry_of([(0, "park,a,201,1"), (45, "recall,a,,")])
   run = carry.give(rows)

@@ -18,10 +18,17 @@ pub data Stay {
   call: Text,
   park: Park,
   parked: Stamp,
-  orbit: Orbit?,            // none if every orbit was busy
-  rang: Stamp? = none,      // the recall's first ring
-  end: End? = none,         // none while the call waits or rings
-  also_lost: Loss? = none,  // this caller's last call to be lost in the hour before the park
+  orbit: Orbit?,             // none if every orbit was busy
+  rang: Stamp? = none,       // the recall's first ring
+  end: End? = none,          // none while the call waits or rings
+  also_lost: Loss? = none,   // this caller's last call to be lost in the hour before the park
+  last_rang: Stamp? = none,  // its latest ring, which a carry from an earlier release lacks
+}
+
+// The call's last ring, or its park if it hasn't rung.
+pub fn Stay.last_heard(self) -> Stamp {
+  first = @rang else return @parked
+  @last_rang else first
 }
 
 pub fn Stay.place(self) -> Text {
@@ -45,7 +52,8 @@ pub spec fn is_ended_by(end: End?, event: Event) -> Bool {
   }
 }
 
-// Whether the stay has the call, the ring and the end that the log gives the park at `at`.
+// Whether the stay has the call, the ring and the end that the log gives the park at `at`. If it's
+// still waiting, it was last heard of at the call's last row.
 pub spec fn matches_park(stay: Stay, log: [Event], at: Int) -> Bool {
   require 0 <= at < log.size
 
@@ -57,7 +65,7 @@ pub spec fn matches_park(stay: Stay, log: [Event], at: Int) -> Bool {
     and if parks.departure(log, at) is some(event) {
       is_ended_by(stay.end, event)
     } else {
-      stay.end is none
+      stay.end is none and stay.last_heard() == (parks.sequel(log, at).last() else log[at]).at
     }
 }
 
@@ -95,7 +103,8 @@ spec fn got_lowest_free(stays: [Stay], log: [Event], range: Range, index: Int) -
 pub spec fn as_rows(carried: [Stay]) -> [Event] {
   stay = carried.last() else return []
   parked = as_rows(carried[..carried.size - 1]) + [row_of(stay, stay.parked, :park(stay.park))]
-  if stay.rang is some(at) { parked + [row_of(stay, at, :recall)] } else { parked }
+  first = stay.rang else return parked
+  parked + [row_of(stay, first, :recall)] + [row_of(stay, stay.last_heard(), :recall)]
 }
 
 spec fn row_of(stay: Stay, at: Stamp, action: events.Action) -> Event {
@@ -211,6 +220,7 @@ fn Exchange.restore(edit self, stay: Stay) {
 fn Exchange.ring(edit self, call: Str, at: Stamp) -> Bool {
   index = @waiting.get(call) else return false
   if @stays[index].rang is none { @stays[index].rang = at }
+  @stays[index].last_rang = at
   true
 }
 

@@ -118,6 +118,7 @@ fn model(log: [Event], range: Range) -> List<Stay> {
     later = log[index + 1..].filter(other => other.call == event.call)
     closing = later.first_where(other => other.action is not :recall)
     rang = if later.first() is some(next) and next.action is :recall { next.at } else { none }
+    rings = later[..later.find_where(other => other.action is not :recall) else later.size]
     end = closing.map(last => End {
       at: last.at,
       how: match last.action {
@@ -148,7 +149,17 @@ fn model(log: [Event], range: Range) -> List<Stay> {
     }
 
     also_lost = fits.max_by(fit => fit.0)?.1
-    stays.push(Stay { call: event.call, park, parked: event.at, orbit, rang, end, also_lost })
+    stays.push(Stay {
+      call: event.call,
+      park,
+      parked: event.at,
+      orbit,
+      rang,
+      end,
+      also_lost,
+      last_rang: rings.last()?.at,
+    })
+
     last_lines.push(closing?.line else log.size)
   }
 

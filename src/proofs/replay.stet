@@ -8,9 +8,13 @@ spec fn is_advanced(before: Stay, event: Event, after: Stay) -> Bool {
     and after.parked == before.parked
     and after.orbit == before.orbit
     and if before.call != event.call or before.end is not none {
-      after.rang == before.rang and after.end == before.end
+      after.rang == before.rang
+        and after.end == before.end
+        and after.last_heard() == before.last_heard()
     } else if event.action is :recall {
-      after.rang == (before.rang else event.at) and after.end is none
+      after.rang == (before.rang else event.at)
+        and after.end is none
+        and after.last_heard() == event.at
     } else {
       after.rang == before.rang and is_ended_by(after.end, event)
     }
@@ -70,7 +74,10 @@ proof fn restored_matches_log(stays: [Stay], stay: Stay) {
   parked = stays + [Stay { ..stay, rang: none }]
   step_matches_log(stays, parked, as_rows(stays), park)
   if stay.rang is some(at) {
-    step_matches_log(parked, stays + [stay], as_rows(stays) + [park], row_of(stay, at, :recall))
+    (first, last) = (row_of(stay, at, :recall), row_of(stay, stay.last_heard(), :recall))
+    ringing = stays + [Stay { ..stay, last_rang: at }]
+    step_matches_log(parked, ringing, as_rows(stays) + [park], first)
+    step_matches_log(ringing, stays + [stay], as_rows(stays) + [park] + [first], last)
   }
 }
 
