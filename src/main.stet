@@ -85,6 +85,8 @@ fn refuse_jump(options: Options, earlier: Carry, log: [Event]) {
 }
 
 fn print(text: Str) {
+  claim never fails :bad_input(_)
+
   io.write_stdout(text) catch e { fail Failure.write_failed("the output is incomplete: {e}") }
 }
 
