@@ -76,6 +76,8 @@ proof fn restored_matches_log(stays: [Stay], stay: Stay) {
   if stay.rang is some(at) {
     (first, last) = (row_of(stay, at, :recall), row_of(stay, stay.last_heard(), :recall))
     ringing = stays + [Stay { ..stay, last_rang: at }]
+
+    // A carried call that has rung stands for two more rows: its first ring, and then its last.
     step_matches_log(parked, ringing, as_rows(stays) + [park], first)
     step_matches_log(ringing, stays + [stay], as_rows(stays) + [park] + [first], last)
   }
@@ -103,12 +105,6 @@ proof fn busy_at_last_park(stays: [Stay], log: [Event], orbit: Int) {
     parks.positions(log)[stays.size - 1] == log.size - 1
 
   claim was_busy(stays, log, stays.size - 1, orbit) == is_busy(stays[..stays.size - 1], orbit)
-
-  at = parks.positions(log)
-  prove every earlier in 0..stays.size - 1 {
-    parks.is_waiting(log, at[earlier], log.size - 1)
-      == (stays[..stays.size - 1][earlier].end is none)
-  }
 }
 
 proof fn step_is_replay(
