@@ -63,14 +63,15 @@ None.
 - Each replay works out the same notices, and the `--sent` file keeps any from being mailed twice.
 - A notice is known by its park's time, call, extension and caller, so changing the orbit range or an
   owner's address doesn't mail it again. Abandoned parks that are alike in all four go by their order.
-- A notice that the relay refuses doesn't hold up the others, and the next run tries it again. A relay
-  that can't be used stops the run.
+- A notice that the relay refuses doesn't hold up the others. The next run tries it again, with
+  `--carry` or if its log has the whole call. A relay that can't be used stops the run.
 - A refusal's message has the relay's code and the step that it refused, and no advice about settings
   that this command doesn't have.
 - An unconfirmed notice stays unconfirmed if the relay refuses its resend, so mailing it still takes
   `--resend-unconfirmed`.
-- A last line of the `--sent` file that a crash tore is dropped. Any other damage, or a file that
-  can't be opened, stops the run with exit code 2.
+- A last line of the `--sent` file that a crash tore is dropped. A file that's cut short looks the same,
+  so the notices that it has lost count as unsent. Any other damage, or a file that can't be opened, stops
+  the run with exit code 2.
 - A run waits for any other that's sending with the same `--sent` file.
 
 With `--carry`:

@@ -26,8 +26,8 @@ the run.
 
 Use the same `--sent` file every time. A later run, even on an export that overlaps, then mails only
 what hasn't gone out, and a dry run shows only that. If the connection or the machine fails just as
-the relay takes a notice, there's no telling whether it went. Runs report it as unconfirmed until you
-add `--resend-unconfirmed`, which mails it again with the same Message-ID.
+the relay takes a notice, there's no telling whether it went. Real runs report it as unconfirmed until
+you add `--resend-unconfirmed`, which mails it again with the same Message-ID.
 
 | Exit code | Meaning |
 |-|-|
@@ -155,7 +155,8 @@ out and whom it mails. **That the report and a mail's text show it correctly is 
 src/parks.stet defines a call's ring, its end, its being abandoned and its caller's last loss.
 
 The replay:
-- A log whose rows can be read is refused just if it runs backwards and has two rows at one time.
+- A log that isn't cut short, and whose rows can be read, is refused just if it runs backwards and has
+  two rows at one time.
 - The events are put in time order. None is made up, and a row is dropped only if an equal one, for
   the same call and time, is kept.
 - Among one call's rows at one time, no stretch is kept twice running. If there's no such stretch, none

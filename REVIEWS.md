@@ -1,5 +1,8 @@
 # Reviews
 
+The owner has decided all the cases below. Items 1, 2, 3 and 7 of the first review, and item 6 of the
+second, are mended, within the limits that README.md gives. The rest stay as the program has them.
+
 ## 2027-01-07, at 4da6f07
 
 **No bug found.** The cases for the owner below were all seen in the built program. Each is a limit
