@@ -1,14 +1,10 @@
-import ./samples { Drawn, directory, file_of, log_file }
+import ./samples { Drawn, directory, export, file_of, log_file, parsed }
 
 const range = Range { first: 701, last: 702 }
 
-fn rows_in(text: Str) -> List<Event> {
-  events.parse(text, directory()) catch e { panic("the sample is valid: {e}") }
-}
-
 // Replays an export, and moves the carry on. No notice is ever sent.
 fn Carry.give(edit self, text: Str) -> Run {
-  run = @resume(rows_in(text), directory(), range, History())
+  run = @resume(parsed(text), directory(), range, History())
   self = @after(run, History())
   run
 }
@@ -17,10 +13,6 @@ fn carry_of(rows: [(Int, Str)]) -> Carry {
   var carry = Carry {}
   _ = carry.give(log_file(rows))
   carry
-}
-
-fn export(rows: [Str]) -> Text {
-  "{samples.log_header}{rows.map(row => "2027-01-05T{row}\n").join("")}"
 }
 
 test "every earlier row is counted as left out, even a repeat" {
@@ -41,20 +33,22 @@ test "an export is older only if it has rows, and all are before the latest time
 
 test "the latest time has the offset of its last new row" {
   var carry = carry_of([(0, "park,a,201,1")])
-  _ = carry.give(export(["10:00:00+01:00,park,a,201,1"]))
+  _ = carry.give(export(["2027-01-05T10:00:00+01:00,park,a,201,1"]))
   expect carry.latest?.offset == 0
 
-  _ = carry.give(export(["11:00:00+02:00,hangup,z,,", "10:00:00+01:00,park,a,201,1"]))
+  _ = carry.give(export([
+    "2027-01-05T11:00:00+02:00,hangup,z,,", "2027-01-05T10:00:00+01:00,park,a,201,1",
+  ]))
   expect carry.latest?.offset == 120
 }
 
 test "a call is given up only four hours after its ring, and only if it has no new row" {
   (rows, is_given_up) = each(
     (export([]), false),
-    (export(["13:00:45Z,park,b,201,2", "23:00:00Z,hangup,z,,"]), false),
-    (export(["13:00:45.000001Z,park,b,201,2"]), true),
-    (export(["09:00:45Z,recall,a,,", "13:00:46Z,park,b,201,2"]), true),
-    (export(["13:00:46Z,park,b,201,2", "23:00:00Z,recall,a,,"]), false),
+    (export(["2027-01-05T13:00:45Z,park,b,201,2", "2027-01-05T23:00:00Z,hangup,z,,"]), false),
+    (export(["2027-01-05T13:00:45.000001Z,park,b,201,2"]), true),
+    (export(["2027-01-05T09:00:45Z,recall,a,,", "2027-01-05T13:00:46Z,park,b,201,2"]), true),
+    (export(["2027-01-05T13:00:46Z,park,b,201,2", "2027-01-05T23:00:00Z,recall,a,,"]), false),
   )
   var carry = carry_of([(0, "park,a,201,1"), (45, "recall,a,,")])
   run = carry.give(rows)
@@ -69,7 +63,8 @@ test "a call is given up only four hours after its ring, and only if it has no n
 
 test "a call that doesn't fit this run is refused, even if it would be given up" {
   carry = carry_of([(0, "park,a,202,1")])
-  rows = rows_in(export(each(["09:00:01Z,hangup,a,,"], ["23:00:00Z,hangup,z,,"])))
+  rows =
+    parsed(export(each(["2027-01-05T09:00:01Z,hangup,a,,"], ["2027-01-05T23:00:00Z,hangup,z,,"])))
   var fewer = directory()
   _ = fewer.swap_remove("202")
   expect carry.resume(rows, fewer, range, History()) fails :unlisted_parker(_)
@@ -86,7 +81,7 @@ test "a call with no orbit is carried with none, whatever the range is now" {
     (1, "hangup,a,,"),
     (1, "hangup,b,,"),
   ])
-  rows = rows_in(log_file([(2, "park,d,201,4")]))
+  rows = parsed(log_file([(2, "park,d,201,4")]))
   run = carry.resume(rows, directory(), Range { first: 1, last: 1 }, History())
   expect run.replayed.stays.map(stay => stay.orbit) == [none, 1]
 }
@@ -141,7 +136,7 @@ test "wherever exports are cut, each call has the orbit, the ring and the end of
 
 test "a carried notice comes first, and goes to whoever owns the extension now" {
   carry = carry_of([(0, "park,b,202,2"), (1, "park,a,201,1"), (2, "recall,a,,"), (3, "hangup,a,,")])
-  rows = rows_in(log_file([(4, "recall,b,,"), (5, "hangup,b,,")]))
+  rows = parsed(log_file([(4, "recall,b,,"), (5, "hangup,b,,")]))
   var owners = directory()
   owners["201"] = directory()["202"]
   due = carry.resume(rows, owners, range, History()).notices
@@ -183,8 +178,7 @@ test "each notice has the joined log's id, however often one call is parked at t
 }
 
 test "twins and repeats keep the joined log's ids, wherever two cuts fall among them" {
-  kinds = each("prhprh", "prhp", "prhuprh", "prhuprhup", "rhprhp", "prprhrprh").bytes
-    .map(letter => samples.kind_of(letter))
+  kinds = samples.kinds_of(each("prhprh", "prhp", "prhuprh", "prhuprhup", "rhprhp", "prprhrprh"))
   for second in 0..=kinds.size {
     for first in 0..=second {
       check_ids([copy kinds[..first], copy kinds[first..second], copy kinds[second..]])
@@ -221,7 +215,7 @@ data Visit { parked: Halves, wait: Halves, rings: Bool, parker: samples.Parker, 
 type Halves = Int where 0 <= it <= 4
 
 fn row_at(halves: Int, rest: Str) -> Text {
-  "{(9 + halves / 2).zero_pad(2)}:{(halves % 2 * 30).zero_pad(2)}:00Z,{rest}"
+  "2027-01-05T{(9 + halves / 2).zero_pad(2)}:{(halves % 2 * 30).zero_pad(2)}:00Z,{rest}"
 }
 
 test "wherever exports are cut, each notice names the lost call that it does in the joined log" (
@@ -238,9 +232,9 @@ test "wherever exports are cut, each notice names the lost call that it does in 
 
   rows.sort_by(row => row.cut(',').0)
   var carry = Carry {}
-  for part in exports_of(rows, edges) { _ = carry.give(export(part.map(row => row[..]))) }
+  for part in exports_of(rows, edges) { _ = carry.give(export(part)) }
 
-  joined = replay.run(samples.counted(export(rows.map(row => row[..]))), range).stays
+  joined = replay.run(samples.counted(export(rows)), range).stays
   expect mails_of(carry.pending(directory(), History()))
     == mails_of(notices.for_stays(joined, directory()))
 }
@@ -279,10 +273,11 @@ test "a carried call is given up just when nothing has been heard of it for over
 
 test "a lost call is carried for an hour, and no longer" {
   var carry = carry_of([(0, "park,a,201,1"), (0, "hangup,a,,")])
-  _ = carry.give(export(["10:00:00Z,hangup,z,,"]))
-  expect carry.give(export(["10:00:00Z,park,b,201,1"])).replayed.stays[0].also_lost is not none
+  _ = carry.give(export(["2027-01-05T10:00:00Z,hangup,z,,"]))
+  expect carry.give(export(["2027-01-05T10:00:00Z,park,b,201,1"])).replayed.stays[0].also_lost
+    is not none
 
-  _ = carry.give(export(["10:00:00.000001Z,hangup,z,,"]))
+  _ = carry.give(export(["2027-01-05T10:00:00.000001Z,hangup,z,,"]))
   expect carry.losses == Losses()
 }
 
@@ -298,8 +293,8 @@ test "a caller who is lost in every export doesn't make the carry grow" {
 
 test "a given-up call isn't lost, even if a later export has its hangup" {
   var carry = carry_of([(0, "park,a,201,1")])
-  _ = carry.give(export(["13:00:01Z,park,b,201,1"]))
-  run = carry.give(export(["13:00:02Z,hangup,a,,", "13:00:03Z,park,c,201,1"]))
+  _ = carry.give(export(["2027-01-05T13:00:01Z,park,b,201,1"]))
+  run = carry.give(export(["2027-01-05T13:00:02Z,hangup,a,,", "2027-01-05T13:00:03Z,park,c,201,1"]))
   expect run.replayed.stays.map(stay => stay.also_lost) == [none, none]
 }
 

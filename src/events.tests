@@ -1,7 +1,7 @@
 import ./orbits { Range }
 import ./replay { Stay }
 import ./rows { BadLine }
-import ./samples { Drawn, counted, directory, file_of, log, log_header, rows_of }
+import ./samples { Drawn, counted, directory, file_of, log, log_header, parsed, rows_of }
 
 fn problem(rows: Str) -> Text {
   _ = parse("{log_header}{rows}", directory()) catch BadLine(e) { return "{e.line}: {e.problem}" }
@@ -113,9 +113,8 @@ test "a row is a repeat even if it gives its time with another offset" {
 }
 
 test "a second park at the very same time counts after a pickup, in however many exports" {
-  export = "{samples.row(0, "park,a,201,1")}{samples.row(0, "pickup,a,201,")}"
-    + samples.row(0, "park,a,201,1")
-  events = counted("{log_header}{export.repeat(each(1, 2, 3))}")
+  rows: [(Int, Str)] = [(0, "park,a,201,1"), (0, "pickup,a,201,"), (0, "park,a,201,1")]
+  events = log(each(copy rows, rows + rows, rows + rows + rows))
   expect events.map(event => event.line) == [2, 3, 4]
 }
 
@@ -127,8 +126,7 @@ test "a park and its pickup that come twice at the very same time count once" {
 }
 
 fn tick_of(letters: Str) -> List<Event> {
-  drawn = samples.at_once(letters.bytes.map(letter => samples.kind_of(letter)))
-  parse(file_of(drawn), directory()) catch e { panic("the sample is valid: {e}") }
+  parsed(file_of(samples.at_once(samples.kinds_of(letters))))
 }
 
 test "rows at the time of a cut count once, and finish a stretch that can't be undone" {
@@ -155,7 +153,7 @@ test "the rows that a cut leaves to replay are those of the joined log, unless i
   earlier = first.map(row => (samples.Second(0), row.1, row.2, row.3))
   export = second.map(row => (samples.Second(0), row.1, row.2, row.3))
   (replayed, joined) = (counted(file_of(earlier)), counted(file_of(earlier + export)))
-  both = replayed + not_yet_replayed(parse(file_of(export), directory()), replayed)
+  both = replayed + not_yet_replayed(parsed(file_of(export)), replayed)
   expect lasting_stays(both) == lasting_stays(joined)
 
   for call in ["a", "b"] {

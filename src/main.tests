@@ -433,7 +433,7 @@ test "as overlapping exports are joined and sent, each abandoned call is mailed 
   visits: Visits,
 ) with scenarios {
   with_tool(() => {
-    var rows = "", joined = copy samples.log_header, expected = List<Text>()
+    var rows = List<Text>(), joined = List<Text>(), expected = List<Text>()
     for index, visit in visits {
       call = if visit.is_call_a { "a" } else { "b" }
       (parker, owner) = if visit.is_ann {
@@ -442,10 +442,10 @@ test "as overlapping exports are joined and sent, each abandoned call is mailed 
         ("202", "Bo Diaz <bo@example.com>")
       }
 
-      rows.add(samples.row(index * 60, "park,{call},{parker},555-{index}"))
-      if visit.rings { rows.add(samples.row(index * 60 + 45, "recall,{call},,")) }
+      rows.push(samples.row(index * 60, "park,{call},{parker},555-{index}"))
+      if visit.rings { rows.push(samples.row(index * 60 + 45, "recall,{call},,")) }
       if visit.finish is not :stays {
-        rows.add(samples.row(index * 60 + 45, "{visit.finish.name},{call},,"))
+        rows.push(samples.row(index * 60 + 45, "{visit.finish.name},{call},,"))
       }
 
       if visit.rings and visit.finish is :hangup {
@@ -453,8 +453,8 @@ test "as overlapping exports are joined and sent, each abandoned call is mailed 
       }
 
       if visit.is_exported or index == visits.size - 1 {
-        joined.add(rows)
-        write_file("log.csv", joined)
+        joined.extend(rows)
+        write_file("log.csv", samples.export(joined))
         expect send("--no-tls").exit_code == 0
 
         mails = Checkpoint {}.outgoing_calls("MAIL")
@@ -986,7 +986,7 @@ fn give(export: Str, flags: Str = "") -> CommandResult {
 }
 
 fn upside_down(export: Str) -> Text {
-  "{samples.log_header}{export.lines()[1..].reversed().join("\n")}\n"
+  samples.export(export.lines()[1..].reversed().map(row => copy row))
 }
 
 // Leaves c4 and c5 parked, and the notice about c2 unsent.
@@ -1206,7 +1206,7 @@ test "the carry doesn't grow with the number of exports, even if hangups go miss
   with_tool(() => {
     var sizes = List<Int>()
     for day in 10..20 {
-      export = "{morning()}{samples.row(130, "park,day{day},201,1")}".replace("-05T", "-{day}T")
+      export = "{morning()}{samples.row(130, "park,day{day},201,1")}\n".replace("-05T", "-{day}T")
       for _ in 0..2 {
         expect give(export).exit_code == 0
         sizes.push(read_file_bytes("carry")?.size else 0)
@@ -1262,8 +1262,7 @@ test "a repeat that spans a cut may change the order of the notices, but not whi
 test "rows that overlap make no second notice, even if a joined log would miss the repeat"
     with scenarios {
   with_tool(() => {
-    rows = samples.at_once("hrhphrhprphpr".bytes.map(letter => samples.kind_of(letter)))
-      + [(1, :hangup, :a, 201)]
+    rows = samples.at_once(samples.kinds_of("hrhphrhprphpr")) + [(1, :hangup, :a, 201)]
     for _ in 0..2 { expect give(samples.file_of(rows)).exit_code == 0 }
     expect mail_counts() == (1, 0)
   })
@@ -1517,10 +1516,10 @@ test "with --carry, the line outlasts the export, the hour, a relay that's down 
 
     write_file("ext.csv", extensions_file.replace("202,", "203,"))
     expect give(log_file([(30, "park,b,201,1"), (75, "recall,b,,")])).exit_code == 0
-    expect give("{samples.log_header}2027-01-05T11:00:00Z,hangup,z,,\n").exit_code == 0
+    expect give(samples.export(["2027-01-05T11:00:00Z,hangup,z,,"])).exit_code == 0
 
     set_peer("smtp", :down)
-    expect give("{samples.log_header}2027-01-05T12:00:00Z,hangup,b,,\n").exit_code == 1
+    expect give(samples.export(["2027-01-05T12:00:00Z,hangup,b,,"])).exit_code == 1
 
     set_peer("smtp", :ok)
     ending = "Call id:    b\nAlso lost:  2027-01-05T09:00:20Z, parked by 202\n"
@@ -1559,8 +1558,6 @@ test "a carry from before lost calls were kept goes on, and names those that are
   })
 }
 
-fn export_of(rows: [Str]) -> Text { "{samples.log_header}{rows.map(row => "{row}\n").join("")}" }
-
 fn too_far_ahead(line: Int, at: Str, previous: Str) -> CommandResult {
   refusal(
     "log.csv: line {line}: {at} is too far ahead, more than 90 days after {previous}. "
@@ -1595,11 +1592,11 @@ test "with --carry, a row that's dated far ahead is refused, and the carry is le
 
 test "an export may begin exactly 90 days after the last one ended, and no later" with scenarios {
   with_tool(() => {
-    expect give(export_of(["2027-01-05T14:01:11+01:00,park,c4,202,555-0104"])).exit_code == 0
+    expect give(samples.export(["2027-01-05T14:01:11+01:00,park,c4,202,555-0104"])).exit_code == 0
     mode = each("", "--dry-run")
-    expect give(export_of(["2027-04-05T13:01:12Z,park,c5,201,555-0105"]), mode)
+    expect give(samples.export(["2027-04-05T13:01:12Z,park,c5,201,555-0105"]), mode)
       == too_far_ahead(2, "2027-04-05T13:01:12Z", "2027-01-05T14:01:11+01:00")
-    expect give(export_of(["2027-04-05T13:01:11Z,park,c5,201,555-0105"]), mode).exit_code == 0
+    expect give(samples.export(["2027-04-05T13:01:11Z,park,c5,201,555-0105"]), mode).exit_code == 0
   })
 }
 
@@ -1634,7 +1631,7 @@ test "the carry never moves on by more than 90 days from one row to the next" (
       if not dated.ends_export { continue }
 
       saved = read_file_bytes("carry")
-      export = export_of(rows.map(row => row[..]))
+      export = samples.export(rows)
       result = if is_newest_first {
         give(upside_down(export), "--newest-first")
       } else {
@@ -1812,9 +1809,9 @@ test "a call that has just rung again keeps its orbit, and gets its notice" with
     first = log_file([(0, "park,c1,201,555-0101"), (45, "recall,c1,201,")])
     expect give("{first}2027-01-05T13:00:00Z,recall,c1,201,\n").exit_code == 0
 
-    second = give(export_of(["2027-01-05T13:00:01Z,park,c2,202,555-0102"]))
+    second = give(samples.export(["2027-01-05T13:00:01Z,park,c2,202,555-0102"]))
     expect second.stdout.contains("parked by 202 in orbit 702")
-    expect give(export_of(["2027-01-05T13:00:10Z,hangup,c1,,"])).exit_code == 0
+    expect give(samples.export(["2027-01-05T13:00:10Z,hangup,c1,,"])).exit_code == 0
     expect mail_counts() == (1, 0)
     expect mailed_bodies()[0].contains("Rang back:  2027-01-05T09:00:45Z\n")
   })
@@ -1907,14 +1904,14 @@ const another_given_up = """
 test "each carried call has four hours from its own last ring, and shows its first" with scenarios {
   with_tool(() => {
     expect give(three_ringing).exit_code == 0
-    expect give(export_of(["2027-01-05T13:01:11Z,park,c4,202,555-0104"]))
+    expect give(samples.export(["2027-01-05T13:01:11Z,park,c4,202,555-0104"]))
       == CommandResult { stdout: one_given_up }
 
     expect give(wrong_year) == too_far_ahead(3, "2072-01-05T13:01:25Z", "2027-01-05T13:01:30Z")
     mended = wrong_year.replace("2072-01-05T13:01:25Z,hangup,c9,,\n", "")
     expect give(mended, "--dry-run") == CommandResult { stdout: another_given_up }
 
-    later = give(export_of(["2027-04-05T13:01:11Z,park,c5,201,555-0105"]), "--dry-run")
+    later = give(samples.export(["2027-04-05T13:01:11Z,park,c5,201,555-0105"]), "--dry-run")
     expect later.stdout.contains("1 still parked when the log ends\n  3 given up, with no end")
   })
 }
@@ -1923,7 +1920,7 @@ test "a carry that holds only a call's first ring counts the four hours from tha
   with_tool(() => {
     write_carry(anonymous_carry)
     (time, is_given_up) = each(("13:00:45", false), ("13:00:46", true))
-    result = give(export_of(["2027-01-05T{time}Z,hangup,z,,"]))
+    result = give(samples.export(["2027-01-05T{time}Z,hangup,z,,"]))
     expect result.exit_code == 0 and result.stdout.contains("=> given up") == is_given_up
   })
 }

@@ -14,21 +14,25 @@ pub fn directory() -> Directory {
   extensions.parse(extensions_file) catch _ { panic("the sample is valid") }
 }
 
+// An export of these rows, each of which is written out in full.
+pub fn export(rows: [Text]) -> Text { "{log_header}{rows.map(row => "{row}\n").join("")}" }
+
 // A row of the log, `second` seconds after nine. `rest` is its cells after the time.
 pub fn row(second: Int, rest: Str) -> Text {
-  "2027-01-05T09:{(second / 60).zero_pad(2)}:{(second % 60).zero_pad(2)}Z,{rest}\n"
+  "2027-01-05T09:{(second / 60).zero_pad(2)}:{(second % 60).zero_pad(2)}Z,{rest}"
 }
 
 pub fn log_file(rows: [(Int, Str)]) -> Text {
-  "{log_header}{rows.map(((second, rest)) => row(second, rest)).join("")}"
+  export(rows.map(((second, rest)) => row(second, rest)))
+}
+
+pub fn parsed(text: Str, newest_first: Bool = false) -> List<Event> {
+  events.parse(text, directory(), newest_first) catch e { panic("the sample is valid: {e}") }
 }
 
 // The events of a file that count, once its repeats are dropped.
 pub fn counted(text: Str, newest_first: Bool = false) -> List<Event> {
-  var all = events.parse(text, directory(), newest_first) catch e {
-    panic("the sample is valid: {e}")
-  }
-
+  var all = parsed(text, newest_first)
   events.drop_repeats(edit all)
   all
 }
@@ -52,8 +56,11 @@ pub fn rows_of(drawn: [Drawn]) -> List<(Int, Text)> {
 
 pub fn file_of(drawn: [Drawn]) -> Text { log_file(rows_of(drawn).map(row => (row.0, row.1[..]))) }
 
+// Reads a short way of writing a call's rows, such as "prh".
+pub fn kinds_of(letters: Str) -> List<Kind> { letters.bytes.map(letter => kind_of(letter)) }
+
 // The u is for "up".
-pub table kind_of(letter: u8) -> Kind {
+table kind_of(letter: u8) -> Kind {
   'p'  => :park
   'r'  => :recall
   'u'  => :pickup
