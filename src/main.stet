@@ -406,7 +406,7 @@ claim before send_all(_, post, file) {
     and any sent_file.open returned opened { identical(opened.history, file.history) }
 }
 
-fn main() -> u8 {
+pub fn main() -> u8 {
   // Unless it only asked for help or a dry run, 0 means that the relay has accepted every notice.
   claim if result == 0 {
     (any cli.read<Options> failed e { e.reason is :help })

@@ -4,118 +4,32 @@ import net { Net }
 import system { Stdout }
 import tasks
 import server/scenarios {
-  CommandResult, Checkpoint, read_file, set_disk_fault, set_certificate_problem, mail_relay_address,
-  read_file_bytes, set_peer, run_command, start_command, wait, write_file,
+  CommandResult, Checkpoint, read_file, set_disk_fault, set_certificate_problem, read_file_bytes,
+  set_peer, wait, write_file,
 }
-import ./samples { Drawn, extensions_file, log_file }
-
-// Ann's call a and Bo's call c are abandoned. Call b is picked up.
-fn morning() -> Text {
-  log_file([
-    (0, "park,a,201,555-0101"),
-    (10, "park,b,202,555-0102"),
-    (20, "pickup,b,305,"),
-    (45, "recall,a,201,"),
-    (50, "park,c,202,555-0103"),
-    (60, "hangup,a,,"),
-    (90, "hangup,b,,"),
-    (110, "recall,c,202,"),
-    (130, "hangup,c,,"),
-  ])
+import ./end_to_end/morning { ann_label, bo_label }
+import ./end_to_end/tool {
+  Command, carrying, mail_counts, mailed_bodies, previewing, refusal, sending, with_tool,
 }
-
-const morning_report = """
-  Call a from 555-0101
-    2027-01-05T09:00:00Z  parked by 201 in orbit 701, recall timeout 45s
-    2027-01-05T09:00:45Z  rang back after 45s
-    2027-01-05T09:01:00Z  hung up after 1m0s
-    => lost: rang back, and nobody answered
-
-  Call b from 555-0102
-    2027-01-05T09:00:10Z  parked by 202 in orbit 702, recall timeout 1m0s
-    2027-01-05T09:00:20Z  picked up by 305 after 10s
-    => picked up
-
-  Call c from 555-0103
-    2027-01-05T09:00:50Z  parked by 202 in orbit 702, recall timeout 1m0s
-    2027-01-05T09:01:50Z  rang back after 1m0s
-    2027-01-05T09:02:10Z  hung up after 1m20s
-    => lost: rang back, and nobody answered
-
-  3 parked calls
-    1 picked up
-    2 lost: rang back, and nobody answered
-
-  """
-
-const morning_notices = """
-
-  From: Call park <pbx@example.com>
-  To: Ann Lee <ann@example.com>
-  Subject: Missed parked call from 555-0101
-
-  A call parked from extension 201 rang back, and the caller
-  hung up before anyone answered.
-
-  Caller:     555-0101
-  Parked:     2027-01-05T09:00:00Z in orbit 701
-  Rang back:  2027-01-05T09:00:45Z
-  Hung up:    2027-01-05T09:01:00Z after waiting 1m0s
-  Call id:    a
-
-  From: Call park <pbx@example.com>
-  To: Bo Diaz <bo@example.com>
-  Subject: Missed parked call from 555-0103
-
-  A call parked from extension 202 rang back, and the caller
-  hung up before anyone answered.
-
-  Caller:     555-0103
-  Parked:     2027-01-05T09:00:50Z in orbit 702
-  Rang back:  2027-01-05T09:01:50Z
-  Hung up:    2027-01-05T09:02:10Z after waiting 1m20s
-  Call id:    c
-
-  Dry run: 2 of 2 notices would be sent.
-
-  """
-
-const inputs = "log.csv --extensions ext.csv --orbits 701-702 --from pbx@example.com"
-
-fn with_tool(scene: fn()) {
-  _ = mail_relay_address("smtp")  // This creates the relay.
-  log = morning()
-  scenarios.run(
-    main,
-    autostart: false,
-    files: [("log.csv", log), ("ext.csv", extensions_file)],
-    scene,
-  )
-}
-
-fn refusal(message: Str) -> CommandResult {
-  CommandResult { exit_code: 2, stderr: "call-park-recall: {message}\n" }
-}
+import ./samples { Drawn, extensions_file, file_of, log_file }
 
 test "a dry run prints the report and the notices" with scenarios {
   with_tool(() => {
-    expect run_command("{inputs} --dry-run")
-      == CommandResult { stdout: "{morning_report}{morning_notices}" }
+    expect previewing.run() == CommandResult { stdout: "{morning.report}{morning.notices}" }
   })
 }
 
 test "a second replay gives the same orbits and notices" with scenarios {
   with_tool(() => {
-    first = run_command("{inputs} --dry-run")
+    first = previewing.run()
     wait(48h)
-    expect run_command("{inputs} --dry-run") == first
+    expect previewing.run() == first
   })
 }
 
 test "an event for a call that isn't parked gets a warning" with scenarios {
   with_tool(() => {
-    write_file("log.csv", log_file([(0, "recall,z,201,"), (5, "hangup,z,,")]))
-    expect run_command("{inputs} --dry-run") == CommandResult {
+    expect previewing.give(log_file([(0, "recall,z,201,"), (5, "hangup,z,,")])) == CommandResult {
       stdout: "0 parked calls\n\nDry run: 0 of 0 notices would be sent.\n",
       stderr: "call-park-recall: log.csv: line 2: ignored a recall of call z, which isn't parked\n",
     }
@@ -124,47 +38,30 @@ test "an event for a call that isn't parked gets a warning" with scenarios {
 
 test "bad input is refused, with its file and line" with scenarios {
   with_tool(() => {
-    write_file("log.csv", "{morning()}2027-01-05T10:00:00Z,park,d,999,1\n")
-    expect run_command("{inputs} --dry-run")
+    expect previewing.give("{morning.log()}2027-01-05T10:00:00Z,park,d,999,1\n")
       == refusal("log.csv: line 11: extension 999 isn't in the extensions file")
-    expect run_command("log.csv --extensions gone.csv --orbits 1 --from a@x.test --dry-run")
+    expect Command { ..previewing, extensions: "gone.csv" }.run()
       == refusal("gone.csv: no such file or folder")
-    expect run_command("log.csv --extensions ext.csv --orbits 1 --from pbx --dry-run")
+    expect Command { ..previewing, from: "pbx" }.run()
       == refusal("--from must be one address, such as pbx@example.com")
 
-    backward = run_command("log.csv --extensions ext.csv --orbits 9-1 --from a@x.test --dry-run")
+    backward = Command { ..previewing, orbits: "9-1" }.run()
     expect backward.exit_code == 2 and backward.stderr.contains("must be a range such as 701-720")
   })
 }
 
 test "output that's lost is a failure" with scenarios {
   with_tool(() => {
-    process = start_command("{inputs} --dry-run")
+    process = previewing.start()
     process.close_output()
     expect process.wait_for_exit(1m) == 3
   })
 }
 
-fn send_command() -> Text { "{inputs} --relay {mail_relay_address("smtp")} --sent sent" }
-
-fn send(flags: Str = "") -> CommandResult { run_command("{send_command()} {flags}") }
-
-// How many mails the relay has taken for Ann, and how many for Bo.
-fn mail_counts() -> (Int, Int) {
-  start = Checkpoint {}
-  (
-    start.outgoing_calls("MAIL ann@example.com").size,
-    start.outgoing_calls("MAIL bo@example.com").size,
-  )
-}
-
-const ann_label = "the notice to ann@example.com about call a parked at 2027-01-05T09:00:00Z"
-const bo_label = "the notice to bo@example.com about call c parked at 2027-01-05T09:00:50Z"
-
 test "each parker's owner is mailed what the dry run showed" with scenarios {
   with_tool(() => {
-    expect send() == CommandResult {
-      stdout: "{morning_report}\nSent {ann_label}\nSent {bo_label}\n2 of 2 notices sent.\n",
+    expect sending.run() == CommandResult {
+      stdout: "{morning.report}\nSent {ann_label}\nSent {bo_label}\n2 of 2 notices sent.\n",
     }
 
     expect mail_counts() == (1, 1)
@@ -174,7 +71,7 @@ test "each parker's owner is mailed what the dry run showed" with scenarios {
     for sent in mails {
       body = sent.body.replace("\r\n", "\n")
       expect body.contains("Caller:")
-      expect morning_notices.contains(
+      expect morning.notices.contains(
         "To: {sent.header("to")}\nSubject: {sent.header("subject")}\n\n{body}"
       )
     }
@@ -184,12 +81,13 @@ test "each parker's owner is mailed what the dry run showed" with scenarios {
 test "a notice is mailed only after its recall is logged" with scenarios {
   with_tool(() => {
     // Without its ring, call c is only a hangup.
-    write_file("log.csv", morning().replace("2027-01-05T09:01:50Z,recall,c,202,\n", ""))
-    expect send("--no-tls").exit_code == 0
+    expect sending.give(
+      morning.log().replace("2027-01-05T09:01:50Z,recall,c,202,\n", ""),
+      "--no-tls",
+    ).exit_code == 0
     expect mail_counts() == (1, 0)
 
-    write_file("log.csv", morning())
-    expect send("--no-tls").exit_code == 0
+    expect sending.give(morning.log(), "--no-tls").exit_code == 0
     expect mail_counts() == (1, 1)
 
     for rang in ["2027-01-05T09:00:45Z", "2027-01-05T09:01:50Z"] {
@@ -216,7 +114,7 @@ test "a call that's picked up and parked again within a second keeps its orbit a
       (45, "recall,a,201,"),
       (60, "hangup,a,,"),
     ]))
-    result = send()
+    result = sending.run()
     expect mail_counts() == (1, 0)
     expect result.exit_code == 0 and result.stdout.contains("parked by 202 in orbit 702")
   })
@@ -224,7 +122,7 @@ test "a call that's picked up and parked again within a second keeps its orbit a
 
 test "a dry run doesn't connect, even when it's given a relay" with scenarios {
   with_tool(() => {
-    expect send("--dry-run").stdout == "{morning_report}{morning_notices}"
+    expect sending.run("--dry-run").stdout == "{morning.report}{morning.notices}"
     expect Net.connect never called
     expect read_file("sent") is none
   })
@@ -232,23 +130,22 @@ test "a dry run doesn't connect, even when it's given a relay" with scenarios {
 
 test "nothing is mailed from a log that has a mistake" with scenarios {
   with_tool(() => {
-    write_file("log.csv", "{morning()}yesterday,hangup,d,,\n")
-    expect send().exit_code == 2
+    expect sending.give("{morning.log()}yesterday,hangup,d,,\n").exit_code == 2
     expect mail_counts() == (0, 0)
   })
 }
 
 test "sending needs a relay and a sent file" with scenarios {
   with_tool(() => {
-    flags = each("", "--sent sent", "--relay {mail_relay_address("smtp")}")
-    expect run_command("{inputs} {flags}") == refusal("give --relay and --sent, or else --dry-run")
+    command = each(Command {}, Command { sent: "sent" }, Command { relay: :usual })
+    expect command.run() == refusal("give --relay and --sent, or else --dry-run")
   })
 }
 
 test "a refused notice doesn't hold up the others" with scenarios {
   with_tool(() => {
     set_peer("smtp", :status(550))
-    result = send()
+    result = sending.run()
     why = "the mail was refused (550 at recipients)"
     expect result.exit_code == 1 and result.stdout.ends_with("\n0 of 2 notices sent.\n")
     expect result.stderr.lines() == [
@@ -261,7 +158,7 @@ test "a refused notice doesn't hold up the others" with scenarios {
 test "a relay that's down stops the run" with scenarios {
   with_tool(() => {
     set_peer("smtp", :down)
-    result = send()
+    result = sending.run()
     expect result.exit_code == 1 and result.stdout.ends_with("\n0 of 2 notices sent.\n")
     expect result.stderr.lines().size == 1 and result.stderr.contains("connection refused")
   })
@@ -270,17 +167,18 @@ test "a relay that's down stops the run" with scenarios {
 test "nothing is sent to a relay whose certificate is wrong" with scenarios {
   with_tool(() => {
     set_certificate_problem("smtp", :wrong_host)
-    expect send().exit_code == 1
+    expect sending.run().exit_code == 1
     expect mail_counts() == (0, 0)
   })
 }
 
 test "a second run mails nothing again" with scenarios {
   with_tool(() => {
-    expect send().exit_code == 0
-    expect send(each("", "--resend-unconfirmed"))
-      == CommandResult { stdout: "{morning_report}\n0 of 2 notices sent, and 2 sent earlier.\n" }
-    expect send("--dry-run").stdout == "{morning_report}\nDry run: 0 of 2 notices would be sent.\n"
+    expect sending.run().exit_code == 0
+    expect sending.run(each("", "--resend-unconfirmed"))
+      == CommandResult { stdout: "{morning.report}\n0 of 2 notices sent, and 2 sent earlier.\n" }
+    expect sending.run("--dry-run").stdout
+      == "{morning.report}\nDry run: 0 of 2 notices would be sent.\n"
     expect mail_counts() == (1, 1)
   })
 }
@@ -288,11 +186,11 @@ test "a second run mails nothing again" with scenarios {
 test "the next run sends what the relay didn't take" with scenarios {
   with_tool(() => {
     set_peer("smtp", each(:down, :status(451), :status(550)))
-    expect send().exit_code == 1
+    expect sending.run().exit_code == 1
 
     set_peer("smtp", :ok)
     since = scenarios.checkpoint()
-    expect send().exit_code == 0
+    expect sending.run().exit_code == 0
     expect since.outgoing_calls("MAIL").size == 2
   })
 }
@@ -300,10 +198,10 @@ test "the next run sends what the relay didn't take" with scenarios {
 test "an unconfirmed notice is mailed again only on request, with the same id" with scenarios {
   with_tool(() => {
     set_peer("smtp", each(:drop, :stall))
-    expect send().exit_code == 1
+    expect sending.run().exit_code == 1
 
     set_peer("smtp", :ok)
-    second = send()
+    second = sending.run()
     expect second.exit_code == 1 and mail_counts() == (1, 1)
     expect second.stderr.lines() == [
       "call-park-recall: the relay didn't confirm {ann_label}: an earlier run got no answer",
@@ -311,7 +209,7 @@ test "an unconfirmed notice is mailed again only on request, with the same id" w
       "call-park-recall: to mail unconfirmed notices again, add --resend-unconfirmed",
     ]
 
-    expect send("--resend-unconfirmed").exit_code == 0 and mail_counts() == (2, 2)
+    expect sending.run("--resend-unconfirmed").exit_code == 0 and mail_counts() == (2, 2)
     ids = Checkpoint {}.outgoing_calls("MAIL").map(sent => sent.header("message-id"))
     expect ids[..2] == ids[2..] and ids[0] != ids[1]
   })
@@ -321,7 +219,7 @@ test "an unconfirmed notice is mailed again only on request, with the same id" w
 // refuses it. The usual fake refuses a mail earlier, before it's marked as `sending`.
 fn send_and_be_refused_late(status: Int, flags: Str = "") {
   scenarios.listen_at("relay", 2525)
-  process = start_command("{inputs} --relay 127.0.0.1:2525 --sent sent --no-tls {flags}")
+  process = Command { ..sending, relay: :at("127.0.0.1:2525") }.start("--no-tls {flags}")
   for _ in 0..2 {
     for reply in ["220 relay.test", "250 hello", "250 sender", "250 recipient", "354 go on"] {
       _ = scenarios.write("relay", "{reply}\r\n", 2s)
@@ -338,19 +236,19 @@ fn send_and_be_refused_late(status: Int, flags: Str = "") {
 test "the next run sends what the relay refused after its last line" with scenarios {
   with_tool(() => {
     send_and_be_refused_late(each(451, 554))
-    expect send().exit_code == 0 and mail_counts() == (1, 1)
+    expect sending.run().exit_code == 0 and mail_counts() == (1, 1)
   })
 }
 
 test "a resend that's refused leaves the notice unconfirmed" with scenarios {
   with_tool(() => {
     set_peer("smtp", :drop)
-    expect send().exit_code == 1 and mail_counts() == (1, 1)
+    expect sending.run().exit_code == 1 and mail_counts() == (1, 1)
 
     set_peer("smtp", :ok)
     send_and_be_refused_late(each(451, 554), "--resend-unconfirmed")
 
-    result = send()
+    result = sending.run()
     expect mail_counts() == (1, 1)
     expect result.exit_code == 1 and result.stderr.contains("didn't confirm {ann_label}")
   })
@@ -358,22 +256,22 @@ test "a resend that's refused leaves the notice unconfirmed" with scenarios {
 
 test "nothing is mailed that can't be recorded" with scenarios {
   with_tool(() => {
-    expect run_command(send_command().replace("--sent sent", "--sent ext.csv")).exit_code == 2
+    expect Command { ..sending, sent: "ext.csv" }.run().exit_code == 2
     expect read_file("ext.csv") == extensions_file
 
     write_file("sent", "")
     set_disk_fault(:full)
-    expect send().exit_code == 3 and mail_counts() == (0, 0)
+    expect sending.run().exit_code == 3 and mail_counts() == (0, 0)
 
     set_disk_fault(:ok)
-    expect send().exit_code == 0 and mail_counts() == (1, 1)
+    expect sending.run().exit_code == 0 and mail_counts() == (1, 1)
   })
 }
 
 test "runs at the same time mail each notice once" with scenarios {
   with_tool(() => {
     set_peer("smtp", :slow(2s))
-    results = simulate(only: [], () => tasks.map_index(3, _ => send()))
+    results = simulate(only: [], () => tasks.map_index(3, _ => sending.run()))
     expect results.all(result => result.exit_code == 0)
     expect mail_counts() == (1, 1)
   })
@@ -381,16 +279,16 @@ test "runs at the same time mail each notice once" with scenarios {
 
 test "whatever fails, each notice is mailed once or is reported as unconfirmed" with scenarios {
   with_tool(() => {
-    first = simulate(() => send())
+    first = simulate(() => sending.run())
     if first.exit_code == 0 { expect mail_counts() == (1, 1) }
 
-    second = send()
+    second = sending.run()
     (ann, bo) = mail_counts()
     expect ann == 1 or (ann == 0 and second.stderr.contains("didn't confirm {ann_label}"))
     expect bo == 1 or (bo == 0 and second.stderr.contains("didn't confirm {bo_label}"))
     expect second.exit_code == if second.stderr.contains("didn't confirm") { 1 } else { 0 }
 
-    expect send("--resend-unconfirmed").exit_code == 0
+    expect sending.run("--resend-unconfirmed").exit_code == 0
     expect mail_counts().0 >= 1 and mail_counts().1 >= 1
   })
 }
@@ -398,13 +296,13 @@ test "whatever fails, each notice is mailed once or is reported as unconfirmed" 
 test "whatever fails during a resend, a plain run doesn't mail it yet again" with scenarios {
   with_tool(() => {
     set_peer("smtp", :drop)
-    expect send("--no-tls").exit_code == 1
+    expect sending.run("--no-tls").exit_code == 1
 
     set_peer("smtp", :ok)
-    _ = simulate(() => send("--no-tls --resend-unconfirmed"))
+    _ = simulate(() => sending.run("--no-tls --resend-unconfirmed"))
 
     before = mail_counts()
-    _ = send("--no-tls")
+    _ = sending.run("--no-tls")
     expect mail_counts() == before
   })
 }
@@ -413,13 +311,15 @@ test "a dry run shows an unconfirmed notice only on request, and leaves the sent
     with scenarios {
   with_tool(() => {
     set_peer("smtp", :drop)
-    expect send().exit_code == 1
+    expect sending.run().exit_code == 1
 
     // A real run would cut off this torn line.
     saved = "{read_file("sent") else ""}sen"
     write_file("sent", saved)
-    expect send("--dry-run").stdout == "{morning_report}\nDry run: 0 of 2 notices would be sent.\n"
-    expect send("--dry-run --resend-unconfirmed").stdout == "{morning_report}{morning_notices}"
+    expect sending.run("--dry-run").stdout
+      == "{morning.report}\nDry run: 0 of 2 notices would be sent.\n"
+    expect sending.run("--dry-run --resend-unconfirmed").stdout
+      == "{morning.report}{morning.notices}"
     expect read_file("sent") == saved
   })
 }
@@ -454,8 +354,7 @@ test "as overlapping exports are joined and sent, each abandoned call is mailed 
 
       if visit.is_exported or index == visits.size - 1 {
         joined.extend(rows)
-        write_file("log.csv", samples.export(joined))
-        expect send("--no-tls").exit_code == 0
+        expect sending.give(samples.export(joined), "--no-tls").exit_code == 0
 
         mails = Checkpoint {}.outgoing_calls("MAIL")
         expect mails.map(sent => "{sent.header("to")}: {sent.header("subject")}") == expected
@@ -513,15 +412,10 @@ const busy_second_output = """
 
   """
 
-fn preview(rows: [(Int, Str)], flags: Str = "") -> CommandResult {
-  write_file("log.csv", log_file(rows))
-  run_command("{inputs} --dry-run {flags}")
-}
-
 test "with --newest-first, rows that share a second are replayed from the bottom up"
     with scenarios {
   with_tool(() => {
-    expect preview(busy_second.reversed(), "--newest-first")
+    expect previewing.give(log_file(busy_second.reversed()), "--newest-first")
       == CommandResult { stdout: busy_second_output }
   })
 }
@@ -529,11 +423,10 @@ test "with --newest-first, rows that share a second are replayed from the bottom
 test "a log that runs backwards and has a tie is refused before any report or mail" with scenarios {
   with_tool(() => {
     mode = each("", "--dry-run")
-    write_file("log.csv", log_file(busy_second.reversed()))
-    expect send(mode) == refusal("log.csv: the rows run newest first, so add --newest-first")
+    expect sending.give(log_file(busy_second.reversed()), mode)
+      == refusal("log.csv: the rows run newest first, so add --newest-first")
 
-    write_file("log.csv", log_file(busy_second))
-    expect send("{mode} --newest-first")
+    expect sending.give(log_file(busy_second), "{mode} --newest-first")
       == refusal("log.csv: the rows run oldest first, so leave out --newest-first")
     expect Net.connect never called
     expect read_file("sent") is none
@@ -543,9 +436,10 @@ test "a log that runs backwards and has a tie is refused before any report or ma
 test "a log that runs backwards with no tie is replayed" with scenarios {
   with_tool(() => {
     rows: [(Int, Str)] = [(0, "park,c1,201,555-0101"), (45, "recall,c1,201,"), (46, "hangup,c1,,")]
-    forwards = preview(rows)
+    forwards = previewing.give(log_file(rows))
     expect forwards.stdout.ends_with("Dry run: 1 of 1 notice would be sent.\n")
-    expect preview(rows.reversed()) == forwards and preview(rows, "--newest-first") == forwards
+    expect previewing.give(log_file(rows.reversed())) == forwards
+      and previewing.give(log_file(rows), "--newest-first") == forwards
   })
 }
 
@@ -561,9 +455,9 @@ test "exports that are joined with the newest on top keep the file's line number
       (30, "park,c2,201,"),
       (0, "park,c1,202,555-0101"),
     ]
-    result = preview(rows, "--newest-first")
+    result = previewing.give(log_file(rows), "--newest-first")
     expect result == CommandResult {
-      stdout: preview(rows.reversed()).stdout,
+      stdout: previewing.give(log_file(rows.reversed())).stdout,
       stderr: "call-park-recall: log.csv: line 2: ignored a recall of call c9, which isn't parked\n",
     }
 
@@ -576,7 +470,8 @@ test "with --newest-first, the mistake that's named is the lowest, by its own li
   with_tool(() => {
     upper = each("ring,a,,", "hangup,a")
     rows: [(Int, Str)] = [(3, upper), (2, "hangup,b,,"), (1, "hangup,,,"), (0, "hangup,c,,")]
-    expect preview(rows, "--newest-first") == refusal("log.csv: line 4: the call is missing")
+    expect previewing.give(log_file(rows), "--newest-first")
+      == refusal("log.csv: line 4: the call is missing")
   })
 }
 
@@ -584,29 +479,26 @@ test "a notice isn't mailed again because the export's order changed" with scena
   with_tool(() => {
     runs = [(log_file(busy_second), ""), (log_file(busy_second.reversed()), "--newest-first")]
     for (log, flags) in each(runs, [runs[1], runs[0]]) {
-      write_file("log.csv", log)
-      expect send(flags).exit_code == 0 and mail_counts() == (1, 0)
+      expect sending.give(log, flags).exit_code == 0 and mail_counts() == (1, 0)
     }
   })
-}
-
-fn preview_drawn(drawn: [Drawn], flags: Str = "") -> CommandResult {
-  write_file("log.csv", samples.file_of(drawn))
-  run_command("{inputs} --dry-run {flags}")
 }
 
 test "whichever way an export runs and is read, it's reported truly or refused" (drawn: List<Drawn>)
     with scenarios {
   with_tool(() => {
     happened = drawn.sorted_by(row => row.0)
-    truth = preview_drawn(happened)
+    truth = previewing.give(file_of(happened))
     expect truth.exit_code == 0
-    expect preview_drawn(happened.reversed(), "--newest-first").stdout == truth.stdout
+    expect previewing.give(file_of(happened.reversed()), "--newest-first").stdout == truth.stdout
 
     // The order of rows that are all at one time can't be told, and is the administrator's to give.
     times = Set.of(drawn.map(row => row.0))
     if times.size == 1 { return }
-    for misread in [preview_drawn(happened.reversed()), preview_drawn(happened, "--newest-first")] {
+    for misread in [
+      previewing.give(file_of(happened.reversed())),
+      previewing.give(file_of(happened), "--newest-first"),
+    ] {
       expected = if times.size == drawn.size { (0, truth.stdout[..]) } else { (2, "") }
       expect (Int(misread.exit_code), misread.stdout[..]) == expected
     }
@@ -617,8 +509,8 @@ test "any log gives what its opposite gives with --newest-first, and only a back
   drawn: List<Drawn>,
 ) with scenarios {
   with_tool(() => {
-    plain = preview_drawn(drawn)
-    opposite = preview_drawn(drawn.reversed(), "--newest-first")
+    plain = previewing.give(file_of(drawn))
+    opposite = previewing.give(file_of(drawn.reversed()), "--newest-first")
     expect (opposite.exit_code, opposite.stdout[..]) == (plain.exit_code, plain.stdout[..])
 
     times = drawn.map(row => row.0)
@@ -642,14 +534,14 @@ test "a relay that wants a login is explained, and the notices stay unsent" with
   with_tool(() => {
     set_peer("smtp", :status(530))
     why = "the mail was refused (530 at recipients). {no_login}"
-    expect send() == CommandResult {
+    expect sending.run() == CommandResult {
       exit_code: 1,
-      stdout: "{morning_report}\n0 of 2 notices sent.\n",
+      stdout: "{morning.report}\n0 of 2 notices sent.\n",
       stderr: "call-park-recall: couldn't send {ann_label}: {why}\n"
         + "call-park-recall: couldn't send {bo_label}: {why}\n",
     }
 
-    expect send("--dry-run").stdout == "{morning_report}{morning_notices}"
+    expect sending.run("--dry-run").stdout == "{morning.report}{morning.notices}"
   })
 }
 
@@ -668,7 +560,7 @@ table Step    | reply: Str {
 fn check_refusal(refused: Step, code: Int) {
   scenarios.listen_at("relay", 2525)
   flags = if refused is :tls { "" } else { "--no-tls" }
-  process = start_command("{inputs} --relay 127.0.0.1:2525 --sent sent {flags}")
+  process = Command { ..sending, relay: :at("127.0.0.1:2525") }.start(flags)
   for step in Step.all[..Int(refused)] {
     if step is not :tls { _ = scenarios.write("relay", "{step.reply}\r\n", 2s) }
   }
@@ -683,7 +575,7 @@ fn check_refusal(refused: Step, code: Int) {
   expect process.wait_for_exit(1m) == 1
   advice = if code == 530 { ". {no_login}" } else { "" }
   expect process.stderr().lines()[0].ends_with(" ({code} at {refused.name}){advice}")
-  expect send("--no-tls").exit_code == 0 and mail_counts() == (1, 1)
+  expect sending.run("--no-tls").exit_code == 0 and mail_counts() == (1, 1)
 }
 
 type RefusalCode = Int where 400 <= it <= 599
@@ -707,7 +599,7 @@ fn answer(replies: [Str]) {
 // Runs the command against a relay that gives Ann's mail these replies, and would take Bo's.
 fn send_with_replies_to_ann(replies: [Str], flags: Str = "") -> CommandResult {
   scenarios.listen_at("relay", 2525)
-  process = start_command("{inputs} --relay 127.0.0.1:2525 --sent sent --no-tls {flags}")
+  process = Command { ..sending, relay: :at("127.0.0.1:2525") }.start("--no-tls {flags}")
   answer(replies)
   answer(["220 relay.test", "250 hello", "250 sender", "250 recipient", "354 go on", "250 queued"])
 
@@ -722,11 +614,11 @@ test "a 530 for one address refuses just that notice, which a later run sends" w
     expect send_with_replies_to_ann(["220 relay.test", "250 hello", "250 sender", "530 no"], flags)
       == CommandResult {
         exit_code: 1,
-        stdout: "{morning_report}\nSent {bo_label}\n1 of 2 notices sent.\n",
+        stdout: "{morning.report}\nSent {bo_label}\n1 of 2 notices sent.\n",
         stderr: "call-park-recall: couldn't send {ann_label}: {why}\n",
       }
 
-    expect send(flags).exit_code == 0 and mail_counts() == (1, 0)
+    expect sending.run(flags).exit_code == 0 and mail_counts() == (1, 0)
   })
 }
 
@@ -742,7 +634,7 @@ fn check_address_refused(code: Int, has_detail: Bool, manner: Manner) {
   expect result.exit_code == 1 and result.stdout.ends_with("{bo_label}\n1 of 2 notices sent.\n")
   expect result.stderr.starts_with("call-park-recall: couldn't send {ann_label}: ")
   expect result.stderr.ends_with("{no_login}\n") == (code == 530)
-  expect send("--no-tls").exit_code == 0 and mail_counts() == (1, 0)
+  expect sending.run("--no-tls").exit_code == 0 and mail_counts() == (1, 0)
 }
 
 test "however the relay refuses one owner's address, another owner's notice goes" (
@@ -784,23 +676,22 @@ test "a notice isn't mailed again when an export has another call parked in that
     ]
 
     // The first export ends before c1 hangs up.
-    write_file("log.csv", log_file(rows[..5]))
-    expect send().exit_code == 0 and mail_counts() == (0, 1)
+    expect sending.give(log_file(rows[..5])).exit_code == 0 and mail_counts() == (0, 1)
     id = "a1c29c5d62fcd4afc77f64a22dfb3003"
     expect read_file("sent") == "sending {id}\nsent {id}\n"
 
-    shown = preview(rows, "--sent sent").stdout
+    shown = previewing.give(log_file(rows), "--sent sent").stdout
     expect shown.contains("To: Ann Lee") and not shown.contains("To: Bo Diaz")
     expect shown.ends_with("Dry run: 1 of 2 notices would be sent.\n")
-    expect send().exit_code == 0 and mail_counts() == (1, 1)
+    expect sending.run().exit_code == 0 and mail_counts() == (1, 1)
   })
 }
 
 test "a call that two exports both hold in one second has one notice" with scenarios {
   with_tool(() => {
     export: [(Int, Str)] = [(0, "park,c1,201,555-0101"), (0, "recall,c1,201,"), (0, "hangup,c1,,")]
-    joined = preview(export + export)
-    expect joined == preview(export)
+    joined = previewing.give(log_file(export + export))
+    expect joined == previewing.give(log_file(export))
     expect joined.stdout.contains("\n1 parked call\n  1 lost: rang back, and nobody answered\n")
     expect joined.stdout.ends_with("Dry run: 1 of 1 notice would be sent.\n")
   })
@@ -976,15 +867,6 @@ const c6_notice = """
 
   """
 
-fn carry_command(log: Str = "log.csv") -> Text {
-  "{send_command().replace("701-702", "701-703").replace("log.csv", log)} --no-tls --carry carry"
-}
-
-fn give(export: Str, flags: Str = "") -> CommandResult {
-  write_file("log.csv", export)
-  run_command("{carry_command()} {flags}")
-}
-
 fn upside_down(export: Str) -> Text {
   samples.export(export.lines()[1..].reversed().map(row => copy row))
 }
@@ -992,29 +874,30 @@ fn upside_down(export: Str) -> Text {
 // Leaves c4 and c5 parked, and the notice about c2 unsent.
 fn give_two_with_relay_down() {
   set_peer("smtp", :down)
-  expect give(first_export).exit_code == 0 and give(second_export).exit_code == 1
+  expect carrying.give(first_export).exit_code == 0 and carrying.give(second_export).exit_code == 1
 }
 
 test "a first run with --carry prints what it does without" with scenarios {
   with_tool(() => {
-    expect give(first_export, "--dry-run").exit_code == 0 and read_file_bytes("carry") is none
-    expect give(first_export) == CommandResult { stdout: first_output }
+    expect carrying.give(first_export, "--dry-run").exit_code == 0
+      and read_file_bytes("carry") is none
+    expect carrying.give(first_export) == CommandResult { stdout: first_output }
   })
 }
 
 test "the next export goes on with the calls that were waiting, whichever way it runs"
     with scenarios {
   with_tool(() => {
-    expect give(first_export).exit_code == 0
+    expect carrying.give(first_export).exit_code == 0
     saved = read_file_bytes("carry")
-    expect give(second_export, "--dry-run") == CommandResult {
+    expect carrying.give(second_export, "--dry-run") == CommandResult {
       stdout: "{second_report}{c2_notice}\nDry run: 1 of 1 notice would be sent.\n",
     }
 
     expect read_file_bytes("carry") == saved
 
     set_peer("smtp", :down)
-    result = give(upside_down(second_export), "--newest-first")
+    result = carrying.give(upside_down(second_export), "--newest-first")
     expect result.exit_code == 1 and result.stderr.contains("relay")
     expect result.stdout == "{second_report}\n0 of 1 notice sent.\n"
   })
@@ -1024,7 +907,7 @@ test "the last export may be given again, and an unsent notice is carried withou
     with scenarios {
   with_tool(() => {
     give_two_with_relay_down()
-    expect give(second_export, "--dry-run") == CommandResult {
+    expect carrying.give(second_export, "--dry-run") == CommandResult {
       stdout: "{repeated_report}{c2_notice}\nDry run: 1 of 1 notice would be sent.\n",
     }
   })
@@ -1033,7 +916,7 @@ test "the last export may be given again, and an unsent notice is carried withou
 test "a call that has waited over four hours is given up, and its orbit is free" with scenarios {
   with_tool(() => {
     give_two_with_relay_down()
-    expect give(third_export, "--dry-run") == CommandResult {
+    expect carrying.give(third_export, "--dry-run") == CommandResult {
       stdout: "{third_report}{c2_notice}{c6_notice}\nDry run: 2 of 2 notices would be sent.\n",
     }
   })
@@ -1045,25 +928,24 @@ test "a run that can't go on from the carry is refused, and leaves it untouched"
     set_peer("smtp", :ok)
     saved = read_file_bytes("carry")
     mode = each("", "--dry-run")
-    expect give(first_export, mode)
+    expect carrying.give(first_export, mode)
       == refusal("log.csv: this export is older than the last, which reached 2027-01-05T09:01:30Z")
 
     write_file("log.csv", third_export)
-    command = "{carry_command()} {mode}"
-    expect run_command(command.replace("701-703", "702-704"))
+    expect Command { ..carrying, orbits: "702-704" }.run(mode)
       == refusal("carried call c5 is in orbit 701, which is outside --orbits 702-704")
-    expect run_command(command.replace("--carry carry", "--carry ext.csv"))
+    expect Command { ..carrying, carry: "ext.csv" }.run(mode)
       == refusal("ext.csv: this isn't a carry file, or it's damaged")
-    expect run_command(command.replace("--sent sent", ""))
+    expect Command { ..carrying, sent: none }.run(mode)
       == refusal("--carry needs --sent, even in a dry run")
     expect read_file("ext.csv") == extensions_file
 
     // A row that would be left out is still checked.
-    expect give("{third_export}2027-01-05T08:00:00Z,park,c0,999,\n", mode)
+    expect carrying.give("{third_export}2027-01-05T08:00:00Z,park,c0,999,\n", mode)
       == refusal("log.csv: line 7: extension 999 isn't in the extensions file")
 
     write_file("ext.csv", extensions_file.replace("202,", "203,"))
-    expect give(samples.log_header, mode)
+    expect carrying.give(samples.log_header, mode)
       == refusal("carried call c4 was parked by 202, which isn't in the extensions file")
     expect read_file_bytes("carry") == saved and mail_counts() == (0, 0)
   })
@@ -1074,13 +956,13 @@ test "a notice is carried until the sent file shows it as sent, by whichever run
     give_two_with_relay_down()
     set_peer("smtp", :ok)
     if each(true, false) {
-      expect give(samples.log_header).stdout.ends_with("\n1 of 1 notice sent.\n")
+      expect carrying.give(samples.log_header).stdout.ends_with("\n1 of 1 notice sent.\n")
     } else {
-      write_file("log.csv", "{first_export}{second_export.trim_prefix(samples.log_header)}")
-      expect send().exit_code == 0
+      expect sending.give("{first_export}{second_export.trim_prefix(samples.log_header)}").exit_code
+        == 0
     }
 
-    result = give(third_export)
+    result = carrying.give(third_export)
     expect result.exit_code == 0 and result.stdout.ends_with("\n1 of 1 notice sent.\n")
     expect mail_counts() == (1, 1)
   })
@@ -1089,32 +971,31 @@ test "a notice is carried until the sent file shows it as sent, by whichever run
 test "a carried notice needs a listed parker only until it's sent" with scenarios {
   with_tool(() => {
     set_peer("smtp", :down)
-    expect give(morning()).exit_code == 1
+    expect carrying.give(morning.log()).exit_code == 1
 
     set_peer("smtp", :ok)
     write_file("ext.csv", extensions_file.replace("202,", "203,"))
-    expect give(samples.log_header)
+    expect carrying.give(samples.log_header)
       == refusal("carried call c was parked by 202, which isn't in the extensions file")
 
     write_file("ext.csv", extensions_file)
-    write_file("log.csv", morning())
-    expect send().exit_code == 0
+    expect sending.give(morning.log()).exit_code == 0
 
     write_file("ext.csv", extensions_file.replace("202,", "203,"))
-    expect give(samples.log_header).exit_code == 0 and mail_counts() == (1, 1)
+    expect carrying.give(samples.log_header).exit_code == 0 and mail_counts() == (1, 1)
   })
 }
 
 test "an unconfirmed notice is carried, and mailed again only on request" with scenarios {
   with_tool(() => {
     set_peer("smtp", :drop)
-    expect give(morning()).exit_code == 1
+    expect carrying.give(morning.log()).exit_code == 1
 
     set_peer("smtp", :ok)
-    result = give(samples.log_header)
+    result = carrying.give(samples.log_header)
     expect result.exit_code == 1 and result.stdout.ends_with("\n0 of 2 notices sent.\n")
     expect mail_counts() == (1, 1)
-    expect give(samples.log_header, "--resend-unconfirmed").exit_code == 0
+    expect carrying.give(samples.log_header, "--resend-unconfirmed").exit_code == 0
     expect mail_counts() == (2, 2)
   })
 }
@@ -1123,40 +1004,40 @@ test "a refused first run makes no carry file" with scenarios {
   with_tool(() => {
     (name, text) = each(("log.csv", "time\n"), ("ext.csv", ""), ("sent", "my notes\n"))
     write_file(name, text)
-    result = run_command(carry_command())
+    result = carrying.run()
     expect result.exit_code == 2 and result.stdout.is_empty() and read_file_bytes("carry") is none
   })
 }
 
 test "one file can't be both the sent file and the carry" with scenarios {
   with_tool(() => {
-    expect send("--carry sent") == refusal("sent: this isn't a carry file, or it's damaged")
+    expect sending.run("--carry sent") == refusal("sent: this isn't a carry file, or it's damaged")
   })
 }
 
 test "a carry that can't be written gives exit code 3, and the export can be given again"
     with scenarios {
   with_tool(() => {
-    expect send("--carry gone/carry").exit_code == 3 and mail_counts() == (0, 0)
+    expect sending.run("--carry gone/carry").exit_code == 3 and mail_counts() == (0, 0)
 
     write_file("sent", "")
-    expect give(samples.log_header).exit_code == 0
+    expect carrying.give(samples.log_header).exit_code == 0
     set_disk_fault(:full)
-    result = give(first_export)
+    result = carrying.give(first_export)
     expect result.exit_code == 3 and result.stderr.contains("the carry file can't be written")
 
     set_disk_fault(:ok)
-    expect give(first_export) == CommandResult { stdout: first_output }
+    expect carrying.give(first_export) == CommandResult { stdout: first_output }
   })
 }
 
 test "a run whose report is lost doesn't move the carry on" with scenarios {
   with_tool(() => {
     write_file("log.csv", first_export)
-    process = start_command(carry_command())
+    process = carrying.start()
     process.close_output()
     expect process.wait_for_exit(1m) == 3
-    expect give(first_export) == CommandResult { stdout: first_output }
+    expect carrying.give(first_export) == CommandResult { stdout: first_output }
   })
 }
 
@@ -1167,12 +1048,12 @@ test "whatever fails, giving the same export again loses no call and no notice" 
     for index, export in [first_export, second_export] {
       write_file("log.csv", export)
       if index == failing {
-        result = simulate(() => run_command(carry_command()))
+        result = simulate(() => carrying.run())
         printed.add(result.stdout)
         if result.exit_code == 0 { continue }
       }
 
-      result = run_command(carry_command())
+      result = carrying.run()
       expect result.exit_code == if result.stderr.contains("didn't confirm") { 1 } else { 0 }
       printed.add(result.stdout)
       warned.add(result.stderr)
@@ -1181,7 +1062,7 @@ test "whatever fails, giving the same export again loses no call and no notice" 
     expect printed.contains(first_output.cut_text("\n0 of").0) and printed.contains(second_report)
     expect mail_counts().1 == 1 or (mail_counts().1 == 0 and warned.contains("didn't confirm"))
 
-    last = give(third_export, "--resend-unconfirmed")
+    last = carrying.give(third_export, "--resend-unconfirmed")
     expect last.exit_code == 0 and last.stdout.starts_with(third_report)
     expect mail_counts().0 == 1 and mail_counts().1 >= 1
   })
@@ -1190,10 +1071,10 @@ test "whatever fails, giving the same export again loses no call and no notice" 
 test "runs that share a carry take turns, even with different sent files" with scenarios {
   with_tool(() => {
     set_peer("smtp", :slow(2s))
-    write_file("log.csv", morning())
+    write_file("log.csv", morning.log())
     sent_files = each(["sent", "sent", "sent"], ["one", "two", "three"])
     results = simulate(only: [], () => tasks.map_index(3, index => {
-      run_command(carry_command().replace("--sent sent", "--sent {sent_files[index]}"))
+      Command { ..carrying, sent: sent_files[index] }.run()
     }))
 
     expect results.all(result => result.exit_code == 0) and mail_counts() == (1, 1)
@@ -1206,9 +1087,10 @@ test "the carry doesn't grow with the number of exports, even if hangups go miss
   with_tool(() => {
     var sizes = List<Int>()
     for day in 10..20 {
-      export = "{morning()}{samples.row(130, "park,day{day},201,1")}\n".replace("-05T", "-{day}T")
+      export =
+        "{morning.log()}{samples.row(130, "park,day{day},201,1")}\n".replace("-05T", "-{day}T")
       for _ in 0..2 {
-        expect give(export).exit_code == 0
+        expect carrying.give(export).exit_code == 0
         sizes.push(read_file_bytes("carry")?.size else 0)
       }
     }
@@ -1219,18 +1101,14 @@ test "the carry doesn't grow with the number of exports, even if hangups go miss
 
 // Compares what --carry mails with what runs without it do, on the first export and then on both.
 fn check_mailed_as_joined(first: [Drawn], second: [Drawn]) {
-  plain = "{carry_command().cut_text(" --sent").0} --no-tls --sent plain"
+  plain = Command { ..carrying, sent: "plain", carry: none }
 
   // Rows before the latest time are left out, and so are the very same rows at that time.
   latest = first.last()?.0 else 0
-  at_latest = [first, second].map(rows => samples.file_of(rows.filter(row => row.0 == latest)))
+  at_latest = [first, second].map(rows => file_of(rows.filter(row => row.0 == latest)))
   new = second.filter(row => row.0 > latest or (row.0 == latest and at_latest[0] != at_latest[1]))
-  for log in [copy first, first + new] {
-    write_file("log.csv", samples.file_of(log))
-    expect run_command(plain).exit_code == 0
-  }
-
-  for export in [first, second] { expect give(samples.file_of(export)).exit_code == 0 }
+  for log in [copy first, first + new] { expect plain.give(file_of(log)).exit_code == 0 }
+  for export in [first, second] { expect carrying.give(file_of(export)).exit_code == 0 }
   expect read_file("sent")?.lines().sorted() == read_file("plain")?.lines().sorted()
 }
 
@@ -1263,7 +1141,7 @@ test "rows that overlap make no second notice, even if a joined log would miss t
     with scenarios {
   with_tool(() => {
     rows = samples.at_once(samples.kinds_of("hrhphrhprphpr")) + [(1, :hangup, :a, 201)]
-    for _ in 0..2 { expect give(samples.file_of(rows)).exit_code == 0 }
+    for _ in 0..2 { expect carrying.give(file_of(rows)).exit_code == 0 }
     expect mail_counts() == (1, 0)
   })
 }
@@ -1337,9 +1215,8 @@ const lost_twice_output = """
 test "a notice says when its caller was lost in the hour before, in the dry run and in the mail"
     with scenarios {
   with_tool(() => {
-    write_file("log.csv", lost_twice)
-    expect send("--dry-run") == CommandResult { stdout: lost_twice_output }
-    expect send().exit_code == 0 and mail_counts() == (1, 1)
+    expect sending.give(lost_twice, "--dry-run") == CommandResult { stdout: lost_twice_output }
+    expect sending.run().exit_code == 0 and mail_counts() == (1, 1)
 
     bodies = mailed_bodies()
     expect bodies[0].ends_with("Call id:    c2\nAlso lost:  2027-01-05T09:00:20Z, parked by 202\n")
@@ -1347,14 +1224,10 @@ test "a notice says when its caller was lost in the hour before, in the dry run 
   })
 }
 
-fn mailed_bodies() -> List<Text> {
-  Checkpoint {}.outgoing_calls("MAIL").map(sent => sent.body.replace("\r\n", "\n"))
-}
+const three_orbits = Command { ..previewing, orbits: "701-703" }
 
 // Each notice of a dry run from its call id on, and then the run's last line.
-fn notice_endings(log: Str, flags: Str = "", range: Str = "701-703") -> Text {
-  write_file("log.csv", log)
-  result = run_command("{inputs.replace("701-702", range)} --dry-run {flags}")
+fn endings_of(result: CommandResult) -> Text {
   expect result.exit_code == 0 and result.stderr.is_empty()
 
   endings = result.stdout.split_text("Call id:").list()[1..]
@@ -1382,7 +1255,7 @@ test "a hangup counts from just before the park until exactly an hour before it"
       2027-01-05T10:01:30Z,hangup,c6,,
 
       """
-    expect notice_endings(log) == """
+    expect endings_of(three_orbits.give(log)) == """
       Call id:    c4
       Also lost:  2027-01-05T09:00:20Z, parked by 202
       Call id:    c5
@@ -1414,7 +1287,7 @@ test "the line gives the last hangup before the park, whatever was picked up in 
       2027-01-05T09:11:00Z,hangup,c6,,
 
       """
-    expect notice_endings(log) == """
+    expect endings_of(three_orbits.give(log)) == """
       Call id:    c6
       Also lost:  2027-01-05T09:00:30Z, parked by 202
 
@@ -1444,7 +1317,7 @@ test "a withheld number, another spelling or a call that wasn't lost makes no li
       2027-01-05T09:03:10Z,hangup,c5,,
 
       """
-    expect notice_endings(log) == """
+    expect endings_of(three_orbits.give(log)) == """
       Call id:    c4
       Call id:    c5
 
@@ -1470,7 +1343,7 @@ test "a call that never rang or had no orbit counts too, with its own offset" wi
       2027-01-05T10:00:00+01:00,park,c1,201,555-0101
 
       """
-    expect notice_endings(log, "--newest-first", range: "701") == """
+    expect endings_of(Command { ..previewing, orbits: "701" }.give(log, "--newest-first")) == """
       Call id:    c3
       Also lost:  2027-01-05T10:02:00+01:00, parked by 201
       Call id:    c4
@@ -1499,7 +1372,7 @@ test "a lost call counts even if its own notice has been sent" with scenarios {
       2027-01-05T09:20:50Z,hangup,c3,,
 
       """
-    expect notice_endings(log, "--sent sent") == """
+    expect endings_of(three_orbits.give(log, "--sent sent")) == """
       Call id:    c3
       Also lost:  2027-01-05T09:11:10Z, parked by 202
 
@@ -1512,19 +1385,19 @@ test "a lost call counts even if its own notice has been sent" with scenarios {
 test "with --carry, the line outlasts the export, the hour, a relay that's down and the parker"
     with scenarios {
   with_tool(() => {
-    expect give(log_file([(0, "park,a,202,1"), (20, "hangup,a,,")])).exit_code == 0
+    expect carrying.give(log_file([(0, "park,a,202,1"), (20, "hangup,a,,")])).exit_code == 0
 
     write_file("ext.csv", extensions_file.replace("202,", "203,"))
-    expect give(log_file([(30, "park,b,201,1"), (75, "recall,b,,")])).exit_code == 0
-    expect give(samples.export(["2027-01-05T11:00:00Z,hangup,z,,"])).exit_code == 0
+    expect carrying.give(log_file([(30, "park,b,201,1"), (75, "recall,b,,")])).exit_code == 0
+    expect carrying.give(samples.export(["2027-01-05T11:00:00Z,hangup,z,,"])).exit_code == 0
 
     set_peer("smtp", :down)
-    expect give(samples.export(["2027-01-05T12:00:00Z,hangup,b,,"])).exit_code == 1
+    expect carrying.give(samples.export(["2027-01-05T12:00:00Z,hangup,b,,"])).exit_code == 1
 
     set_peer("smtp", :ok)
     ending = "Call id:    b\nAlso lost:  2027-01-05T09:00:20Z, parked by 202\n"
-    expect give(samples.log_header, "--dry-run").stdout.contains(ending)
-    expect give(samples.log_header).exit_code == 0 and mail_counts() == (1, 0)
+    expect carrying.give(samples.log_header, "--dry-run").stdout.contains(ending)
+    expect carrying.give(samples.log_header).exit_code == 0 and mail_counts() == (1, 0)
     expect mailed_bodies()[0].ends_with(ending)
   })
 }
@@ -1552,7 +1425,7 @@ test "a carry from before lost calls were kept goes on, and names those that are
       (7, "recall,c,,"),
       (8, "hangup,c,,"),
     ]
-    expect give(log_file(rows)).exit_code == 0
+    expect carrying.give(log_file(rows)).exit_code == 0
     expect mailed_bodies().map(body => body.cut_text("Call id:    ").1 else "")
       == ["a\n", "b\n", "c\nAlso lost:  2027-01-05T09:00:05Z, parked by 202\n"]
   })
@@ -1581,22 +1454,27 @@ test "with --carry, a row that's dated far ahead is refused, and the carry is le
     saved = read_file_bytes("carry")
     mode = each("", "--dry-run")
     refused = too_far_ahead(3, "2072-01-05T13:01:25Z", "2027-01-05T13:01:30Z")
-    expect give(wrong_year, mode) == refused
-    expect give(upside_down(wrong_year), "{mode} --newest-first") == refused
+    expect carrying.give(wrong_year, mode) == refused
+    expect carrying.give(upside_down(wrong_year), "{mode} --newest-first") == refused
     expect read_file_bytes("carry") == saved and mail_counts() == (0, 0)
 
-    expect send(mode).exit_code == 0
-    expect give(third_export).exit_code == 0 and mail_counts().0 == 1
+    expect sending.run(mode).exit_code == 0
+    expect carrying.give(third_export).exit_code == 0 and mail_counts().0 == 1
   })
 }
 
 test "an export may begin exactly 90 days after the last one ended, and no later" with scenarios {
   with_tool(() => {
-    expect give(samples.export(["2027-01-05T14:01:11+01:00,park,c4,202,555-0104"])).exit_code == 0
+    expect carrying.give(samples.export([
+      "2027-01-05T14:01:11+01:00,park,c4,202,555-0104",
+    ])).exit_code == 0
     mode = each("", "--dry-run")
-    expect give(samples.export(["2027-04-05T13:01:12Z,park,c5,201,555-0105"]), mode)
+    expect carrying.give(samples.export(["2027-04-05T13:01:12Z,park,c5,201,555-0105"]), mode)
       == too_far_ahead(2, "2027-04-05T13:01:12Z", "2027-01-05T14:01:11+01:00")
-    expect give(samples.export(["2027-04-05T13:01:11Z,park,c5,201,555-0105"]), mode).exit_code == 0
+    expect carrying.give(
+      samples.export(["2027-04-05T13:01:11Z,park,c5,201,555-0105"]),
+      mode,
+    ).exit_code == 0
   })
 }
 
@@ -1633,9 +1511,9 @@ test "the carry never moves on by more than 90 days from one row to the next" (
       saved = read_file_bytes("carry")
       export = samples.export(rows)
       result = if is_newest_first {
-        give(upside_down(export), "--newest-first")
+        carrying.give(upside_down(export), "--newest-first")
       } else {
-        give(export)
+        carrying.give(export)
       }
 
       if first_jump is some((position, ahead, behind)) {
@@ -1663,12 +1541,11 @@ test "an export that's cut inside its last row is refused, and the whole one is 
   with_tool(() => {
     whole = log_file([(60, "hangup,c1,,"), (45, "recall,c1,201,"), (0, "park,c1,201,555-0101")])
     flags = "--newest-first {each("", "--carry carry")}"
-    write_file("log.csv", whole.trim_suffix("01\n"))
-    expect send("{flags} {each("", "--dry-run")}") == cut_short(4)
+    expect sending.give(whole.trim_suffix("01\n"), "{flags} {each("", "--dry-run")}")
+      == cut_short(4)
     expect read_file_bytes("carry") is none and mail_counts() == (0, 0)
 
-    write_file("log.csv", whole)
-    expect send(flags).exit_code == 0 and mail_counts() == (1, 0)
+    expect sending.give(whole, flags).exit_code == 0 and mail_counts() == (1, 0)
     expect mailed_bodies()[0].contains("Caller:     555-0101\n")
   })
 }
@@ -1678,7 +1555,7 @@ test "a header alone, and the extensions file, need no line ending" with scenari
     header = samples.log_header.trim()
     write_file("log.csv", each("{header}", "\u{feff}\r\n\n{header}", "\"two\nlines\",{header}"))
     expect not extensions_file.ends_with("\n")
-    expect send("--dry-run")
+    expect sending.run("--dry-run")
       == CommandResult { stdout: "0 parked calls\n\nDry run: 0 of 0 notices would be sent.\n" }
   })
 }
@@ -1700,29 +1577,27 @@ test "a log that's cut anywhere inside a row is refused as cut short" (
   is_newest_first: Bool,
 ) with scenarios {
   with_tool(() => {
-    expect give(first_export).exit_code == 0
+    expect carrying.give(first_export).exit_code == 0
     saved = read_file_bytes("carry")
 
     ending = if is_crlf { "\r\n" } else { "\n" }
     rows = callers.map(cell => "2027-01-05T10:00:00Z,park,z,201,{cell.written}{ending}")
     whole = "{samples.log_header.trim()}{ending}{rows.join("")}"
-    command = "{carry_command()} {if is_newest_first { "--newest-first" } else { "" }}"
+    flags = if is_newest_first { "--newest-first" } else { "" }
     for size in whole.size - rows[rows.size - 1].size + 1..whole.size {
-      write_file("log.csv", whole.bytes[..size])
-      expect run_command(command) == cut_short(rows.size + 1)
+      expect carrying.give(whole.bytes[..size], flags) == cut_short(rows.size + 1)
     }
 
     expect read_file_bytes("carry") == saved
 
-    write_file("log.csv", whole)
-    expect run_command(command).exit_code == 0
+    expect carrying.give(whole, flags).exit_code == 0
   })
 }
 
 test "a log that has its last line ending, but isn't UTF-8, is refused as that" with scenarios {
   with_tool(() => {
-    write_file("log.csv", concat([morning(), [0xc3], "\n"]))
-    expect send() == refusal("log.csv: it isn't UTF-8 text")
+    expect sending.give(concat([morning.log(), [0xc3], "\n"]))
+      == refusal("log.csv: it isn't UTF-8 text")
   })
 }
 
@@ -1744,7 +1619,7 @@ const strangers = """
 test "a caller with no digit gets no Also lost line, and is shown as the log gave it"
     with scenarios {
   with_tool(() => {
-    expect notice_endings(strangers) == """
+    expect endings_of(three_orbits.give(strangers)) == """
       Call id:    c3
       Call id:    c4
       Also lost:  2027-01-05T09:00:25Z, parked by 202
@@ -1752,7 +1627,7 @@ test "a caller with no digit gets no Also lost line, and is shown as the log gav
       Dry run: 2 of 2 notices would be sent.
 
       """
-    shown = send("--dry-run").stdout
+    shown = sending.run("--dry-run").stdout
     for words in ["Call c3 from", "Subject: Missed parked call from", "Caller:    "] {
       expect shown.contains("{words} anonymous\n")
     }
@@ -1763,8 +1638,7 @@ test "a notice about a caller with no digit stays sent" with scenarios {
   with_tool(() => {
     id = "d365614a869082a2490502f45d7293b3"  // c3's
     write_file("sent", "sending {id}\nsent {id}\n")
-    write_file("log.csv", strangers)
-    expect send().stdout.ends_with("\n1 of 2 notices sent, and 1 sent earlier.\n")
+    expect sending.give(strangers).stdout.ends_with("\n1 of 2 notices sent, and 1 sent earlier.\n")
     expect mailed_bodies().map(body => body.contains("Call id:    c4")) == [true]
   })
 }
@@ -1798,7 +1672,7 @@ test "a carry that took two strangers for one caller doesn't put that in a notic
       (62, "hangup,c,,"),
       (63, "hangup,d,,"),
     ]
-    expect give(log_file(rows)).exit_code == 0
+    expect carrying.give(log_file(rows)).exit_code == 0
     expect mailed_bodies().map(body => body.cut_text("Call id:    ").1 else "")
       == ["b\n", "c\n", "d\n"]
   })
@@ -1807,11 +1681,11 @@ test "a carry that took two strangers for one caller doesn't put that in a notic
 test "a call that has just rung again keeps its orbit, and gets its notice" with scenarios {
   with_tool(() => {
     first = log_file([(0, "park,c1,201,555-0101"), (45, "recall,c1,201,")])
-    expect give("{first}2027-01-05T13:00:00Z,recall,c1,201,\n").exit_code == 0
+    expect carrying.give("{first}2027-01-05T13:00:00Z,recall,c1,201,\n").exit_code == 0
 
-    second = give(samples.export(["2027-01-05T13:00:01Z,park,c2,202,555-0102"]))
+    second = carrying.give(samples.export(["2027-01-05T13:00:01Z,park,c2,202,555-0102"]))
     expect second.stdout.contains("parked by 202 in orbit 702")
-    expect give(samples.export(["2027-01-05T13:00:10Z,hangup,c1,,"])).exit_code == 0
+    expect carrying.give(samples.export(["2027-01-05T13:00:10Z,hangup,c1,,"])).exit_code == 0
     expect mail_counts() == (1, 0)
     expect mailed_bodies()[0].contains("Rang back:  2027-01-05T09:00:45Z\n")
   })
@@ -1903,15 +1777,17 @@ const another_given_up = """
 
 test "each carried call has four hours from its own last ring, and shows its first" with scenarios {
   with_tool(() => {
-    expect give(three_ringing).exit_code == 0
-    expect give(samples.export(["2027-01-05T13:01:11Z,park,c4,202,555-0104"]))
+    expect carrying.give(three_ringing).exit_code == 0
+    expect carrying.give(samples.export(["2027-01-05T13:01:11Z,park,c4,202,555-0104"]))
       == CommandResult { stdout: one_given_up }
 
-    expect give(wrong_year) == too_far_ahead(3, "2072-01-05T13:01:25Z", "2027-01-05T13:01:30Z")
+    expect carrying.give(wrong_year)
+      == too_far_ahead(3, "2072-01-05T13:01:25Z", "2027-01-05T13:01:30Z")
     mended = wrong_year.replace("2072-01-05T13:01:25Z,hangup,c9,,\n", "")
-    expect give(mended, "--dry-run") == CommandResult { stdout: another_given_up }
+    expect carrying.give(mended, "--dry-run") == CommandResult { stdout: another_given_up }
 
-    later = give(samples.export(["2027-04-05T13:01:11Z,park,c5,201,555-0105"]), "--dry-run")
+    later =
+      carrying.give(samples.export(["2027-04-05T13:01:11Z,park,c5,201,555-0105"]), "--dry-run")
     expect later.stdout.contains("1 still parked when the log ends\n  3 given up, with no end")
   })
 }
@@ -1920,7 +1796,7 @@ test "a carry that holds only a call's first ring counts the four hours from tha
   with_tool(() => {
     write_carry(anonymous_carry)
     (time, is_given_up) = each(("13:00:45", false), ("13:00:46", true))
-    result = give(samples.export(["2027-01-05T{time}Z,hangup,z,,"]))
+    result = carrying.give(samples.export(["2027-01-05T{time}Z,hangup,z,,"]))
     expect result.exit_code == 0 and result.stdout.contains("=> given up") == is_given_up
   })
 }
