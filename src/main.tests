@@ -8,6 +8,7 @@ import server/scenarios {
   set_peer, wait, write_file,
 }
 import ./end_to_end/morning { ann_label, bo_label }
+import ./end_to_end/scripted_relay { Script, Step, send_through, takes_mail }
 import ./end_to_end/tool {
   Command, carrying, mail_counts, mailed_bodies, previewing, refusal, sending, with_tool,
 }
@@ -215,27 +216,10 @@ test "an unconfirmed notice is mailed again only on request, with the same id" w
   })
 }
 
-// Runs the command against a relay that reads each of the two mails to its end, and only then
-// refuses it. The usual fake refuses a mail earlier, before it's marked as `sending`.
-fn send_and_be_refused_late(status: Int, flags: Str = "") {
-  scenarios.listen_at("relay", 2525)
-  process = Command { ..sending, relay: :at("127.0.0.1:2525") }.start("--no-tls {flags}")
-  for _ in 0..2 {
-    for reply in ["220 relay.test", "250 hello", "250 sender", "250 recipient", "354 go on"] {
-      _ = scenarios.write("relay", "{reply}\r\n", 2s)
-    }
-
-    expect (read_file("sent") else "").lines().last() is some(line) and line.starts_with("sending ")
-    _ = scenarios.write("relay", "{status} no\r\n", 2s)
-    scenarios.listen_at("relay", 2525)
-  }
-
-  expect process.wait_for_exit(1m) == 1
-}
-
 test "the next run sends what the relay refused after its last line" with scenarios {
   with_tool(() => {
-    send_and_be_refused_late(each(451, 554))
+    refuses_late = Script { last: :end_of_data, reply: "{each(451, 554)} no" }
+    expect send_through([refuses_late, refuses_late]).exit_code == 1
     expect sending.run().exit_code == 0 and mail_counts() == (1, 1)
   })
 }
@@ -246,7 +230,8 @@ test "a resend that's refused leaves the notice unconfirmed" with scenarios {
     expect sending.run().exit_code == 1 and mail_counts() == (1, 1)
 
     set_peer("smtp", :ok)
-    send_and_be_refused_late(each(451, 554), "--resend-unconfirmed")
+    refuses_late = Script { last: :end_of_data, reply: "{each(451, 554)} no" }
+    expect send_through([refuses_late, refuses_late], "--resend-unconfirmed").exit_code == 1
 
     result = sending.run()
     expect mail_counts() == (1, 1)
@@ -545,36 +530,13 @@ test "a relay that wants a login is explained, and the notices stay unsent" with
   })
 }
 
-// The steps of a conversation with the relay, and its reply to each when all is well.
-table Step    | reply: Str {
-  greeting    | "220 relay.test"
-  hello       | "250-relay.test\r\n250 STARTTLS"
-  tls         | "220 go on"
-  sender      | "250 sender"
-  recipients  | "250 recipient"
-  data        | "354 go on"
-  end_of_data | "250 queued"
-}
-
 // The message has the relay's code and the step, and no advice but this command's own.
 fn check_refusal(refused: Step, code: Int) {
-  scenarios.listen_at("relay", 2525)
-  flags = if refused is :tls { "" } else { "--no-tls" }
-  process = Command { ..sending, relay: :at("127.0.0.1:2525") }.start(flags)
-  for step in Step.all[..Int(refused)] {
-    if step is not :tls { _ = scenarios.write("relay", "{step.reply}\r\n", 2s) }
-  }
+  result = send_through([Script { last: refused, reply: "{code} no", offers: "STARTTLS" }])
+  expect result.exit_code == 1
 
-  // An EHLO that's refused for good is followed by a HELO.
-  for _ in 0..if refused is :hello and code >= 500 { 2 } else { 1 } {
-    _ = scenarios.write("relay", "{code} no\r\n", 2s)
-  }
-
-  scenarios.close("relay")
-
-  expect process.wait_for_exit(1m) == 1
   advice = if code == 530 { ". {no_login}" } else { "" }
-  expect process.stderr().lines()[0].ends_with(" ({code} at {refused.name}){advice}")
+  expect result.stderr.lines()[0].ends_with(" ({code} at {refused.name}){advice}")
   expect sending.run("--no-tls").exit_code == 0 and mail_counts() == (1, 1)
 }
 
@@ -590,28 +552,11 @@ test "each refusal that has to do with a login is told in words that fit this co
   with_tool(() => check_refusal(each(Step.all), each(454, 530, 534, 535, 538)))
 }
 
-// Plays the relay's side of one connection, and then hangs up.
-fn answer(replies: [Str]) {
-  for reply in replies { _ = scenarios.write("relay", "{reply}\r\n", 2s) }
-  scenarios.listen_at("relay", 2525)
-}
-
-// Runs the command against a relay that gives Ann's mail these replies, and would take Bo's.
-fn send_with_replies_to_ann(replies: [Str], flags: Str = "") -> CommandResult {
-  scenarios.listen_at("relay", 2525)
-  process = Command { ..sending, relay: :at("127.0.0.1:2525") }.start("--no-tls {flags}")
-  answer(replies)
-  answer(["220 relay.test", "250 hello", "250 sender", "250 recipient", "354 go on", "250 queued"])
-
-  exit_code = process.wait_for_exit(1m) else panic("it ends")
-  CommandResult { exit_code, stdout: process.stdout(), stderr: process.stderr() }
-}
-
 test "a 530 for one address refuses just that notice, which a later run sends" with scenarios {
   with_tool(() => {
     flags = each("", "--carry carry")
     why = "the mail was refused (530 at recipients). {no_login}"
-    expect send_with_replies_to_ann(["220 relay.test", "250 hello", "250 sender", "530 no"], flags)
+    expect send_through([Script { last: :recipients, reply: "530 no" }, takes_mail], flags)
       == CommandResult {
         exit_code: 1,
         stdout: "{morning.report}\nSent {bo_label}\n1 of 2 notices sent.\n",
@@ -626,10 +571,10 @@ test "a 530 for one address refuses just that notice, which a later run sends" w
 type Manner = in_turn | pipelines | pipelines_and_hangs_up
 
 fn check_address_refused(code: Int, has_detail: Bool, manner: Manner) {
-  hello = if manner is :in_turn { "250 hello" } else { "250-hello\r\n250 PIPELINING" }
+  offers: Text? = if manner is :in_turn { none } else { "PIPELINING" }
   reply = if has_detail { "{code} {code / 100}.7.0 no" } else { "{code} no" }
   replies = if manner is :pipelines { "{reply}\r\n554 no recipients" } else { reply }
-  result = send_with_replies_to_ann(["220 relay.test", hello, "250 sender", replies])
+  result = send_through([Script { last: :recipients, reply: replies, offers }, takes_mail])
 
   expect result.exit_code == 1 and result.stdout.ends_with("{bo_label}\n1 of 2 notices sent.\n")
   expect result.stderr.starts_with("call-park-recall: couldn't send {ann_label}: ")
@@ -655,9 +600,7 @@ test "an address that's refused as if the relay were closing or wanted a login h
 test "a 530 at any step but the recipient's stops the run" with scenarios {
   with_tool(() => {
     refused = each(Step.all.filter(step => step is not :tls | :recipients))
-    accepted = Step.all[..Int(refused)].filter(step => step is not :tls).map(step => step.reply)
-    refusals: List<Str> = if refused is :hello { ["530 no", "530 no"] } else { ["530 no"] }
-    result = send_with_replies_to_ann(accepted + refusals)
+    result = send_through([Script { last: refused, reply: "530 no" }, takes_mail])
     expect result.exit_code == 1 and result.stdout.ends_with("\n0 of 2 notices sent.\n")
     expect result.stderr.lines().size == 1 and result.stderr.contains("the relay can't be used")
   })
