@@ -4,15 +4,20 @@ import net { Net }
 import system { Stdout }
 import tasks
 import server/scenarios {
-  CommandResult, Checkpoint, read_file, set_disk_fault, set_certificate_problem, read_file_bytes,
+  Checkpoint, CommandResult, read_file, read_file_bytes, set_certificate_problem, set_disk_fault,
   set_peer, wait, write_file,
+}
+import ./events
+import ./samples { Drawn, extensions_file, file_of, log_file }
+import ./end_to_end/exports {
+  c2_notice, c6_notice, first_export, first_output, give_two_with_relay_down, repeated_report,
+  second_export, second_report, third_export, third_report, upside_down,
 }
 import ./end_to_end/morning { ann_label, bo_label }
 import ./end_to_end/scripted_relay { Script, Step, send_through, takes_mail }
 import ./end_to_end/tool {
   Command, carrying, mail_counts, mailed_bodies, previewing, refusal, sending, with_tool,
 }
-import ./samples { Drawn, extensions_file, file_of, log_file }
 
 test "a dry run prints the report and the notices" with scenarios {
   with_tool(() => {
@@ -638,186 +643,6 @@ test "a call that two exports both hold in one second has one notice" with scena
     expect joined.stdout.contains("\n1 parked call\n  1 lost: rang back, and nobody answered\n")
     expect joined.stdout.ends_with("Dry run: 1 of 1 notice would be sent.\n")
   })
-}
-
-const first_export = """
-  time,event,call,extension,caller
-  2027-01-05T09:00:00Z,park,c1,201,555-0101
-  2027-01-05T09:00:10Z,park,c2,202,555-0102
-  2027-01-05T09:00:20Z,pickup,c1,203,
-  2027-01-05T09:00:30Z,park,c3,201,555-0103
-  2027-01-05T09:01:10Z,recall,c2,202,
-  2027-01-05T09:01:10Z,park,c4,202,555-0104
-
-  """
-
-const second_export = """
-  time,event,call,extension,caller
-  2027-01-05T09:00:30Z,park,c3,201,555-0103
-  2027-01-05T09:01:10Z,recall,c2,202,
-  2027-01-05T09:01:10Z,park,c4,202,555-0104
-  2027-01-05T09:01:10Z,pickup,c3,203,
-  2027-01-05T09:01:20Z,recall,c2,202,
-  2027-01-05T09:01:25Z,hangup,c2,,
-  2027-01-05T09:01:30Z,park,c5,201,555-0105
-
-  """
-
-const third_export = """
-  time,event,call,extension,caller
-  2027-01-05T13:01:30Z,park,c6,201,555-0106
-  2027-01-05T13:01:40Z,park,c7,202,
-  2027-01-05T13:02:15Z,recall,c6,201,
-  2027-01-05T13:02:20Z,pickup,c7,203,
-  2027-01-05T13:02:30Z,hangup,c6,,
-
-  """
-
-const first_output = """
-  Call c1 from 555-0101
-    2027-01-05T09:00:00Z  parked by 201 in orbit 701, recall timeout 45s
-    2027-01-05T09:00:20Z  picked up by 203 after 20s
-    => picked up
-
-  Call c2 from 555-0102
-    2027-01-05T09:00:10Z  parked by 202 in orbit 702, recall timeout 1m0s
-    2027-01-05T09:01:10Z  rang back after 1m0s
-    => still ringing back when the log ends
-
-  Call c3 from 555-0103
-    2027-01-05T09:00:30Z  parked by 201 in orbit 701, recall timeout 45s
-    => still parked when the log ends
-
-  Call c4 from 555-0104
-    2027-01-05T09:01:10Z  parked by 202 in orbit 703, recall timeout 1m0s
-    => still parked when the log ends
-
-  4 parked calls
-    1 picked up
-    1 still ringing back when the log ends
-    2 still parked when the log ends
-
-  0 of 0 notices sent.
-
-  """
-
-const second_report = """
-  Continuing from 2027-01-05T09:01:10Z, with 1 earlier row left out.
-
-  Call c2 from 555-0102 (carried over)
-    2027-01-05T09:00:10Z  parked by 202 in orbit 702, recall timeout 1m0s
-    2027-01-05T09:01:10Z  rang back after 1m0s
-    2027-01-05T09:01:25Z  hung up after 1m15s
-    => lost: rang back, and nobody answered
-
-  Call c3 from 555-0103 (carried over)
-    2027-01-05T09:00:30Z  parked by 201 in orbit 701, recall timeout 45s
-    2027-01-05T09:01:10Z  picked up by 203 after 40s
-    => picked up
-
-  Call c4 from 555-0104 (carried over)
-    2027-01-05T09:01:10Z  parked by 202 in orbit 703, recall timeout 1m0s
-    => still parked when the log ends
-
-  Call c5 from 555-0105
-    2027-01-05T09:01:30Z  parked by 201 in orbit 701, recall timeout 45s
-    => still parked when the log ends
-
-  4 parked calls
-    1 picked up
-    1 lost: rang back, and nobody answered
-    2 still parked when the log ends
-
-  """
-
-const repeated_report = """
-  Continuing from 2027-01-05T09:01:30Z, with 6 earlier rows left out.
-
-  Call c4 from 555-0104 (carried over)
-    2027-01-05T09:01:10Z  parked by 202 in orbit 703, recall timeout 1m0s
-    => still parked when the log ends
-
-  Call c5 from 555-0105 (carried over)
-    2027-01-05T09:01:30Z  parked by 201 in orbit 701, recall timeout 45s
-    => still parked when the log ends
-
-  2 parked calls
-    2 still parked when the log ends
-
-  """
-
-const third_report = """
-  Continuing from 2027-01-05T09:01:30Z, with 0 earlier rows left out.
-
-  Call c4 from 555-0104 (carried over)
-    2027-01-05T09:01:10Z  parked by 202 in orbit 703, recall timeout 1m0s
-    => given up, with no end in the log
-
-  Call c5 from 555-0105 (carried over)
-    2027-01-05T09:01:30Z  parked by 201 in orbit 701, recall timeout 45s
-    => still parked when the log ends
-
-  Call c6 from 555-0106
-    2027-01-05T13:01:30Z  parked by 201 in orbit 702, recall timeout 45s
-    2027-01-05T13:02:15Z  rang back after 45s
-    2027-01-05T13:02:30Z  hung up after 1m0s
-    => lost: rang back, and nobody answered
-
-  Call c7 from a withheld number
-    2027-01-05T13:01:40Z  parked by 202 in orbit 703, recall timeout 1m0s
-    2027-01-05T13:02:20Z  picked up by 203 after 40s
-    => picked up
-
-  4 parked calls
-    1 picked up
-    1 lost: rang back, and nobody answered
-    1 still parked when the log ends
-    1 given up, with no end in the log
-
-  """
-
-const c2_notice = """
-
-  From: Call park <pbx@example.com>
-  To: Bo Diaz <bo@example.com>
-  Subject: Missed parked call from 555-0102
-
-  A call parked from extension 202 rang back, and the caller
-  hung up before anyone answered.
-
-  Caller:     555-0102
-  Parked:     2027-01-05T09:00:10Z in orbit 702
-  Rang back:  2027-01-05T09:01:10Z
-  Hung up:    2027-01-05T09:01:25Z after waiting 1m15s
-  Call id:    c2
-
-  """
-
-const c6_notice = """
-
-  From: Call park <pbx@example.com>
-  To: Ann Lee <ann@example.com>
-  Subject: Missed parked call from 555-0106
-
-  A call parked from extension 201 rang back, and the caller
-  hung up before anyone answered.
-
-  Caller:     555-0106
-  Parked:     2027-01-05T13:01:30Z in orbit 702
-  Rang back:  2027-01-05T13:02:15Z
-  Hung up:    2027-01-05T13:02:30Z after waiting 1m0s
-  Call id:    c6
-
-  """
-
-fn upside_down(export: Str) -> Text {
-  samples.export(export.lines()[1..].reversed().map(row => copy row))
-}
-
-// Leaves c4 and c5 parked, and the notice about c2 unsent.
-fn give_two_with_relay_down() {
-  set_peer("smtp", :down)
-  expect carrying.give(first_export).exit_code == 0 and carrying.give(second_export).exit_code == 1
 }
 
 test "a first run with --carry prints what it does without" with scenarios {
