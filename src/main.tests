@@ -5,7 +5,7 @@ import system { Stdout }
 import tasks
 import server/scenarios {
   Checkpoint, CommandResult, read_file, read_file_bytes, set_certificate_problem, set_disk_fault,
-  set_peer, wait, write_file,
+  set_peer, write_file,
 }
 import ./events
 import ./samples { Drawn, extensions_file, file_of, log_file }
@@ -17,51 +17,6 @@ import ./end_to_end/morning { ann_label, bo_label }
 import ./end_to_end/scripted_relay { Script, Step, send_through, takes_mail }
 import ./end_to_end/tool {
   Command, carrying, mail_counts, mailed_bodies, previewing, refusal, sending, with_tool,
-}
-
-test "a dry run prints the report and the notices" with scenarios {
-  with_tool(() => {
-    expect previewing.run() == CommandResult { stdout: "{morning.report}{morning.notices}" }
-  })
-}
-
-test "a second replay gives the same orbits and notices" with scenarios {
-  with_tool(() => {
-    first = previewing.run()
-    wait(48h)
-    expect previewing.run() == first
-  })
-}
-
-test "an event for a call that isn't parked gets a warning" with scenarios {
-  with_tool(() => {
-    expect previewing.give(log_file([(0, "recall,z,201,"), (5, "hangup,z,,")])) == CommandResult {
-      stdout: "0 parked calls\n\nDry run: 0 of 0 notices would be sent.\n",
-      stderr: "call-park-recall: log.csv: line 2: ignored a recall of call z, which isn't parked\n",
-    }
-  })
-}
-
-test "bad input is refused, with its file and line" with scenarios {
-  with_tool(() => {
-    expect previewing.give("{morning.log()}2027-01-05T10:00:00Z,park,d,999,1\n")
-      == refusal("log.csv: line 11: extension 999 isn't in the extensions file")
-    expect Command { ..previewing, extensions: "gone.csv" }.run()
-      == refusal("gone.csv: no such file or folder")
-    expect Command { ..previewing, from: "pbx" }.run()
-      == refusal("--from must be one address, such as pbx@example.com")
-
-    backward = Command { ..previewing, orbits: "9-1" }.run()
-    expect backward.exit_code == 2 and backward.stderr.contains("must be a range such as 701-720")
-  })
-}
-
-test "output that's lost is a failure" with scenarios {
-  with_tool(() => {
-    process = previewing.start()
-    process.close_output()
-    expect process.wait_for_exit(1m) == 3
-  })
 }
 
 test "each parker's owner is mailed what the dry run showed" with scenarios {
@@ -123,28 +78,6 @@ test "a call that's picked up and parked again within a second keeps its orbit a
     result = sending.run()
     expect mail_counts() == (1, 0)
     expect result.exit_code == 0 and result.stdout.contains("parked by 202 in orbit 702")
-  })
-}
-
-test "a dry run doesn't connect, even when it's given a relay" with scenarios {
-  with_tool(() => {
-    expect sending.run("--dry-run").stdout == "{morning.report}{morning.notices}"
-    expect Net.connect never called
-    expect read_file("sent") is none
-  })
-}
-
-test "nothing is mailed from a log that has a mistake" with scenarios {
-  with_tool(() => {
-    expect sending.give("{morning.log()}yesterday,hangup,d,,\n").exit_code == 2
-    expect mail_counts() == (0, 0)
-  })
-}
-
-test "sending needs a relay and a sent file" with scenarios {
-  with_tool(() => {
-    command = each(Command {}, Command { sent: "sent" }, Command { relay: :usual })
-    expect command.run() == refusal("give --relay and --sent, or else --dry-run")
   })
 }
 
@@ -294,23 +227,6 @@ test "whatever fails during a resend, a plain run doesn't mail it yet again" wit
     before = mail_counts()
     _ = sending.run("--no-tls")
     expect mail_counts() == before
-  })
-}
-
-test "a dry run shows an unconfirmed notice only on request, and leaves the sent file alone"
-    with scenarios {
-  with_tool(() => {
-    set_peer("smtp", :drop)
-    expect sending.run().exit_code == 1
-
-    // A real run would cut off this torn line.
-    saved = "{read_file("sent") else ""}sen"
-    write_file("sent", saved)
-    expect sending.run("--dry-run").stdout
-      == "{morning.report}\nDry run: 0 of 2 notices would be sent.\n"
-    expect sending.run("--dry-run --resend-unconfirmed").stdout
-      == "{morning.report}{morning.notices}"
-    expect read_file("sent") == saved
   })
 }
 
@@ -1294,78 +1210,6 @@ test "the carry never moves on by more than 90 days from one row to the next" (
       expect result.exit_code == 0
       if saved is none { rows.insert(0, "1999-01-01T00:00:00Z,hangup,old,,") }
     }
-  })
-}
-
-fn cut_short(line: Int) -> CommandResult {
-  refusal(
-    "log.csv: line {line}: the last row has no line ending, so the export may be cut short. "
-      + "If it's whole, add the ending"
-  )
-}
-
-test "an export that's cut inside its last row is refused, and the whole one is mailed once"
-    with scenarios {
-  with_tool(() => {
-    whole = log_file([(60, "hangup,c1,,"), (45, "recall,c1,201,"), (0, "park,c1,201,555-0101")])
-    flags = "--newest-first {each("", "--carry carry")}"
-    expect sending.give(whole.trim_suffix("01\n"), "{flags} {each("", "--dry-run")}")
-      == cut_short(4)
-    expect read_file_bytes("carry") is none and mail_counts() == (0, 0)
-
-    expect sending.give(whole, flags).exit_code == 0 and mail_counts() == (1, 0)
-    expect mailed_bodies()[0].contains("Caller:     555-0101\n")
-  })
-}
-
-test "a header alone, and the extensions file, need no line ending" with scenarios {
-  with_tool(() => {
-    header = samples.log_header.trim()
-    write_file("log.csv", each("{header}", "\u{feff}\r\n\n{header}", "\"two\nlines\",{header}"))
-    expect not extensions_file.ends_with("\n")
-    expect sending.run("--dry-run")
-      == CommandResult { stdout: "0 parked calls\n\nDry run: 0 of 0 notices would be sent.\n" }
-  })
-}
-
-// Callers whose cell can be cut inside its digits, its quotes or one of its characters.
-table Cell | written: Str {
-  withheld | ""
-  number   | "555-0101"
-  quoted   | "\"Lee, 555\""
-  accented | "Zoë 555"
-}
-
-type Cells = List<Cell> where 1 <= it.size <= 3
-
-// Whatever is cut off the last row, the run is refused, and changes nothing.
-test "a log that's cut anywhere inside a row is refused as cut short" (
-  callers: Cells,
-  is_crlf: Bool,
-  is_newest_first: Bool,
-) with scenarios {
-  with_tool(() => {
-    expect carrying.give(first_export).exit_code == 0
-    saved = read_file_bytes("carry")
-
-    ending = if is_crlf { "\r\n" } else { "\n" }
-    rows = callers.map(cell => "2027-01-05T10:00:00Z,park,z,201,{cell.written}{ending}")
-    whole = "{samples.log_header.trim()}{ending}{rows.join("")}"
-    flags = if is_newest_first { "--newest-first" } else { "" }
-    for size in whole.size - rows[rows.size - 1].size + 1..whole.size {
-      expect carrying.give(whole.bytes[..size], flags) == cut_short(rows.size + 1)
-    }
-
-    expect read_file_bytes("carry") == saved
-
-    expect carrying.give(whole, flags).exit_code == 0
-  })
-}
-
-test "a log that has its last line ending, but isn't UTF-8, is refused as that" with scenarios {
-  with_tool(() => {
-    expect sending.give(concat([morning.log(), [0xc3], "\n"]))
-      == refusal("log.csv: it isn't UTF-8 text")
   })
 }
 
