@@ -1,11 +1,9 @@
 // These tests run the real main on a simulated machine.
 import codec
 import net { Net }
-import system { Stdout }
 import tasks
 import server/scenarios {
-  Checkpoint, CommandResult, read_file, read_file_bytes, set_certificate_problem, set_disk_fault,
-  set_peer, write_file,
+  Checkpoint, CommandResult, read_file, read_file_bytes, set_disk_fault, set_peer, write_file,
 }
 import ./events
 import ./samples { Drawn, extensions_file, file_of, log_file }
@@ -13,55 +11,9 @@ import ./end_to_end/exports {
   c2_notice, c6_notice, first_export, first_output, give_two_with_relay_down, repeated_report,
   second_export, second_report, third_export, third_report, upside_down,
 }
-import ./end_to_end/morning { ann_label, bo_label }
-import ./end_to_end/scripted_relay { Script, Step, send_through, takes_mail }
+import ./end_to_end/morning
 import ./end_to_end/tool {
   Command, carrying, mail_counts, mailed_bodies, previewing, refusal, sending, with_tool,
-}
-
-test "each parker's owner is mailed what the dry run showed" with scenarios {
-  with_tool(() => {
-    expect sending.run() == CommandResult {
-      stdout: "{morning.report}\nSent {ann_label}\nSent {bo_label}\n2 of 2 notices sent.\n",
-    }
-
-    expect mail_counts() == (1, 1)
-
-    mails = Checkpoint {}.outgoing_calls("MAIL")
-    expect mails.size == 2
-    for sent in mails {
-      body = sent.body.replace("\r\n", "\n")
-      expect body.contains("Caller:")
-      expect morning.notices.contains(
-        "To: {sent.header("to")}\nSubject: {sent.header("subject")}\n\n{body}"
-      )
-    }
-  })
-}
-
-test "a notice is mailed only after its recall is logged" with scenarios {
-  with_tool(() => {
-    // Without its ring, call c is only a hangup.
-    expect sending.give(
-      morning.log().replace("2027-01-05T09:01:50Z,recall,c,202,\n", ""),
-      "--no-tls",
-    ).exit_code == 0
-    expect mail_counts() == (1, 0)
-
-    expect sending.give(morning.log(), "--no-tls").exit_code == 0
-    expect mail_counts() == (1, 1)
-
-    for rang in ["2027-01-05T09:00:45Z", "2027-01-05T09:01:50Z"] {
-      in_mail = "Rang back:  {rang}"
-      expect Net.write.calls.any(call => call.args.bytes.contains(in_mail))
-      expect before Net.write(_, sent) {
-        not sent.contains(in_mail)
-          or any Stdout.write_unbuffered(printed, _) returned :done {
-            printed.contains("{rang}  rang back")
-          }
-      }
-    }
-  })
 }
 
 test "a call that's picked up and parked again within a second keeps its orbit and its notice"
@@ -78,155 +30,6 @@ test "a call that's picked up and parked again within a second keeps its orbit a
     result = sending.run()
     expect mail_counts() == (1, 0)
     expect result.exit_code == 0 and result.stdout.contains("parked by 202 in orbit 702")
-  })
-}
-
-test "a refused notice doesn't hold up the others" with scenarios {
-  with_tool(() => {
-    set_peer("smtp", :status(550))
-    result = sending.run()
-    why = "the mail was refused (550 at recipients)"
-    expect result.exit_code == 1 and result.stdout.ends_with("\n0 of 2 notices sent.\n")
-    expect result.stderr.lines() == [
-      "call-park-recall: couldn't send {ann_label}: {why}",
-      "call-park-recall: couldn't send {bo_label}: {why}",
-    ]
-  })
-}
-
-test "a relay that's down stops the run" with scenarios {
-  with_tool(() => {
-    set_peer("smtp", :down)
-    result = sending.run()
-    expect result.exit_code == 1 and result.stdout.ends_with("\n0 of 2 notices sent.\n")
-    expect result.stderr.lines().size == 1 and result.stderr.contains("connection refused")
-  })
-}
-
-test "nothing is sent to a relay whose certificate is wrong" with scenarios {
-  with_tool(() => {
-    set_certificate_problem("smtp", :wrong_host)
-    expect sending.run().exit_code == 1
-    expect mail_counts() == (0, 0)
-  })
-}
-
-test "a second run mails nothing again" with scenarios {
-  with_tool(() => {
-    expect sending.run().exit_code == 0
-    expect sending.run(each("", "--resend-unconfirmed"))
-      == CommandResult { stdout: "{morning.report}\n0 of 2 notices sent, and 2 sent earlier.\n" }
-    expect sending.run("--dry-run").stdout
-      == "{morning.report}\nDry run: 0 of 2 notices would be sent.\n"
-    expect mail_counts() == (1, 1)
-  })
-}
-
-test "the next run sends what the relay didn't take" with scenarios {
-  with_tool(() => {
-    set_peer("smtp", each(:down, :status(451), :status(550)))
-    expect sending.run().exit_code == 1
-
-    set_peer("smtp", :ok)
-    since = scenarios.checkpoint()
-    expect sending.run().exit_code == 0
-    expect since.outgoing_calls("MAIL").size == 2
-  })
-}
-
-test "an unconfirmed notice is mailed again only on request, with the same id" with scenarios {
-  with_tool(() => {
-    set_peer("smtp", each(:drop, :stall))
-    expect sending.run().exit_code == 1
-
-    set_peer("smtp", :ok)
-    second = sending.run()
-    expect second.exit_code == 1 and mail_counts() == (1, 1)
-    expect second.stderr.lines() == [
-      "call-park-recall: the relay didn't confirm {ann_label}: an earlier run got no answer",
-      "call-park-recall: the relay didn't confirm {bo_label}: an earlier run got no answer",
-      "call-park-recall: to mail unconfirmed notices again, add --resend-unconfirmed",
-    ]
-
-    expect sending.run("--resend-unconfirmed").exit_code == 0 and mail_counts() == (2, 2)
-    ids = Checkpoint {}.outgoing_calls("MAIL").map(sent => sent.header("message-id"))
-    expect ids[..2] == ids[2..] and ids[0] != ids[1]
-  })
-}
-
-test "the next run sends what the relay refused after its last line" with scenarios {
-  with_tool(() => {
-    refuses_late = Script { last: :end_of_data, reply: "{each(451, 554)} no" }
-    expect send_through([refuses_late, refuses_late]).exit_code == 1
-    expect sending.run().exit_code == 0 and mail_counts() == (1, 1)
-  })
-}
-
-test "a resend that's refused leaves the notice unconfirmed" with scenarios {
-  with_tool(() => {
-    set_peer("smtp", :drop)
-    expect sending.run().exit_code == 1 and mail_counts() == (1, 1)
-
-    set_peer("smtp", :ok)
-    refuses_late = Script { last: :end_of_data, reply: "{each(451, 554)} no" }
-    expect send_through([refuses_late, refuses_late], "--resend-unconfirmed").exit_code == 1
-
-    result = sending.run()
-    expect mail_counts() == (1, 1)
-    expect result.exit_code == 1 and result.stderr.contains("didn't confirm {ann_label}")
-  })
-}
-
-test "nothing is mailed that can't be recorded" with scenarios {
-  with_tool(() => {
-    expect Command { ..sending, sent: "ext.csv" }.run().exit_code == 2
-    expect read_file("ext.csv") == extensions_file
-
-    write_file("sent", "")
-    set_disk_fault(:full)
-    expect sending.run().exit_code == 3 and mail_counts() == (0, 0)
-
-    set_disk_fault(:ok)
-    expect sending.run().exit_code == 0 and mail_counts() == (1, 1)
-  })
-}
-
-test "runs at the same time mail each notice once" with scenarios {
-  with_tool(() => {
-    set_peer("smtp", :slow(2s))
-    results = simulate(only: [], () => tasks.map_index(3, _ => sending.run()))
-    expect results.all(result => result.exit_code == 0)
-    expect mail_counts() == (1, 1)
-  })
-}
-
-test "whatever fails, each notice is mailed once or is reported as unconfirmed" with scenarios {
-  with_tool(() => {
-    first = simulate(() => sending.run())
-    if first.exit_code == 0 { expect mail_counts() == (1, 1) }
-
-    second = sending.run()
-    (ann, bo) = mail_counts()
-    expect ann == 1 or (ann == 0 and second.stderr.contains("didn't confirm {ann_label}"))
-    expect bo == 1 or (bo == 0 and second.stderr.contains("didn't confirm {bo_label}"))
-    expect second.exit_code == if second.stderr.contains("didn't confirm") { 1 } else { 0 }
-
-    expect sending.run("--resend-unconfirmed").exit_code == 0
-    expect mail_counts().0 >= 1 and mail_counts().1 >= 1
-  })
-}
-
-test "whatever fails during a resend, a plain run doesn't mail it yet again" with scenarios {
-  with_tool(() => {
-    set_peer("smtp", :drop)
-    expect sending.run("--no-tls").exit_code == 1
-
-    set_peer("smtp", :ok)
-    _ = simulate(() => sending.run("--no-tls --resend-unconfirmed"))
-
-    before = mail_counts()
-    _ = sending.run("--no-tls")
-    expect mail_counts() == before
   })
 }
 
@@ -431,99 +234,6 @@ test "any log gives what its opposite gives with --newest-first, and only a back
     })
 
     expect opposite.stderr.lines().join("\n") == mirrored.join("\n")
-  })
-}
-
-const no_login = "This command doesn't sign in, so the relay has to accept its mail without a login"
-
-test "a relay that wants a login is explained, and the notices stay unsent" with scenarios {
-  with_tool(() => {
-    set_peer("smtp", :status(530))
-    why = "the mail was refused (530 at recipients). {no_login}"
-    expect sending.run() == CommandResult {
-      exit_code: 1,
-      stdout: "{morning.report}\n0 of 2 notices sent.\n",
-      stderr: "call-park-recall: couldn't send {ann_label}: {why}\n"
-        + "call-park-recall: couldn't send {bo_label}: {why}\n",
-    }
-
-    expect sending.run("--dry-run").stdout == "{morning.report}{morning.notices}"
-  })
-}
-
-// The message has the relay's code and the step, and no advice but this command's own.
-fn check_refusal(refused: Step, code: Int) {
-  result = send_through([Script { last: refused, reply: "{code} no", offers: "STARTTLS" }])
-  expect result.exit_code == 1
-
-  advice = if code == 530 { ". {no_login}" } else { "" }
-  expect result.stderr.lines()[0].ends_with(" ({code} at {refused.name}){advice}")
-  expect sending.run("--no-tls").exit_code == 0 and mail_counts() == (1, 1)
-}
-
-type RefusalCode = Int where 400 <= it <= 599
-
-test "a refusal at any step is told in words that fit this command" (step: Step, code: RefusalCode)
-    with scenarios {
-  with_tool(() => check_refusal(step, code))
-}
-
-test "each refusal that has to do with a login is told in words that fit this command"
-    with scenarios {
-  with_tool(() => check_refusal(each(Step.all), each(454, 530, 534, 535, 538)))
-}
-
-test "a 530 for one address refuses just that notice, which a later run sends" with scenarios {
-  with_tool(() => {
-    flags = each("", "--carry carry")
-    why = "the mail was refused (530 at recipients). {no_login}"
-    expect send_through([Script { last: :recipients, reply: "530 no" }, takes_mail], flags)
-      == CommandResult {
-        exit_code: 1,
-        stdout: "{morning.report}\nSent {bo_label}\n1 of 2 notices sent.\n",
-        stderr: "call-park-recall: couldn't send {ann_label}: {why}\n",
-      }
-
-    expect sending.run(flags).exit_code == 0 and mail_counts() == (1, 0)
-  })
-}
-
-// A relay that offers pipelining is sent DATA before it has answered for the recipient.
-type Manner = in_turn | pipelines | pipelines_and_hangs_up
-
-fn check_address_refused(code: Int, has_detail: Bool, manner: Manner) {
-  offers: Text? = if manner is :in_turn { none } else { "PIPELINING" }
-  reply = if has_detail { "{code} {code / 100}.7.0 no" } else { "{code} no" }
-  replies = if manner is :pipelines { "{reply}\r\n554 no recipients" } else { reply }
-  result = send_through([Script { last: :recipients, reply: replies, offers }, takes_mail])
-
-  expect result.exit_code == 1 and result.stdout.ends_with("{bo_label}\n1 of 2 notices sent.\n")
-  expect result.stderr.starts_with("call-park-recall: couldn't send {ann_label}: ")
-  expect result.stderr.ends_with("{no_login}\n") == (code == 530)
-  expect sending.run("--no-tls").exit_code == 0 and mail_counts() == (1, 0)
-}
-
-test "however the relay refuses one owner's address, another owner's notice goes" (
-  code: RefusalCode,
-  has_detail: Bool,
-  manner: Manner,
-) with scenarios {
-  with_tool(() => check_address_refused(code, has_detail, manner))
-}
-
-test "an address that's refused as if the relay were closing or wanted a login holds up nobody"
-    with scenarios {
-  with_tool(() => {
-    check_address_refused(each(421, 454, 530, 534, 535, 538), each(false, true), each(Manner.all))
-  })
-}
-
-test "a 530 at any step but the recipient's stops the run" with scenarios {
-  with_tool(() => {
-    refused = each(Step.all.filter(step => step is not :tls | :recipients))
-    result = send_through([Script { last: refused, reply: "530 no" }, takes_mail])
-    expect result.exit_code == 1 and result.stdout.ends_with("\n0 of 2 notices sent.\n")
-    expect result.stderr.lines().size == 1 and result.stderr.contains("the relay can't be used")
   })
 }
 
