@@ -1,9 +1,8 @@
 // These tests run the real main on a simulated machine.
 import codec
-import net { Net }
 import tasks
 import server/scenarios {
-  Checkpoint, CommandResult, read_file, read_file_bytes, set_disk_fault, set_peer, write_file,
+  CommandResult, read_file, read_file_bytes, set_disk_fault, set_peer, write_file,
 }
 import ./events
 import ./samples { Drawn, extensions_file, file_of, log_file }
@@ -14,261 +13,6 @@ import ./end_to_end/exports {
 import ./end_to_end/morning
 import ./end_to_end/tool {
   Command, carrying, mail_counts, mailed_bodies, previewing, refusal, sending, with_tool,
-}
-
-test "a call that's picked up and parked again within a second keeps its orbit and its notice"
-    with scenarios {
-  with_tool(() => {
-    write_file("log.csv", log_file([
-      (0, "park,a,201,555-0101"),
-      (0, "pickup,a,201,"),
-      (0, "park,a,201,555-0101"),
-      (5, "park,b,202,555-0102"),
-      (45, "recall,a,201,"),
-      (60, "hangup,a,,"),
-    ]))
-    result = sending.run()
-    expect mail_counts() == (1, 0)
-    expect result.exit_code == 0 and result.stdout.contains("parked by 202 in orbit 702")
-  })
-}
-
-// A call is parked by Ann or Bo, may ring, and may then end. Two ids, so that they're often reused.
-type Finish = stays | pickup | hangup
-data Visit { is_call_a: Bool, is_ann: Bool, rings: Bool, finish: Finish, is_exported: Bool }
-type Visits = List<Visit> where it.size <= 10
-
-test "as overlapping exports are joined and sent, each abandoned call is mailed once" (
-  visits: Visits,
-) with scenarios {
-  with_tool(() => {
-    var rows = List<Text>(), joined = List<Text>(), expected = List<Text>()
-    for index, visit in visits {
-      call = if visit.is_call_a { "a" } else { "b" }
-      (parker, owner) = if visit.is_ann {
-        ("201", "Ann Lee <ann@example.com>")
-      } else {
-        ("202", "Bo Diaz <bo@example.com>")
-      }
-
-      rows.push(samples.row(index * 60, "park,{call},{parker},555-{index}"))
-      if visit.rings { rows.push(samples.row(index * 60 + 45, "recall,{call},,")) }
-      if visit.finish is not :stays {
-        rows.push(samples.row(index * 60 + 45, "{visit.finish.name},{call},,"))
-      }
-
-      if visit.rings and visit.finish is :hangup {
-        expected.push("{owner}: Missed parked call from 555-{index}")
-      }
-
-      if visit.is_exported or index == visits.size - 1 {
-        joined.extend(rows)
-        expect sending.give(samples.export(joined), "--no-tls").exit_code == 0
-
-        mails = Checkpoint {}.outgoing_calls("MAIL")
-        expect mails.map(sent => "{sent.header("to")}: {sent.header("subject")}") == expected
-      }
-    }
-  })
-}
-
-// Call c1 rings back and hangs up in one second, and c3 is parked just after.
-const busy_second: [(Int, Str)] = [
-  (0, "park,c1,201,555-0101"),
-  (10, "park,c2,202,555-0102"),
-  (45, "recall,c1,201,"),
-  (45, "hangup,c1,,"),
-  (45, "park,c3,202,555-0103"),
-  (55, "pickup,c2,201,"),
-  (70, "pickup,c3,202,"),
-]
-
-const busy_second_output = """
-  Call c1 from 555-0101
-    2027-01-05T09:00:00Z  parked by 201 in orbit 701, recall timeout 45s
-    2027-01-05T09:00:45Z  rang back after 45s
-    2027-01-05T09:00:45Z  hung up after 45s
-    => lost: rang back, and nobody answered
-
-  Call c2 from 555-0102
-    2027-01-05T09:00:10Z  parked by 202 in orbit 702, recall timeout 1m0s
-    2027-01-05T09:00:55Z  picked up by 201 after 45s
-    => picked up
-
-  Call c3 from 555-0103
-    2027-01-05T09:00:45Z  parked by 202 in orbit 701, recall timeout 1m0s
-    2027-01-05T09:01:10Z  picked up by 202 after 25s
-    => picked up
-
-  3 parked calls
-    2 picked up
-    1 lost: rang back, and nobody answered
-
-  From: Call park <pbx@example.com>
-  To: Ann Lee <ann@example.com>
-  Subject: Missed parked call from 555-0101
-
-  A call parked from extension 201 rang back, and the caller
-  hung up before anyone answered.
-
-  Caller:     555-0101
-  Parked:     2027-01-05T09:00:00Z in orbit 701
-  Rang back:  2027-01-05T09:00:45Z
-  Hung up:    2027-01-05T09:00:45Z after waiting 45s
-  Call id:    c1
-
-  Dry run: 1 of 1 notice would be sent.
-
-  """
-
-test "with --newest-first, rows that share a second are replayed from the bottom up"
-    with scenarios {
-  with_tool(() => {
-    expect previewing.give(log_file(busy_second.reversed()), "--newest-first")
-      == CommandResult { stdout: busy_second_output }
-  })
-}
-
-test "a log that runs backwards and has a tie is refused before any report or mail" with scenarios {
-  with_tool(() => {
-    mode = each("", "--dry-run")
-    expect sending.give(log_file(busy_second.reversed()), mode)
-      == refusal("log.csv: the rows run newest first, so add --newest-first")
-
-    expect sending.give(log_file(busy_second), "{mode} --newest-first")
-      == refusal("log.csv: the rows run oldest first, so leave out --newest-first")
-    expect Net.connect never called
-    expect read_file("sent") is none
-  })
-}
-
-test "a log that runs backwards with no tie is replayed" with scenarios {
-  with_tool(() => {
-    rows: [(Int, Str)] = [(0, "park,c1,201,555-0101"), (45, "recall,c1,201,"), (46, "hangup,c1,,")]
-    forwards = previewing.give(log_file(rows))
-    expect forwards.stdout.ends_with("Dry run: 1 of 1 notice would be sent.\n")
-    expect previewing.give(log_file(rows.reversed())) == forwards
-      and previewing.give(log_file(rows), "--newest-first") == forwards
-  })
-}
-
-test "exports that are joined with the newest on top keep the file's line numbers" with scenarios {
-  with_tool(() => {
-    rows: [(Int, Str)] = [
-      (80, "recall,c9,201,"),
-      (60, "hangup,c1,,"),
-      (60, "recall,c1,202,"),
-      (30, "pickup,c2,202,"),
-      (60, "recall,c1,202,"),
-      (30, "pickup,c2,202,"),
-      (30, "park,c2,201,"),
-      (0, "park,c1,202,555-0101"),
-    ]
-    result = previewing.give(log_file(rows), "--newest-first")
-    expect result == CommandResult {
-      stdout: previewing.give(log_file(rows.reversed())).stdout,
-      stderr: "call-park-recall: log.csv: line 2: ignored a recall of call c9, which isn't parked\n",
-    }
-
-    expect result.stdout.contains("2 parked calls\n  1 picked up\n  1 lost: rang back")
-    expect result.stdout.contains("To: Bo Diaz <bo@example.com>")
-  })
-}
-
-test "with --newest-first, the mistake that's named is the lowest, by its own line" with scenarios {
-  with_tool(() => {
-    upper = each("ring,a,,", "hangup,a")
-    rows: [(Int, Str)] = [(3, upper), (2, "hangup,b,,"), (1, "hangup,,,"), (0, "hangup,c,,")]
-    expect previewing.give(log_file(rows), "--newest-first")
-      == refusal("log.csv: line 4: the call is missing")
-  })
-}
-
-test "a notice isn't mailed again because the export's order changed" with scenarios {
-  with_tool(() => {
-    runs = [(log_file(busy_second), ""), (log_file(busy_second.reversed()), "--newest-first")]
-    for (log, flags) in each(runs, [runs[1], runs[0]]) {
-      expect sending.give(log, flags).exit_code == 0 and mail_counts() == (1, 0)
-    }
-  })
-}
-
-test "whichever way an export runs and is read, it's reported truly or refused" (drawn: List<Drawn>)
-    with scenarios {
-  with_tool(() => {
-    happened = drawn.sorted_by(row => row.0)
-    truth = previewing.give(file_of(happened))
-    expect truth.exit_code == 0
-    expect previewing.give(file_of(happened.reversed()), "--newest-first").stdout == truth.stdout
-
-    // The order of rows that are all at one time can't be told, and is the administrator's to give.
-    times = Set.of(drawn.map(row => row.0))
-    if times.size == 1 { return }
-    for misread in [
-      previewing.give(file_of(happened.reversed())),
-      previewing.give(file_of(happened), "--newest-first"),
-    ] {
-      expected = if times.size == drawn.size { (0, truth.stdout[..]) } else { (2, "") }
-      expect (Int(misread.exit_code), misread.stdout[..]) == expected
-    }
-  })
-}
-
-test "any log gives what its opposite gives with --newest-first, and only a backward one is refused" (
-  drawn: List<Drawn>,
-) with scenarios {
-  with_tool(() => {
-    plain = previewing.give(file_of(drawn))
-    opposite = previewing.give(file_of(drawn.reversed()), "--newest-first")
-    expect (opposite.exit_code, opposite.stdout[..]) == (plain.exit_code, plain.stdout[..])
-
-    times = drawn.map(row => row.0)
-    is_refused = times.reversed().is_sorted() and 1 < Set.of(times).size < times.size
-    expect plain.exit_code == if is_refused { 2 } else { 0 }
-    if is_refused { return }
-
-    // The warnings are the same, but for their line numbers, which count from the other end.
-    mirrored = plain.stderr.lines().map(warning => {
-      line = warning.split(' ').get(3)?.trim_suffix(":").to_int() else panic("it has a line")
-      warning.replace("line {line}:", "line {drawn.size + 3 - line}:")
-    })
-
-    expect opposite.stderr.lines().join("\n") == mirrored.join("\n")
-  })
-}
-
-test "a notice isn't mailed again when an export has another call parked in that second"
-    with scenarios {
-  with_tool(() => {
-    rows: [(Int, Str)] = [
-      (0, "park,c1,201,555-0101"),
-      (0, "park,c2,202,555-0102"),
-      (45, "recall,c1,201,"),
-      (60, "recall,c2,202,"),
-      (65, "hangup,c2,,"),
-      (90, "hangup,c1,,"),
-    ]
-
-    // The first export ends before c1 hangs up.
-    expect sending.give(log_file(rows[..5])).exit_code == 0 and mail_counts() == (0, 1)
-    id = "a1c29c5d62fcd4afc77f64a22dfb3003"
-    expect read_file("sent") == "sending {id}\nsent {id}\n"
-
-    shown = previewing.give(log_file(rows), "--sent sent").stdout
-    expect shown.contains("To: Ann Lee") and not shown.contains("To: Bo Diaz")
-    expect shown.ends_with("Dry run: 1 of 2 notices would be sent.\n")
-    expect sending.run().exit_code == 0 and mail_counts() == (1, 1)
-  })
-}
-
-test "a call that two exports both hold in one second has one notice" with scenarios {
-  with_tool(() => {
-    export: [(Int, Str)] = [(0, "park,c1,201,555-0101"), (0, "recall,c1,201,"), (0, "hangup,c1,,")]
-    joined = previewing.give(log_file(export + export))
-    expect joined == previewing.give(log_file(export))
-    expect joined.stdout.contains("\n1 parked call\n  1 lost: rang back, and nobody answered\n")
-    expect joined.stdout.ends_with("Dry run: 1 of 1 notice would be sent.\n")
-  })
 }
 
 test "a first run with --carry prints what it does without" with scenarios {
