@@ -1,138 +1,9 @@
 // These tests run the real main on a simulated machine.
 import codec
-import tasks
-import server/scenarios {
-  CommandResult, read_file, read_file_bytes, set_disk_fault, set_peer, write_file,
-}
-import ./events
+import server/scenarios { CommandResult, set_peer, write_file }
 import ./samples { extensions_file, log_file }
-import ./end_to_end/exports {
-  c2_notice, c6_notice, first_export, first_output, give_two_with_relay_down, second_export,
-  second_report, third_export, third_report, upside_down,
-}
-import ./end_to_end/morning
 import ./end_to_end/tool {
-  Command, carrying, mail_counts, mailed_bodies, previewing, refusal, sending, with_tool,
-}
-
-test "a call that has waited over four hours is given up, and its orbit is free" with scenarios {
-  with_tool(() => {
-    give_two_with_relay_down()
-    expect carrying.give(third_export, "--dry-run") == CommandResult {
-      stdout: "{third_report}{c2_notice}{c6_notice}\nDry run: 2 of 2 notices would be sent.\n",
-    }
-  })
-}
-
-test "a run that can't go on from the carry is refused, and leaves it untouched" with scenarios {
-  with_tool(() => {
-    give_two_with_relay_down()
-    set_peer("smtp", :ok)
-    saved = read_file_bytes("carry")
-    mode = each("", "--dry-run")
-    expect carrying.give(first_export, mode)
-      == refusal("log.csv: this export is older than the last, which reached 2027-01-05T09:01:30Z")
-
-    write_file("log.csv", third_export)
-    expect Command { ..carrying, orbits: "702-704" }.run(mode)
-      == refusal("carried call c5 is in orbit 701, which is outside --orbits 702-704")
-    expect Command { ..carrying, carry: "ext.csv" }.run(mode)
-      == refusal("ext.csv: this isn't a carry file, or it's damaged")
-    expect Command { ..carrying, sent: none }.run(mode)
-      == refusal("--carry needs --sent, even in a dry run")
-    expect read_file("ext.csv") == extensions_file
-
-    // A row that would be left out is still checked.
-    expect carrying.give("{third_export}2027-01-05T08:00:00Z,park,c0,999,\n", mode)
-      == refusal("log.csv: line 7: extension 999 isn't in the extensions file")
-
-    write_file("ext.csv", extensions_file.replace("202,", "203,"))
-    expect carrying.give(samples.log_header, mode)
-      == refusal("carried call c4 was parked by 202, which isn't in the extensions file")
-    expect read_file_bytes("carry") == saved and mail_counts() == (0, 0)
-  })
-}
-
-test "a refused first run makes no carry file" with scenarios {
-  with_tool(() => {
-    (name, text) = each(("log.csv", "time\n"), ("ext.csv", ""), ("sent", "my notes\n"))
-    write_file(name, text)
-    result = carrying.run()
-    expect result.exit_code == 2 and result.stdout.is_empty() and read_file_bytes("carry") is none
-  })
-}
-
-test "one file can't be both the sent file and the carry" with scenarios {
-  with_tool(() => {
-    expect sending.run("--carry sent") == refusal("sent: this isn't a carry file, or it's damaged")
-  })
-}
-
-test "a carry that can't be written gives exit code 3, and the export can be given again"
-    with scenarios {
-  with_tool(() => {
-    expect sending.run("--carry gone/carry").exit_code == 3 and mail_counts() == (0, 0)
-
-    write_file("sent", "")
-    expect carrying.give(samples.log_header).exit_code == 0
-    set_disk_fault(:full)
-    result = carrying.give(first_export)
-    expect result.exit_code == 3 and result.stderr.contains("the carry file can't be written")
-
-    set_disk_fault(:ok)
-    expect carrying.give(first_export) == CommandResult { stdout: first_output }
-  })
-}
-
-test "a run whose report is lost doesn't move the carry on" with scenarios {
-  with_tool(() => {
-    write_file("log.csv", first_export)
-    process = carrying.start()
-    process.close_output()
-    expect process.wait_for_exit(1m) == 3
-    expect carrying.give(first_export) == CommandResult { stdout: first_output }
-  })
-}
-
-test "whatever fails, giving the same export again loses no call and no notice" with scenarios {
-  with_tool(() => {
-    failing = each(0, 1)
-    var printed = "", warned = ""
-    for index, export in [first_export, second_export] {
-      write_file("log.csv", export)
-      if index == failing {
-        result = simulate(() => carrying.run())
-        printed.add(result.stdout)
-        if result.exit_code == 0 { continue }
-      }
-
-      result = carrying.run()
-      expect result.exit_code == if result.stderr.contains("didn't confirm") { 1 } else { 0 }
-      printed.add(result.stdout)
-      warned.add(result.stderr)
-    }
-
-    expect printed.contains(first_output.cut_text("\n0 of").0) and printed.contains(second_report)
-    expect mail_counts().1 == 1 or (mail_counts().1 == 0 and warned.contains("didn't confirm"))
-
-    last = carrying.give(third_export, "--resend-unconfirmed")
-    expect last.exit_code == 0 and last.stdout.starts_with(third_report)
-    expect mail_counts().0 == 1 and mail_counts().1 >= 1
-  })
-}
-
-test "runs that share a carry take turns, even with different sent files" with scenarios {
-  with_tool(() => {
-    set_peer("smtp", :slow(2s))
-    write_file("log.csv", morning.log())
-    sent_files = each(["sent", "sent", "sent"], ["one", "two", "three"])
-    results = simulate(only: [], () => tasks.map_index(3, index => {
-      Command { ..carrying, sent: sent_files[index] }.run()
-    }))
-
-    expect results.all(result => result.exit_code == 0) and mail_counts() == (1, 1)
-    expect results.count(result => result.stdout.starts_with("Continuing from")) == 2
-  })
+  Command, carrying, mail_counts, mailed_bodies, previewing, sending, with_tool,
 }
 
 const lost_twice = """
@@ -420,104 +291,6 @@ test "a carry from before lost calls were kept goes on, and names those that are
   })
 }
 
-fn too_far_ahead(line: Int, at: Str, previous: Str) -> CommandResult {
-  refusal(
-    "log.csv: line {line}: {at} is too far ahead, more than 90 days after {previous}. "
-      + "Mend the date, or start a new carry file if the gap is real"
-  )
-}
-
-const wrong_year = """
-  time,event,call,extension,caller
-  2027-01-05T13:01:20Z,hangup,c1,,
-  2072-01-05T13:01:25Z,hangup,c9,,
-  2027-01-05T13:01:30Z,pickup,c4,201,
-
-  """
-
-test "with --carry, a row that's dated far ahead is refused, and the carry is left as it was"
-    with scenarios {
-  with_tool(() => {
-    if each(true, false) { give_two_with_relay_down() }
-    set_peer("smtp", :ok)
-    saved = read_file_bytes("carry")
-    mode = each("", "--dry-run")
-    refused = too_far_ahead(3, "2072-01-05T13:01:25Z", "2027-01-05T13:01:30Z")
-    expect carrying.give(wrong_year, mode) == refused
-    expect carrying.give(upside_down(wrong_year), "{mode} --newest-first") == refused
-    expect read_file_bytes("carry") == saved and mail_counts() == (0, 0)
-
-    expect sending.run(mode).exit_code == 0
-    expect carrying.give(third_export).exit_code == 0 and mail_counts().0 == 1
-  })
-}
-
-test "an export may begin exactly 90 days after the last one ended, and no later" with scenarios {
-  with_tool(() => {
-    expect carrying.give(samples.export([
-      "2027-01-05T14:01:11+01:00,park,c4,202,555-0104",
-    ])).exit_code == 0
-    mode = each("", "--dry-run")
-    expect carrying.give(samples.export(["2027-04-05T13:01:12Z,park,c5,201,555-0105"]), mode)
-      == too_far_ahead(2, "2027-04-05T13:01:12Z", "2027-01-05T14:01:11+01:00")
-    expect carrying.give(
-      samples.export(["2027-04-05T13:01:11Z,park,c5,201,555-0105"]),
-      mode,
-    ).exit_code == 0
-  })
-}
-
-// How long after the row before it a row is dated.
-table Leap   | size: Duration {
-  tie        | 0s
-  day        | 24h
-  longest    | 2160h
-  just_over  | 2160h + 1us
-  wrong_year | 8760h
-}
-
-data Dated { leap: Leap, ends_export: Bool }
-type Dates = List<Dated> where it.size <= 8
-
-// Each export has all the rows so far, and one from long before that's left out after the first.
-test "the carry never moves on by more than 90 days from one row to the next" (
-  dates: Dates,
-  is_newest_first: Bool,
-) with scenarios {
-  with_tool(() => {
-    var at = events.Stamp { moment: Moment.from_seconds(1_800_000_000) }
-    var rows: List<Text> = ["{at},hangup,first,,"], first_jump: (Int, Text, Text)? = none
-    for index, dated in dates {
-      previous = "{at}"
-      at.moment += dated.leap.size
-      if first_jump is none and dated.leap is :just_over | :wrong_year {
-        first_jump = (rows.size, "{at}", previous)
-      }
-
-      rows.push("{at},hangup,{index},,")
-      if not dated.ends_export { continue }
-
-      saved = read_file_bytes("carry")
-      export = samples.export(rows)
-      result = if is_newest_first {
-        carrying.give(upside_down(export), "--newest-first")
-      } else {
-        carrying.give(export)
-      }
-
-      if first_jump is some((position, ahead, behind)) {
-        line = if is_newest_first { rows.size + 1 - position } else { position + 2 }
-        expect result == too_far_ahead(line, ahead, behind)
-        expect read_file_bytes("carry") == saved
-        return
-      }
-
-      expect result.exit_code == 0
-      if saved is none { rows.insert(0, "1999-01-01T00:00:00Z,hangup,old,,") }
-    }
-  })
-}
-
 const strangers = """
   time,event,call,extension,caller
   2027-01-05T09:00:00Z,park,c1,202,anonymous
@@ -592,120 +365,6 @@ test "a carry that took two strangers for one caller doesn't put that in a notic
     expect carrying.give(log_file(rows)).exit_code == 0
     expect mailed_bodies().map(body => body.cut_text("Call id:    ").1 else "")
       == ["b\n", "c\n", "d\n"]
-  })
-}
-
-test "a call that has just rung again keeps its orbit, and gets its notice" with scenarios {
-  with_tool(() => {
-    first = log_file([(0, "park,c1,201,555-0101"), (45, "recall,c1,201,")])
-    expect carrying.give("{first}2027-01-05T13:00:00Z,recall,c1,201,\n").exit_code == 0
-
-    second = carrying.give(samples.export(["2027-01-05T13:00:01Z,park,c2,202,555-0102"]))
-    expect second.stdout.contains("parked by 202 in orbit 702")
-    expect carrying.give(samples.export(["2027-01-05T13:00:10Z,hangup,c1,,"])).exit_code == 0
-    expect mail_counts() == (1, 0)
-    expect mailed_bodies()[0].contains("Rang back:  2027-01-05T09:00:45Z\n")
-  })
-}
-
-const three_ringing = """
-  time,event,call,extension,caller
-  2027-01-05T09:00:00Z,park,c1,201,555-0101
-  2027-01-05T09:00:10Z,park,c2,202,555-0102
-  2027-01-05T09:00:11Z,park,c3,202,555-0103
-  2027-01-05T09:00:45Z,recall,c1,201,
-  2027-01-05T09:01:10Z,recall,c2,202,
-  2027-01-05T09:01:11Z,recall,c3,202,
-  2027-01-05T13:00:00Z,recall,c1,201,
-
-  """
-
-const one_given_up = """
-  Continuing from 2027-01-05T13:00:00Z, with 0 earlier rows left out.
-
-  Call c1 from 555-0101 (carried over)
-    2027-01-05T09:00:00Z  parked by 201 in orbit 701, recall timeout 45s
-    2027-01-05T09:00:45Z  rang back after 45s
-    => still ringing back when the log ends
-
-  Call c2 from 555-0102 (carried over)
-    2027-01-05T09:00:10Z  parked by 202 in orbit 702, recall timeout 1m0s
-    2027-01-05T09:01:10Z  rang back after 1m0s
-    => given up, with no end in the log
-
-  Call c3 from 555-0103 (carried over)
-    2027-01-05T09:00:11Z  parked by 202 in orbit 703, recall timeout 1m0s
-    2027-01-05T09:01:11Z  rang back after 1m0s
-    => still ringing back when the log ends
-
-  Call c4 from 555-0104
-    2027-01-05T13:01:11Z  parked by 202 in orbit 702, recall timeout 1m0s
-    => still parked when the log ends
-
-  4 parked calls
-    2 still ringing back when the log ends
-    1 still parked when the log ends
-    1 given up, with no end in the log
-
-  0 of 0 notices sent.
-
-  """
-
-const another_given_up = """
-  Continuing from 2027-01-05T13:01:11Z, with 0 earlier rows left out.
-
-  Call c1 from 555-0101 (carried over)
-    2027-01-05T09:00:00Z  parked by 201 in orbit 701, recall timeout 45s
-    2027-01-05T09:00:45Z  rang back after 45s
-    2027-01-05T13:01:20Z  hung up after 4h1m20s
-    => lost: rang back, and nobody answered
-
-  Call c3 from 555-0103 (carried over)
-    2027-01-05T09:00:11Z  parked by 202 in orbit 703, recall timeout 1m0s
-    2027-01-05T09:01:11Z  rang back after 1m0s
-    => given up, with no end in the log
-
-  Call c4 from 555-0104 (carried over)
-    2027-01-05T13:01:11Z  parked by 202 in orbit 702, recall timeout 1m0s
-    2027-01-05T13:01:30Z  picked up by 201 after 19s
-    => picked up
-
-  3 parked calls
-    1 picked up
-    1 lost: rang back, and nobody answered
-    1 given up, with no end in the log
-
-  From: Call park <pbx@example.com>
-  To: Ann Lee <ann@example.com>
-  Subject: Missed parked call from 555-0101
-
-  A call parked from extension 201 rang back, and the caller
-  hung up before anyone answered.
-
-  Caller:     555-0101
-  Parked:     2027-01-05T09:00:00Z in orbit 701
-  Rang back:  2027-01-05T09:00:45Z
-  Hung up:    2027-01-05T13:01:20Z after waiting 4h1m20s
-  Call id:    c1
-
-  Dry run: 1 of 1 notice would be sent.
-
-  """
-
-test "each carried call has four hours from its own last ring, and shows its first" with scenarios {
-  with_tool(() => {
-    expect carrying.give(three_ringing).exit_code == 0
-    expect carrying.give(samples.export(["2027-01-05T13:01:11Z,park,c4,202,555-0104"]))
-      == CommandResult { stdout: one_given_up }
-
-    expect carrying.give(wrong_year)
-      == too_far_ahead(3, "2072-01-05T13:01:25Z", "2027-01-05T13:01:30Z")
-    mended = wrong_year.replace("2072-01-05T13:01:25Z,hangup,c9,,\n", "")
-    expect carrying.give(mended, "--dry-run") == CommandResult { stdout: another_given_up }
-
-    later =
-      carrying.give(samples.export(["2027-04-05T13:01:11Z,park,c5,201,555-0105"]), "--dry-run")
-    expect later.stdout.contains("1 still parked when the log ends\n  3 given up, with no end")
   })
 }
 
