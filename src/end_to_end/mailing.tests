@@ -8,7 +8,7 @@ import server/scenarios {
 import ../samples { extensions_file }
 import ./morning { ann_label, bo_label }
 import ./scripted_relay { Script, send_through }
-import ./tool { Command, mail_counts, sending, with_tool }
+import ./tool { Command, mail_counts, previewing, refusal, sending, with_tool }
 
 test "each parker's owner is mailed what the dry run showed" with scenarios {
   with_tool(() => {
@@ -171,5 +171,71 @@ test "whatever fails during a resend, a plain run doesn't mail it yet again" wit
     before = mail_counts()
     _ = sending.run("--no-tls")
     expect mail_counts() == before
+  })
+}
+
+const two_abandoned = """
+  time,event,call,extension,caller
+  2027-01-05T09:00:00Z,park,c1,201,555-0101
+  2027-01-05T09:00:10Z,park,c2,202,555-0102
+  2027-01-05T09:00:45Z,recall,c1,201,
+  2027-01-05T09:01:00Z,hangup,c1,,
+  2027-01-05T09:01:10Z,recall,c2,202,
+  2027-01-05T09:01:20Z,hangup,c2,,
+
+  """
+
+const two_abandoned_report = """
+  Call c1 from 555-0101
+    2027-01-05T09:00:00Z  parked by 201 in orbit 701, recall timeout 45s
+    2027-01-05T09:00:45Z  rang back after 45s
+    2027-01-05T09:01:00Z  hung up after 1m0s
+    => lost: rang back, and nobody answered
+
+  Call c2 from 555-0102
+    2027-01-05T09:00:10Z  parked by 202 in orbit 702, recall timeout 1m0s
+    2027-01-05T09:01:10Z  rang back after 1m0s
+    2027-01-05T09:01:20Z  hung up after 1m10s
+    => lost: rang back, and nobody answered
+
+  2 parked calls
+    2 lost: rang back, and nobody answered
+
+  """
+
+const c1_preview = """
+
+  From: Call park <pbx@example.com>
+  To: Ann Lee <ann@example.com>
+  Subject: Missed parked call from 555-0101
+
+  A call parked from extension 201 rang back, and the caller
+  hung up before anyone answered.
+
+  Caller:     555-0101
+  Parked:     2027-01-05T09:00:00Z in orbit 701
+  Rang back:  2027-01-05T09:00:45Z
+  Hung up:    2027-01-05T09:01:00Z after waiting 1m0s
+  Call id:    c1
+
+  Dry run: 1 of 2 notices would be sent.
+
+  """
+
+test "a sent file that a crash tore still tells an unconfirmed notice from a sent one"
+    with scenarios {
+  with_tool(() => {
+    (c1, c2) = ("ff6131fa20b05ce08e43be48b7d53929", "cb145e20c84af2020891e81a63ce662f")
+    write_file("sent", "sending {c1}\nsending {c2}\nsent {c2}\nsen")
+    result = sending.give(two_abandoned)
+    expect result.exit_code == 1 and result.stderr.contains("--resend-unconfirmed")
+    expect result.stdout == "{two_abandoned_report}\n0 of 2 notices sent, and 1 sent earlier.\n"
+    expect previewing.run("--sent sent --resend-unconfirmed")
+      == CommandResult { stdout: "{two_abandoned_report}{c1_preview}" }
+
+    expect Command { ..sending, sent: "ext.csv" }.run() == CommandResult {
+      ..refusal("ext.csv: line 1: this isn't a record of a notice"),
+      stdout: two_abandoned_report,
+    }
   })
 }

@@ -168,3 +168,16 @@ test "any log gives what its opposite gives with --newest-first, and only a back
     expect opposite.stderr.lines().join("\n") == mirrored.join("\n")
   })
 }
+
+test "with --newest-first, an unlisted parker is named before a bad event above it" with scenarios {
+  with_tool(() => {
+    log = log_file([
+      (60, "hangup,c1,,"),
+      (45, "transfer,c1,201,"),
+      (10, "park,c2,299,555-0102"),
+      (0, "park,c1,201,555-0101"),
+    ])
+    expect previewing.give(log, "--newest-first")
+      == refusal("log.csv: line 4: extension 299 isn't in the extensions file")
+  })
+}
