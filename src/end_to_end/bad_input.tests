@@ -106,3 +106,27 @@ test "a log that's cut anywhere inside a row is refused as cut short" (
     expect carrying.give(whole, flags).exit_code == 0
   })
 }
+
+test "of several bad files, each kind of run names them in its own order" with scenarios {
+  with_tool(() => {
+    (command, order) = each(
+      (Command { ..carrying, flags: "--dry-run" }, "sent ext.csv log.csv carry"),
+      (carrying, "ext.csv log.csv sent carry"),
+      (sending, "ext.csv log.csv sent"),
+    )
+    for name in order.words() { write_file(name, "my notes\n") }
+
+    for name in order.words() {
+      result = command.run()
+      expect result.exit_code == 2 and result.stderr.starts_with("call-park-recall: {name}: ")
+
+      // Only a real run without --carry prints its report before it has read every file.
+      expect result.stdout
+        == if command == sending and name == "sent" { morning.report } else { "" }
+
+      if name == "ext.csv" { write_file(name, extensions_file) }
+      if name == "log.csv" { write_file(name, morning.log()) }
+      if name == "sent" { write_file(name, "") }
+    }
+  })
+}

@@ -146,3 +146,19 @@ test "the carry never moves on by more than 90 days from one row to the next" (
     }
   })
 }
+
+test "a carried call that doesn't fit is named before a row that's too far ahead" with scenarios {
+  with_tool(() => {
+    give_two_with_relay_down()
+    expect Command { ..carrying, orbits: "702-704" }.give(wrong_year, each("", "--dry-run"))
+      == refusal("carried call c5 is in orbit 701, which is outside --orbits 702-704")
+  })
+}
+
+test "a first run names a row that's too far ahead before a carry that can't be made"
+    with scenarios {
+  with_tool(() => {
+    expect Command { ..carrying, carry: "gone/carry" }.give(wrong_year)
+      == too_far_ahead(3, "2072-01-05T13:01:25Z", "2027-01-05T13:01:30Z")
+  })
+}

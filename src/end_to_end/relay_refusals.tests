@@ -126,3 +126,16 @@ test "an address that's refused as if the relay were closing or wanted a login h
     check_address_refused(each(421, 454, 530, 534, 535, 538), each(false, true), each(Manner.all))
   })
 }
+
+test "a pipelining relay that refuses an address and hangs up leaves no code but a 530"
+    with scenarios {
+  with_tool(() => {
+    (code, why) = each(
+      (550, "the mail was refused (at data)"),
+      (530, "the mail was refused (530 at recipients). {no_login}"),
+    )
+    script = Script { last: :recipients, reply: "{code} no", offers: "PIPELINING" }
+    expect send_through([script, takes_mail]).stderr
+      == "call-park-recall: couldn't send {ann_label}: {why}\n"
+  })
+}
