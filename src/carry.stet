@@ -2,11 +2,13 @@
 part proofs/carry
 
 import bytes { Bytes }
+import ./carry/cuts
 import ./events { Action, Event, Park, Stamp }
 import ./extensions { Directory }
 import ./losses { Losses }
 import ./notices { Notice }
 import ./orbits { Range }
+import ./repeats
 import ./replay { End, Replay, Stay }
 import ./sent_file { History }
 
@@ -57,8 +59,8 @@ fn Carry.is_ahead(self, moment: Moment) -> Bool {
 // Whether `log` has the rows after the latest time, less their repeats. Before them it may have
 // some of the rows at that time, and nothing else.
 pub spec fn Carry.are_new_rows(self, log: [Event], rows: [Event]) -> Bool {
-  latest = @latest else return events.lacks_only_repeats(log, rows)
-  events.lacks_only_repeats(later_than(log, latest), later_than(rows, latest))
+  latest = @latest else return repeats.lacks_only_repeats(log, rows)
+  repeats.lacks_only_repeats(later_than(log, latest), later_than(rows, latest))
     and every row in log { row.at.moment >= latest.moment and rows.has(row) }
 }
 
@@ -88,7 +90,7 @@ fn Carry.cut(self, take rows: List<Event>) -> Cut {
 
   ending = if rows.last() is some(last) { rows_at(rows, last.at) } else { @ending }
   latest = @latest else {
-    events.drop_repeats(edit rows)
+    repeats.drop_from_log(edit rows)
     return Cut { left_out: 0, log: rows, joined: [], ending }
   }
 
@@ -99,12 +101,12 @@ fn Carry.cut(self, take rows: List<Event>) -> Cut {
   is_given_again = rows_at(rows, latest) == @ending
   tick = rows.filter(row => row.at.moment == latest.moment and not is_given_again)
   var joined = (@rows + tick).sorted_by(row => row.at.moment)
-  events.drop_repeats(edit joined)
+  repeats.drop_from_log(edit joined)
 
-  added = events.not_yet_replayed(tick, @rows.filter(row => row.at.moment == latest.moment))
+  added = cuts.not_yet_replayed(tick, @rows.filter(row => row.at.moment == latest.moment))
   rows.retain(row => row.at.moment > latest.moment)
   prove rows == later_than(old rows, latest)
-  events.drop_repeats(edit rows)
+  repeats.drop_from_log(edit rows)
   prove later_than(added + rows, latest) == rows
   Cut { left_out, log: added + rows, joined, ending }
 }

@@ -1,7 +1,5 @@
-import ./orbits { Range }
-import ./replay { Stay }
 import ./rows { BadLine }
-import ./samples { Drawn, counted, directory, file_of, log, log_header, parsed, rows_of }
+import ./samples { directory, log, log_header }
 
 fn problem(rows: Str) -> Text {
   _ = parse("{log_header}{rows}", directory()) catch BadLine(e) { return "{e.line}: {e.problem}" }
@@ -45,11 +43,6 @@ test "times are compared across a clock change, and shown as they were written" 
     == ["2026-10-25T02:59:50.5+02:00", "2026-10-25T02:00:10+01:00"]
 }
 
-test "a repeated event counts once" {
-  events = log([(0, "park,a,201,1"), (5, "recall,a,,"), (0, "park,a,201,1"), (6, "recall,a,,")])
-  expect events.map(event => event.line) == [2, 3, 5]
-}
-
 test "a mistake is reported with its line" {
   expect problem("") == "none"
   expect problem("2027-01-05T09:00:00Z,ring,a,,\n")
@@ -65,101 +58,4 @@ test "a mistake is reported with its line" {
 test "a time needs a real date and an offset" {
   written = each("09:00:00", "2027-01-05T09:00:00", "2027-02-30T09:00:00Z", "1799139600")
   expect problem("{written},hangup,a,,\n").starts_with("2: the time must look like")
-}
-
-// The stays that outlast the second that they began in, without their orbits.
-fn lasting_stays(events: [Event]) -> List<Stay> {
-  stays = replay.run(events, Range { first: 1, last: 2 }).stays
-  stays
-    .filter(stay => stay.end?.at != stay.parked)
-    .map(stay => Stay { ..stay, orbit: none })
-    .sorted_by(stay => (stay.parked.moment, stay.call[..]))
-}
-
-test "dropping repeats never changes who was left parked, or what became of them" (
-  drawn: List<Drawn>,
-) {
-  // A log that starts at the earliest time can't run backwards, and this row changes no stay.
-  text = file_of([(0, :hangup, :a, 201)] + drawn)
-  var every_row = read_events(text, directory())
-  every_row.sort_by(event => event.at.moment)
-  expect lasting_stays(counted(text)) == lasting_stays(every_row)
-}
-
-test "joined exports are read in time order, with ties in the file's order and each event once" (
-  drawn: List<Drawn>,
-  cuts: (u8, u8),
-) {
-  var once = List<(Int, Text)>()
-  for row in rows_of(drawn) { once.push_unique(row) }
-
-  // One export stops early, one is whole, one has each row twice, and one starts late.
-  (stop, start) = (cuts.0 % (once.size + 1), cuts.1 % (once.size + 1))
-  written = once[..stop] + once + once.flat_map(row => [row, row]) + once[start..]
-
-  var lines = List<Int>()
-  for second in 0..=3 {
-    for index, row in written {
-      if row.0 == second and not written[..index].has(row) { lines.push(index + 2) }
-    }
-  }
-
-  expect log(written.map(row => (row.0, row.1[..]))).map(event => event.line) == lines
-}
-
-test "a row is a repeat even if it gives its time with another offset" {
-  rows = "2027-01-05T10:00:00+01:00,park,a,201,1\n2027-01-05T09:00:00Z,park,a,201,1\n"
-  expect counted("{log_header}{rows}").map(event => event.line) == [2]
-}
-
-test "a second park at the very same time counts after a pickup, in however many exports" {
-  rows: [(Int, Str)] = [(0, "park,a,201,1"), (0, "pickup,a,201,"), (0, "park,a,201,1")]
-  events = log(each(copy rows, rows + rows, rows + rows + rows))
-  expect events.map(event => event.line) == [2, 3, 4]
-}
-
-// There's no telling these rows from those of two exports that overlap.
-test "a park and its pickup that come twice at the very same time count once" {
-  events =
-    log([(0, "park,a,201,1"), (0, "pickup,a,201,"), (0, "park,a,201,1"), (0, "pickup,a,201,")])
-  expect events.map(event => event.line) == [2, 3]
-}
-
-fn tick_of(letters: Str) -> List<Event> {
-  parsed(file_of(samples.at_once(samples.kinds_of(letters))))
-}
-
-test "rows at the time of a cut count once, and finish a stretch that can't be undone" {
-  (earlier, export, new) = each(
-    ("", "pp", "p"),
-    ("pr", "pr", ""),
-    ("pr", "prh", "h"),
-    ("pr", "rh", "h"),
-    ("pu", "pup", "p"),
-    ("pup", "pup", ""),
-    ("pup", "u", "u"),
-    ("pup", "pupu", "u"),
-    ("upu", "p", "p"),
-    ("prhp", "rhu", "rhu"),
-  )
-  expect not_yet_replayed(tick_of(export), tick_of(earlier)).map(event => event.action)
-    == tick_of(new).map(event => event.action)
-}
-
-test "the rows that a cut leaves to replay are those of the joined log, unless it undoes one" (
-  first: List<Drawn>,
-  second: List<Drawn>,
-) {
-  earlier = first.map(row => (samples.Second(0), row.1, row.2, row.3))
-  export = second.map(row => (samples.Second(0), row.1, row.2, row.3))
-  (replayed, joined) = (counted(file_of(earlier)), counted(file_of(earlier + export)))
-  both = replayed + not_yet_replayed(parsed(file_of(export)), replayed)
-  expect lasting_stays(both) == lasting_stays(joined)
-
-  for call in ["a", "b"] {
-    [done, all, wanted] = [replayed, both, joined].map(
-      rows => rows.filter(event => event.call == call).map(event => event.action)
-    ) else panic("there are three")
-    if wanted.starts_with(done) { expect all == wanted }
-  }
 }

@@ -7,7 +7,8 @@ import server/mail
 import ./carry { Carry, Jump, Misfit, Run }
 import ./carry_file { Damaged }
 import ./delivery { Post }
-import ./events { Event, WrongOrder }
+import ./direction { WrongOrder }
+import ./events { Event }
 import ./extensions { Directory }
 import ./notices { Notice }
 import ./orbits

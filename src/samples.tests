@@ -1,6 +1,7 @@
 // Inputs that several modules' tests share.
 import ./events { Event }
 import ./extensions { Directory }
+import ./repeats
 
 pub const extensions_file = """
   extension,owner,email,timeout
@@ -33,7 +34,7 @@ pub fn parsed(text: Str, newest_first: Bool = false) -> List<Event> {
 // The events of a file that count, once its repeats are dropped.
 pub fn counted(text: Str, newest_first: Bool = false) -> List<Event> {
   var all = parsed(text, newest_first)
-  events.drop_repeats(edit all)
+  repeats.drop_from_log(edit all)
   all
 }
 

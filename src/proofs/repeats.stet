@@ -1,5 +1,5 @@
 // Why dropping repeats leaves no stretch twice running, and loses no action.
-part of events
+part of repeats
 
 // How many of `wanted` are found in `logged`, in order, if each is taken as early as it can be.
 spec fn found_in(wanted: [Action], logged: [Action]) -> Int {
