@@ -3,9 +3,10 @@ part proofs/carry
 
 import bytes { Bytes }
 import ./carry/cuts
-import ./events { Action, Event, Park, Stamp }
+import ./events { Action, Event, Stamp }
 import ./extensions { Directory }
 import ./losses { Losses }
+import ./missed_calls { MissedCall }
 import ./notices { Notice }
 import ./orbits { Range }
 import ./repeats
@@ -16,7 +17,7 @@ import ./sent_file { History }
 pub data Carry {
   latest: Stamp? = none,   // the last row that was replayed
   calls: List<Stay> = [],  // those still parked or ringing, in the order that they were parked
-  unsent: List<Unsent> = [],
+  unsent: List<MissedCall> = [],
   // The joined log's rows at the latest time, and each waiting call's at the time of its park. They
   // tell which rows are repeats, and which parks are twins.
   rows: List<Event> = [],
@@ -28,9 +29,6 @@ pub data Carry {
 pub type Rows = List<(Text, Action)>
 
 pub Carry is Bytes { is_saved = true }
-
-// A notice without its owner, whom each run looks up afresh.
-pub data Unsent { stay: Stay, rang: Stamp, hung_up: Stamp, twins: Int }
 
 // Why a run can't go on from the carry.
 pub type Misfit = older(than: Stamp) | unlisted_parker(Stay) | orbit_outside(Stay)
@@ -175,122 +173,27 @@ fn give_up_stale(calls: [Stay], log: [Event]) -> List<Stay> {
   })
 }
 
-spec fn is_sent(one: Unsent, history: History) -> Bool {
-  history.status(notices.id_of(one.stay, one.twins)) is :sent
+// The earlier runs' missed calls whose notices are still to be sent.
+spec fn Carry.still_unsent(self, history: History) -> [MissedCall] {
+  @unsent.filter(missed => history.status(missed.id()) is not :sent)
 }
 
 spec fn Carry.has_owners(self, directory: Directory, history: History) -> Bool {
-  every one in @unsent { directory.has(one.stay.park.parker) or is_sent(one, history) }
+  every missed in @unsent {
+    directory.has(missed.stay.park.parker) or history.status(missed.id()) is :sent
+  }
 }
 
-// Whether `pending` has each carried notice that isn't sent, for its parker's owner, and no other.
-spec fn Carry.are_pending(self, pending: [Notice], directory: Directory, history: History) -> Bool {
-  pending.size <= @unsent.size
-    and (every one in @unsent {
-      is_sent(one, history) or any notice in pending { is_kept_as(notice, one) }
-    })
-    and every notice in pending {
-      directory.get(notice.stay.park.parker)?.owner == notice.owner
-        and any one in @unsent { is_kept_as(notice, one) and not is_sent(one, history) }
-    }
-}
-
-pub spec fn is_kept_as(notice: Notice, one: Unsent) -> Bool {
-  one.stay == notice.stay
-    and one.rang == notice.rang
-    and one.hung_up == notice.hung_up
-    and one.twins == notice.twins
-}
-
-// The earlier runs' notices that are still to be sent, for whoever owns each extension now.
-fn Carry.pending(self, directory: Directory, history: History) -> List<Notice> {
+fn Carry.pending(self, directory: Directory, history: History) -> List<MissedCall> {
   claim succeeds == @has_owners(directory, history)
-  claim if succeeds { @are_pending(result, directory, history) }
+  claim if succeeds { result == @still_unsent(history) }
 
-  var pending = List<Notice>()
-  for unsent in @unsent {
-    Unsent { stay, rang, hung_up, twins } = unsent
-    if history.status(notices.id_of(stay, twins)) is :sent { continue }
-    parker = directory.get(stay.park.parker) else fail Misfit.unlisted_parker(stay)
-    pending.push(Notice { stay, owner: parker.owner, rang, hung_up, twins })
+  pending = @unsent.filter(missed => history.status(missed.id()) is not :sent)
+  for missed in pending {
+    if not directory.has(missed.stay.park.parker) { fail Misfit.unlisted_parker(missed.stay) }
   }
 
   pending
-}
-
-// How many times each park is abandoned at the very time that it's made.
-type Twins = Map<(Moment, Text, Park), Int>
-
-fn count_twins(rows: [Event]) -> Twins {
-  var counts = Twins()
-  for stay in replay.run(rows.sorted_by(row => row.at.moment), Range { first: 0, last: 0 }).stays {
-    end = stay.end else continue
-    if stay.rang is not none and end.how is :hung_up and end.at.moment == stay.parked.moment {
-      counts.increment((stay.parked.moment, stay.call, stay.park))
-    }
-  }
-
-  counts
-}
-
-// Counts in the twins that earlier runs saw, so that the notice has the id that the joined log
-// gives it. Returns none if the joined log drops its rows as repeats.
-fn renumbered(notice: Notice, before: Twins, joined: Twins) -> Notice? {
-  park = (notice.stay.parked.moment, notice.stay.call, notice.stay.park)
-  at_once = joined.get(park) else 0
-
-  // A park that outlasts its own time comes after all of its twins.
-  if notice.hung_up.moment != park.0 { return Notice { ..notice, twins: at_once } }
-
-  twins = notice.twins + (before.get(park) else 0)
-  if twins < at_once { Notice { ..notice, twins } } else { none }
-}
-
-// Whether `kept` are the notices that were `found`, but for their twins. One may only be left out
-// if its call was parked and abandoned at one time, which isn't a new time, or if it's already
-// `pending`.
-spec fn Carry.stand_for(self, kept: [Notice], found: [Notice], pending: [Notice]) -> Bool {
-  latest = @latest else return kept == found
-  kept.size <= found.size
-    and (every one in kept {
-      any notice in found { is_same_but_twins(one, notice) }
-    })
-    and every notice in found {
-      (any one in kept { is_same_but_twins(one, notice) })
-        or notice.hung_up.moment == notice.stay.parked.moment <= latest.moment
-        or any one in pending {
-          any twins: Int { one.id() == notices.id_of(notice.stay, twins) }
-        }
-    }
-}
-
-spec fn is_same_but_twins(a: Notice, b: Notice) -> Bool {
-  a.stay == b.stay and a.owner == b.owner and a.rang == b.rang and a.hung_up == b.hung_up
-}
-
-// The notices that this run has `found`, as the joined log has them, less any that are `pending`.
-fn Carry.as_joined(
-  self,
-  take found: List<Notice>,
-  joined: [Event],
-  pending: [Notice],
-) -> List<Notice> {
-  claim @stand_for(result, old found, pending)
-
-  if @latest is none { return found }
-
-  pending_ids = Set.of(pending.map(notice => notice.id()))
-  (before, after) = (count_twins(@rows), count_twins(joined))
-  var kept = List<Notice>()
-  for notice in found {
-    if @is_ahead(notice.stay.parked.moment) {
-      kept.push(notice)
-    } else if renumbered(notice, before, after) is some(same) and not pending_ids.has(same.id()) {
-      kept.push(same)
-    }
-  }
-
-  kept
 }
 
 // The carried calls that aren't given up.
@@ -321,12 +224,14 @@ pub spec fn Carry.is_replayed_by(self, run: Run, rows: [Event], range: Range) ->
 // Whether the run's notices are the carried ones that aren't sent yet, and then those of the calls
 // that it found abandoned.
 pub spec fn Carry.has_notices_in(self, run: Run, directory: Directory, history: History) -> Bool {
-  any count in 0..=run.notices.size {
-    @are_pending(run.notices[..count], directory, history) and any found: List<Notice> {
-      notices.match_log(found, replay.as_rows(@waiting(run.cut.log)) + run.cut.log, directory)
-        and (every notice in found { run.replayed.stays.has(notice.stay) })
-        and @stand_for(run.notices[count..], found, run.notices[..count])
-    }
+  pending = @still_unsent(history)
+  any found: List<MissedCall> {
+    missed_calls.match_log(found, replay.as_rows(@waiting(run.cut.log)) + run.cut.log)
+      and (every missed in found { run.replayed.stays.has(missed.stay) })
+      and any fresh: List<MissedCall> {
+        missed_calls.stand_for(fresh, found, pending, @latest)
+          and notices.are_for(run.notices, pending + fresh, directory)
+      }
   }
 }
 
@@ -373,16 +278,14 @@ pub fn Carry.resume(
   }
 
   pending = @pending(directory, history)
-  found = notices.for_stays(replayed.stays, directory)
-  proof notices.stays_speak_for_log(
+  found = missed_calls.in_stays(replayed.stays)
+  proof missed_calls.stays_speak_for_log(
     found,
     replayed.stays,
     replay.as_rows(@waiting(cut.log)) + cut.log,
-    directory,
   )
-  fresh = @as_joined(found, cut.joined, pending)
-  prove (pending + fresh)[..pending.size] == pending and (pending + fresh)[pending.size..] == fresh
-  Run { cut, replayed, kept, carried, notices: pending + fresh }
+  fresh = missed_calls.as_joined(found, pending, @latest, @rows, cut.joined)
+  Run { cut, replayed, kept, carried, notices: notices.for_calls(pending + fresh, directory) }
 }
 
 // The carry for the run after this one, which has left the sent file with this `history`.
@@ -391,12 +294,12 @@ pub fn Carry.after(self, run: Run, history: History) -> Carry uses nothing {
   // kept.
   claim result.calls == run.replayed.stays.filter(stay => stay.end is none)
   claim every notice in run.notices {
-    history.status(notice.id()) is :sent or any one in result.unsent { is_kept_as(notice, one) }
+    history.status(notice.id()) is :sent or result.unsent.has(notice.missed)
   }
 
-  claim every one in result.unsent {
+  claim every missed in result.unsent {
     any notice in run.notices {
-      is_kept_as(notice, one) and history.status(notice.id()) is not :sent
+      notice.missed == missed and history.status(notice.id()) is not :sent
     }
   }
 
@@ -405,14 +308,9 @@ pub fn Carry.after(self, run: Run, history: History) -> Carry uses nothing {
 
   latest = run.cut.log.last()?.at else @latest
   calls = run.replayed.stays.filter(stay => stay.end is none)
-  unsent = run.notices
-    .filter(notice => history.status(notice.id()) is not :sent)
-    .map(notice => Unsent {
-      stay: notice.stay,
-      rang: notice.rang,
-      hung_up: notice.hung_up,
-      twins: notice.twins,
-    })
+  unsent = run.notices.filter_map(notice => {
+    if history.status(notice.id()) is :sent { none } else { notice.missed }
+  })
 
   parked = Map.of(calls, stay => (stay.call, stay.parked.moment))
   var rows = run.cut.joined + run.cut.log.filter(row => @is_ahead(row.at.moment))

@@ -101,7 +101,8 @@ fn exports_of<T: Copy + Owned>(rows: [T], edges: [Edge]) -> List<List<T>> {
   exports + [copy rows[end..]]
 }
 
-fn mails_of(all: [Notice]) -> List<Text> {
+fn mails_of(calls: [MissedCall]) -> List<Text> {
+  all = notices.for_calls(calls, directory())
   all.map(notice => "{notice.id()} {notices.preview(notice.mail(notice.owner.address))}").sorted()
 }
 
@@ -130,8 +131,7 @@ test "wherever exports are cut, each call has the orbit, the ring and the end of
   }
 
   expect stays == replay.run(samples.counted(file_of(rows)), range).stays
-  expect mails_of(carry.pending(directory(), History()))
-    == mails_of(notices.for_stays(stays, directory()))
+  expect mails_of(carry.pending(directory(), History())) == mails_of(missed_calls.in_stays(stays))
 }
 
 test "a carried notice comes first, and goes to whoever owns the extension now" {
@@ -140,7 +140,8 @@ test "a carried notice comes first, and goes to whoever owns the extension now" 
   var owners = directory()
   owners["201"] = directory()["202"]
   due = carry.resume(rows, owners, range, History()).notices
-  expect due.map(notice => "{notice.stay.call} {notice.owner.name}") == ["a Bo Diaz", "b Bo Diaz"]
+  expect due.map(notice => "{notice.missed.stay.call} {notice.owner.name}")
+    == ["a Bo Diaz", "b Bo Diaz"]
 
   _ = owners.swap_remove("201")
   expect carry.resume(rows, owners, range, History()) fails :unlisted_parker(_)
@@ -148,7 +149,7 @@ test "a carried notice comes first, and goes to whoever owns the extension now" 
 
 fn ids_in(text: Str) -> List<Text> {
   stays = replay.run(samples.counted(text), range).stays
-  notices.for_stays(stays, directory()).map(notice => "{notice.id()}")
+  missed_calls.in_stays(stays).map(missed => "{missed.id()}")
 }
 
 // A park's twins, and repeats that span a cut, are all among one call's rows at one time.
@@ -235,8 +236,7 @@ test "wherever exports are cut, each notice names the lost call that it does in 
   for part in exports_of(rows, edges) { _ = carry.give(export(part)) }
 
   joined = replay.run(samples.counted(export(rows)), range).stays
-  expect mails_of(carry.pending(directory(), History()))
-    == mails_of(notices.for_stays(joined, directory()))
+  expect mails_of(carry.pending(directory(), History())) == mails_of(missed_calls.in_stays(joined))
 }
 
 // How long after the row before it a row comes.

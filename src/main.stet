@@ -395,7 +395,7 @@ claim before carry_file.Turn.save(_, next) {
     and every notice in done.notices {
       (any sent_file.open returned file { file.history.status(notice.id()) is :sent })
         or delivery.was_accepted(notice.id())
-        or any one in next.unsent { carry.is_kept_as(notice, one) }
+        or next.unsent.has(notice.missed)
     }
 }
 

@@ -1,11 +1,10 @@
 import ./orbits { Range }
 import ./samples { Call, Parker, Second, directory, log }
+import ./replay
 
 fn notices_of(rows: [(Int, Str)], first_orbit: u16 = 701) -> List<Notice> {
-  for_stays(
-    replay.run(log(rows), Range { first: first_orbit, last: first_orbit }).stays,
-    directory(),
-  )
+  stays = replay.run(log(rows), Range { first: first_orbit, last: first_orbit }).stays
+  for_calls(missed_calls.in_stays(stays), directory())
 }
 
 fn recipients(rows: [(Int, Str)]) -> List<Text> {
@@ -88,10 +87,10 @@ test "an id depends on the park's exact time, and not on its offset or the owner
   notice = notices_of([(0, "park,a,201,1"), (45, "recall,a,,"), (50, "hangup,a,,")])[0]
   var changed = copy notice
   changed.owner = directory()["202"].owner
-  changed.stay.parked.offset = 60
+  changed.missed.stay.parked.offset = 60
   expect changed.id() == notice.id()
 
-  changed.stay.parked.moment += 1us
+  changed.missed.stay.parked.moment += 1us
   expect changed.id() != notice.id()
 }
 
@@ -105,9 +104,9 @@ fn ids_of_call_a(abandoned: [Abandoned], newest_first: Bool) -> List<Id> {
 
   text = samples.file_of(if newest_first { drawn.reversed() } else { drawn })
   log = samples.counted(text, newest_first)
-  for_stays(replay.run(log, Range { first: 1, last: 1 }).stays, directory())
-    .filter(notice => notice.stay.call == "a")
-    .map(notice => notice.id())
+  missed_calls.in_stays(replay.run(log, Range { first: 1, last: 1 }).stays)
+    .filter(missed => missed.stay.call == "a")
+    .map(missed => missed.id())
 }
 
 test "a call's ids are the same whatever other calls an export holds, and whichever way it runs" (

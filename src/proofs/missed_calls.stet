@@ -1,5 +1,5 @@
-// Why choosing among the stays gives the notices that the log calls for.
-part of notices
+// Why choosing among the stays gives the calls that the log shows to be abandoned.
+part of missed_calls
 
 spec fn match_parks(stays: [Stay], positions: [Int], log: [Event]) -> Bool {
   stays.size == positions.size and every index, at in positions {
