@@ -1,8 +1,7 @@
 // Follows calls from one export into the next.
-part proofs/carry
-
 import bytes { Bytes }
 import ./carry/cuts
+import ./carry/giving_up
 import ./events { Action, Event, Stamp }
 import ./extensions { Directory }
 import ./losses { Losses }
@@ -10,7 +9,7 @@ import ./missed_calls { MissedCall }
 import ./notices { Notice }
 import ./orbits { Range }
 import ./repeats
-import ./replay { End, Replay, Stay }
+import ./replay { Replay, Stay }
 import ./sent_file { History }
 
 // What a run needs from those before it. A first run, or one without --carry, has the empty one.
@@ -33,9 +32,6 @@ pub Carry is Bytes { is_saved = true }
 // Why a run can't go on from the carry.
 pub type Misfit = older(than: Stamp) | unlisted_parker(Stay) | orbit_outside(Stay)
 
-// A row that's dated too long after the `previous` one to be believed.
-pub data Jump { row: Event, previous: Stamp }
-
 // An export's rows, divided at the latest time that has been replayed.
 pub data Cut {
   left_out: Int,        // how many are before that time
@@ -46,9 +42,6 @@ pub data Cut {
 
 // `replayed` begins with the `kept` carried calls that weren't given up. `carried` has all of them.
 pub data Run { cut: Cut, replayed: Replay, kept: Int, carried: List<Stay>, notices: List<Notice> }
-
-const patience = 4h
-const longest_gap = 90 * 24h
 
 fn Carry.is_ahead(self, moment: Moment) -> Bool {
   @latest is none or @latest is some(latest) and moment > latest.moment
@@ -109,70 +102,6 @@ fn Carry.cut(self, take rows: List<Event>) -> Cut {
   Cut { left_out, log: added + rows, joined, ending }
 }
 
-// The time of the row that's replayed just before `log[at]`, by this run or an earlier one.
-spec fn Carry.time_before(self, log: [Event], at: Int) -> Stamp? {
-  require 0 <= at < log.size
-
-  if at == 0 { @latest } else { log[at - 1].at }
-}
-
-// Whether no row is more than 90 days after the one that's replayed just before it.
-pub spec fn Carry.has_no_jump(self, log: [Event]) -> Bool {
-  every at, row in log {
-    if @time_before(log, at) is some(previous) { row.at.moment <= previous.moment + 2160h }
-  }
-}
-
-// The first of the new rows that's too far ahead. Replaying it would shut out every later export.
-pub fn Carry.first_jump(self, log: [Event]) -> Jump? {
-  claim (result is none) == @has_no_jump(log)
-  claim if result is some(jump) {
-    any at in 0..log.size {
-      jump.row == log[at]
-        and jump.previous == @time_before(log, at)
-        and @has_no_jump(log[..at])
-        and not @has_no_jump(log[..at + 1])
-    }
-  }
-
-  for at, row in log {
-    previous = (if at == 0 { @latest } else { log[at - 1].at }) else continue
-    if row.at.moment - previous.moment > longest_gap { return Jump { row, previous } }
-  }
-
-  none
-}
-
-spec fn is_stale(stay: Stay, log: [Event]) -> Bool {
-  log.size > 0
-    and log[0].at.moment > stay.last_heard().moment + 4h
-    and every row in log { row.call != stay.call }
-}
-
-// Returns the calls, with an end for each one that's given up.
-fn give_up_stale(calls: [Stay], log: [Event]) -> List<Stay> {
-  claim result.size == calls.size
-  claim every index, stay in calls {
-    if is_stale(stay, log) {
-      result[index] == Stay { ..stay, end: End { at: log[0].at, how: :given_up } }
-    } else {
-      result[index] == stay
-    }
-  }
-
-  if calls.is_empty() { return [] }
-
-  first = log.first() else return calls
-  var silent = Set.of(calls.map(stay => stay.call))
-  for event in log { _ = silent.swap_remove(event.call) }
-
-  end = End { at: first.at, how: :given_up }
-  calls.map(stay => {
-    is_old = first.at.moment - stay.last_heard().moment > patience
-    if is_old and silent.has(stay.call) { Stay { ..stay, end } } else { stay }
-  })
-}
-
 // The earlier runs' missed calls whose notices are still to be sent.
 spec fn Carry.still_unsent(self, history: History) -> [MissedCall] {
   @unsent.filter(missed => history.status(missed.id()) is not :sent)
@@ -196,28 +125,23 @@ fn Carry.pending(self, directory: Directory, history: History) -> List<MissedCal
   pending
 }
 
-// The carried calls that aren't given up.
-pub spec fn Carry.waiting(self, log: [Event]) -> [Stay] {
-  @calls.filter(stay => not is_stale(stay, log))
-}
-
 // Whether the run replayed the export's new rows, after the calls that were waiting.
 pub spec fn Carry.is_replayed_by(self, run: Run, rows: [Event], range: Range) -> Bool {
   log = run.cut.log
   @are_new_rows(log, rows)
     and replay.is_replay_of(
       run.replayed.stays,
-      replay.as_rows(@waiting(log)) + log,
+      replay.as_rows(giving_up.waiting(@calls, log)) + log,
       range,
-      @waiting(log),
+      giving_up.waiting(@calls, log),
     )
     and replay.has_last_losses(
       run.replayed.stays,
-      replay.as_rows(@waiting(log)) + log,
-      @waiting(log),
+      replay.as_rows(giving_up.waiting(@calls, log)) + log,
+      giving_up.waiting(@calls, log),
       @losses,
     )
-    and run.kept == @waiting(log).size
+    and run.kept == giving_up.waiting(@calls, log).size
     and run.carried.size == @calls.size
 }
 
@@ -226,7 +150,10 @@ pub spec fn Carry.is_replayed_by(self, run: Run, rows: [Event], range: Range) ->
 pub spec fn Carry.has_notices_in(self, run: Run, directory: Directory, history: History) -> Bool {
   pending = @still_unsent(history)
   any found: List<MissedCall> {
-    missed_calls.match_log(found, replay.as_rows(@waiting(run.cut.log)) + run.cut.log)
+    missed_calls.match_log(
+      found,
+      replay.as_rows(giving_up.waiting(@calls, run.cut.log)) + run.cut.log,
+    )
       and (every missed in found { run.replayed.stays.has(missed.stay) })
       and any fresh: List<MissedCall> {
         missed_calls.stand_for(fresh, found, pending, @latest)
@@ -267,8 +194,8 @@ pub fn Carry.resume(
     if stay.orbit is some(orbit) and not range.has(orbit) { fail Misfit.orbit_outside(stay) }
   }
 
-  var carried = give_up_stale(@calls, cut.log), kept = 0
-  proof unended_are_waiting(@calls, carried, cut.log)
+  var carried = giving_up.end_stale(@calls, cut.log), kept = 0
+  proof giving_up.unended_are_waiting(@calls, carried, cut.log)
   replayed = replay.run(cut.log, range, carried.filter(stay => stay.end is none), @losses)
   for edit stay in carried {
     if stay.end is none {
@@ -282,7 +209,7 @@ pub fn Carry.resume(
   proof missed_calls.stays_speak_for_log(
     found,
     replayed.stays,
-    replay.as_rows(@waiting(cut.log)) + cut.log,
+    replay.as_rows(giving_up.waiting(@calls, cut.log)) + cut.log,
   )
   fresh = missed_calls.as_joined(found, pending, @latest, @rows, cut.joined)
   Run { cut, replayed, kept, carried, notices: notices.for_calls(pending + fresh, directory) }

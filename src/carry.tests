@@ -3,62 +3,43 @@ import ./samples { Drawn, directory, export, file_of, log_file, parsed }
 const range = Range { first: 701, last: 702 }
 
 // Replays an export, and moves the carry on. No notice is ever sent.
-fn Carry.give(edit self, text: Str) -> Run {
-  run = @resume(parsed(text), directory(), range, History())
-  self = @after(run, History())
+pub fn give(edit carry: Carry, text: Str) -> Run {
+  run = carry.resume(parsed(text), directory(), range, History())
+  carry = carry.after(run, History())
   run
 }
 
-fn carry_of(rows: [(Int, Str)]) -> Carry {
+pub fn carry_of(rows: [(Int, Str)]) -> Carry {
   var carry = Carry {}
-  _ = carry.give(log_file(rows))
+  _ = give(edit carry, log_file(rows))
   carry
 }
 
 test "every earlier row is counted as left out, even a repeat" {
   var carry = carry_of([(0, "park,a,201,1"), (5, "recall,a,,")])
-  run = carry.give(log_file([(0, "park,a,201,1"), (0, "park,a,201,1"), (5, "recall,a,,")]))
+  run = give(edit carry, log_file([(0, "park,a,201,1"), (0, "park,a,201,1"), (5, "recall,a,,")]))
   expect run.cut.left_out == 2 and run.cut.log.is_empty()
 }
 
 test "an export is older only if it has rows, and all are before the latest time" {
   var carry = carry_of([(0, "park,a,201,1"), (5, "hangup,z,,")])
   before = copy carry
-  expect carry.give(log_file([(4, "hangup,a,,")])) fails :older(_)
+  expect give(edit carry, log_file([(4, "hangup,a,,")])) fails :older(_)
 
-  _ = carry.give(log_file([]))
-  _ = carry.give(log_file([(4, "hangup,a,,"), (5, "hangup,z,,")]))
+  _ = give(edit carry, log_file([]))
+  _ = give(edit carry, log_file([(4, "hangup,a,,"), (5, "hangup,z,,")]))
   expect carry == before
 }
 
 test "the latest time has the offset of its last new row" {
   var carry = carry_of([(0, "park,a,201,1")])
-  _ = carry.give(export(["2027-01-05T10:00:00+01:00,park,a,201,1"]))
+  _ = give(edit carry, export(["2027-01-05T10:00:00+01:00,park,a,201,1"]))
   expect carry.latest?.offset == 0
 
-  _ = carry.give(export([
+  _ = give(edit carry, export([
     "2027-01-05T11:00:00+02:00,hangup,z,,", "2027-01-05T10:00:00+01:00,park,a,201,1",
   ]))
   expect carry.latest?.offset == 120
-}
-
-test "a call is given up only four hours after its ring, and only if it has no new row" {
-  (rows, is_given_up) = each(
-    (export([]), false),
-    (export(["2027-01-05T13:00:45Z,park,b,201,2", "2027-01-05T23:00:00Z,hangup,z,,"]), false),
-    (export(["2027-01-05T13:00:45.000001Z,park,b,201,2"]), true),
-    (export(["2027-01-05T09:00:45Z,recall,a,,", "2027-01-05T13:00:46Z,park,b,201,2"]), true),
-    (export(["2027-01-05T13:00:46Z,park,b,201,2", "2027-01-05T23:00:00Z,recall,a,,"]), false),
-  )
-  var carry = carry_of([(0, "park,a,201,1"), (45, "recall,a,,")])
-  run = carry.give(rows)
-  expect (run.carried[0].end?.how == :given_up) == is_given_up
-  expect carry.calls.any(stay => stay.call == "a") == not is_given_up
-  for stay in carry.calls {
-    if stay.call == "b" {
-      expect stay.orbit == if is_given_up { 701 } else { 702 }
-    }
-  }
 }
 
 test "a call that doesn't fit this run is refused, even if it would be given up" {
@@ -118,7 +99,7 @@ test "wherever exports are cut, each call has the orbit, the ring and the end of
 
   var carry = Carry {}, stays = List<Stay>()
   for part in exports_of(rows, edges) {
-    run = carry.give(file_of(part))
+    run = give(edit carry, file_of(part))
     var next = 0
     for edit stay in stays {
       if stay.end is none {
@@ -167,7 +148,7 @@ fn check_ids(parts: [List<samples.Kind>]) {
     }
 
     for id in ids_in(file_of(joined)) { expected.push_unique(id) }
-    expect carry.give(file_of(rows)).notices.map(notice => "{notice.id()}") == expected
+    expect give(edit carry, file_of(rows)).notices.map(notice => "{notice.id()}") == expected
   }
 }
 
@@ -190,15 +171,15 @@ test "twins and repeats keep the joined log's ids, wherever two cuts fall among 
 test "a call that's cut between its ring and its hangup at one time isn't its own twin" {
   rows: [(Int, Str)] = [(1, "park,a,201,1"), (2, "recall,a,,"), (2, "hangup,a,,")]
   var carry = carry_of(rows[..2])
-  expect carry.give(log_file(rows[2..])).notices.map(notice => "{notice.id()}")
+  expect give(edit carry, log_file(rows[2..])).notices.map(notice => "{notice.id()}")
     == ids_in(log_file(rows))
 }
 
 fn check_given_again(first: [Drawn], last: [Drawn]) {
   var carry = Carry {}
-  for rows in [first, last] { _ = carry.give(file_of(rows)) }
+  for rows in [first, last] { _ = give(edit carry, file_of(rows)) }
   before = copy carry
-  expect carry.give(file_of(last)).cut.log.is_empty() and carry == before
+  expect give(edit carry, file_of(last)).cut.log.is_empty() and carry == before
 }
 
 test "giving the last export again changes nothing" (first: List<Drawn>, last: List<Drawn>) {
@@ -233,69 +214,30 @@ test "wherever exports are cut, each notice names the lost call that it does in 
 
   rows.sort_by(row => row.cut(',').0)
   var carry = Carry {}
-  for part in exports_of(rows, edges) { _ = carry.give(export(part)) }
+  for part in exports_of(rows, edges) { _ = give(edit carry, export(part)) }
 
   joined = replay.run(samples.counted(export(rows)), range).stays
   expect mails_of(carry.pending(directory(), History())) == mails_of(missed_calls.in_stays(joined))
 }
 
-// How long after the row before it a row comes.
-table Pause | size: Duration {
-  instant   | 1us
-  one_hour  | 1h
-  three     | 3h
-  four      | 4h
-}
-
-data Timed { pause: Pause, kind: samples.Kind, call: samples.Call }
-
-test "a carried call is given up just when nothing has been heard of it for over four hours" (
-  exports: List<List<Timed>>,
-) {
-  var carry = Carry {}, now = Stamp { moment: Moment.epoch() }, heard = Map<Text, Moment>()
-  for rows in exports {
-    start = now.moment + (rows.first()?.pause.size else continue)
-    silent = carry.calls.map(stay => stay.call).filter(call => {
-      start - heard[call] > 4h and rows.all(row => row.call.name != call)
-    })
-
-    var text = copy samples.log_header
-    for row in rows {
-      now.moment += row.pause.size
-      text.add("{now},{row.kind.name},{row.call.name},201,\n")
-      heard[row.call.name] = now.moment
-    }
-
-    given_up = carry.give(text).carried.filter(stay => stay.end?.how == :given_up)
-    expect given_up.map(stay => stay.call) == silent
-  }
-}
-
 test "a lost call is carried for an hour, and no longer" {
   var carry = carry_of([(0, "park,a,201,1"), (0, "hangup,a,,")])
-  _ = carry.give(export(["2027-01-05T10:00:00Z,hangup,z,,"]))
-  expect carry.give(export(["2027-01-05T10:00:00Z,park,b,201,1"])).replayed.stays[0].also_lost
+  _ = give(edit carry, export(["2027-01-05T10:00:00Z,hangup,z,,"]))
+  expect give(edit carry, export(["2027-01-05T10:00:00Z,park,b,201,1"])).replayed.stays[0].also_lost
     is not none
 
-  _ = carry.give(export(["2027-01-05T10:00:00.000001Z,hangup,z,,"]))
+  _ = give(edit carry, export(["2027-01-05T10:00:00.000001Z,hangup,z,,"]))
   expect carry.losses == Losses()
 }
 
 test "a caller who is lost in every export doesn't make the carry grow" {
   var carry = Carry {}, sizes = List<Int>()
   for second in 0..50 {
-    _ = carry.give(log_file([(second, "park,a,201,1"), (second, "hangup,a,,")]))
+    _ = give(edit carry, log_file([(second, "park,a,201,1"), (second, "hangup,a,,")]))
     sizes.push(bytes.encode(carry).size)
   }
 
   expect Set.of(sizes[1..]).size == 1
-}
-
-test "a given-up call isn't lost, even if a later export has its hangup" {
-  var carry = carry_of([(0, "park,a,201,1")])
-  _ = carry.give(export(["2027-01-05T13:00:01Z,park,b,201,1"]))
-  run = carry.give(export(["2027-01-05T13:00:02Z,hangup,a,,", "2027-01-05T13:00:03Z,park,c,201,1"]))
-  expect run.replayed.stays.map(stay => stay.also_lost) == [none, none]
 }
 
 // The joined log drops the second hangup as a repeat, and so names the first.
@@ -310,5 +252,5 @@ test "a hangup that can't be undone at a cut is still the last loss" {
   expect replay.run(samples.log(first + second), range).stays.last()?.also_lost?.parker == "202"
 
   var carry = carry_of(first)
-  expect carry.give(log_file(second)).replayed.stays.last()?.also_lost?.parker == "201"
+  expect give(edit carry, log_file(second)).replayed.stays.last()?.also_lost?.parker == "201"
 }

@@ -4,7 +4,8 @@ import io
 import settings
 import smtp
 import server/mail
-import ./carry { Carry, Jump, Misfit, Run }
+import ./carry { Carry, Misfit, Run }
+import ./carry/jumps { Jump }
 import ./carry_file { Damaged }
 import ./delivery { Post }
 import ./direction { WrongOrder }
@@ -78,7 +79,7 @@ fn misfit_text(misfit: Misfit, options: Options) -> Text {
 }
 
 fn refuse_jump(options: Options, earlier: Carry, log: [Event]) {
-  Jump { row, previous } = earlier.first_jump(log) else return
+  Jump { row, previous } = jumps.first(earlier.latest, log) else return
   fail Failure.bad_input(
     "{options.log.text()}: line {row.line}: {row.at} is too far ahead, more than 90 days after "
       + "{previous}. Mend the date, or start a new carry file if the gap is real"
@@ -253,14 +254,15 @@ fn replay_log(options: Options, take inputs: Inputs, earlier: Carry, history: Hi
   // With --carry, a row that's too far ahead is refused before the report. Nothing else is, if the
   // run can go on from the carry.
   claim before report.write(_, _, _) {
-    options.carry is none or (last Carry.resume returned done and earlier.has_no_jump(done.cut.log))
+    options.carry is none
+      or (last Carry.resume returned done and jumps.has_no_jump(earlier.latest, done.cut.log))
   }
 
   claim if fails :bad_input(_) {
     Carry.resume failed _
       or (options.carry is not none
         and last Carry.resume returned done
-        and not earlier.has_no_jump(done.cut.log))
+        and not jumps.has_no_jump(earlier.latest, done.cut.log))
   }
 
   Inputs { directory, rows: log } = take inputs
