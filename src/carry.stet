@@ -1,14 +1,13 @@
 // Follows calls from one export into the next.
 import bytes { Bytes }
-import ./carry/cuts
+import ./carry/cuts { Cut, Tail }
 import ./carry/giving_up
-import ./events { Action, Event, Stamp }
+import ./events { Event, Stamp }
 import ./extensions { Directory }
 import ./losses { Losses }
 import ./missed_calls { MissedCall }
 import ./notices { Notice }
 import ./orbits { Range }
-import ./repeats
 import ./replay { Replay, Stay }
 import ./sent_file { History }
 
@@ -19,87 +18,26 @@ pub data Carry {
   unsent: List<MissedCall> = [],
   // The joined log's rows at the latest time, and each waiting call's at the time of its park. They
   // tell which rows are repeats, and which parks are twins.
-  rows: List<Event> = [],
-  ending: Rows = [],          // the last export's own rows at the latest time
+  latest_and_park_rows: List<Event> = [],
+  last_export_tail: Tail = [],
   losses: Losses = Losses(),  // those that a park at the latest time, or after it, could name
 }
 
-// Rows at one time, as their calls and actions.
-pub type Rows = List<(Text, Action)>
-
-pub Carry is Bytes { is_saved = true }
+// Saved files have two of the fields under their earlier names.
+pub Carry is Bytes {
+  is_saved = true
+  latest_and_park_rows as "rows"
+  last_export_tail as "ending"
+}
 
 // Why a run can't go on from the carry.
 pub type Misfit = older(than: Stamp) | unlisted_parker(Stay) | orbit_outside(Stay)
 
-// An export's rows, divided at the latest time that has been replayed.
-pub data Cut {
-  left_out: Int,        // how many are before that time
-  log: List<Event>,     // the new rows
-  joined: List<Event>,  // the carry's rows, as they are once this export is joined to them
-  ending: Rows,         // the export's own rows at its last time
-}
-
 // `replayed` begins with the `kept` carried calls that weren't given up. `carried` has all of them.
 pub data Run { cut: Cut, replayed: Replay, kept: Int, carried: List<Stay>, notices: List<Notice> }
 
-fn Carry.is_ahead(self, moment: Moment) -> Bool {
-  @latest is none or @latest is some(latest) and moment > latest.moment
-}
-
-// Whether `log` has the rows after the latest time, less their repeats. Before them it may have
-// some of the rows at that time, and nothing else.
-pub spec fn Carry.are_new_rows(self, log: [Event], rows: [Event]) -> Bool {
-  latest = @latest else return repeats.lacks_only_repeats(log, rows)
-  repeats.lacks_only_repeats(later_than(log, latest), later_than(rows, latest))
-    and every row in log { row.at.moment >= latest.moment and rows.has(row) }
-}
-
-spec fn later_than(rows: [Event], latest: Stamp) -> [Event] {
-  rows.filter(row => row.at.moment > latest.moment)
-}
-
 spec fn Carry.is_older(self, rows: [Event]) -> Bool {
   @latest is some(latest) and rows.size > 0 and every row in rows { row.at.moment < latest.moment }
-}
-
-fn rows_at(rows: [Event], at: Stamp) -> Rows {
-  proved require events.is_in_time_order(rows)
-
-  start = rows.partition_point(row => row.at.moment < at.moment)
-  end = rows.partition_point(row => row.at.moment <= at.moment)
-  rows[start..end].map(row => (row.call, row.action))
-}
-
-fn Carry.cut(self, take rows: List<Event>) -> Cut {
-  proved require events.is_in_time_order(rows)
-
-  claim fails == @is_older(old rows)
-  claim if succeeds {
-    @are_new_rows(result.log, old rows) and events.is_in_time_order(result.log)
-  }
-
-  ending = if rows.last() is some(last) { rows_at(rows, last.at) } else { @ending }
-  latest = @latest else {
-    repeats.drop_from_log(edit rows)
-    return Cut { left_out: 0, log: rows, joined: [], ending }
-  }
-
-  left_out = rows.count(row => row.at.moment < latest.moment)
-  if left_out == rows.size and left_out > 0 { fail Misfit.older(latest) }
-
-  // Dropping repeats can miss some, so it mustn't be relied on for an export that's given again.
-  is_given_again = rows_at(rows, latest) == @ending
-  tick = rows.filter(row => row.at.moment == latest.moment and not is_given_again)
-  var joined = (@rows + tick).sorted_by(row => row.at.moment)
-  repeats.drop_from_log(edit joined)
-
-  added = cuts.not_yet_replayed(tick, @rows.filter(row => row.at.moment == latest.moment))
-  rows.retain(row => row.at.moment > latest.moment)
-  prove rows == later_than(old rows, latest)
-  repeats.drop_from_log(edit rows)
-  prove later_than(added + rows, latest) == rows
-  Cut { left_out, log: added + rows, joined, ending }
 }
 
 // The earlier runs' missed calls whose notices are still to be sent.
@@ -127,8 +65,8 @@ fn Carry.pending(self, directory: Directory, history: History) -> List<MissedCal
 
 // Whether the run replayed the export's new rows, after the calls that were waiting.
 pub spec fn Carry.is_replayed_by(self, run: Run, rows: [Event], range: Range) -> Bool {
-  log = run.cut.log
-  @are_new_rows(log, rows)
+  log = run.cut.new_rows
+  cuts.are_new_rows(log, rows, @latest)
     and replay.is_replay_of(
       run.replayed.stays,
       replay.as_rows(giving_up.waiting(@calls, log)) + log,
@@ -152,7 +90,7 @@ pub spec fn Carry.has_notices_in(self, run: Run, directory: Directory, history: 
   any found: List<MissedCall> {
     missed_calls.match_log(
       found,
-      replay.as_rows(giving_up.waiting(@calls, run.cut.log)) + run.cut.log,
+      replay.as_rows(giving_up.waiting(@calls, run.cut.new_rows)) + run.cut.new_rows,
     )
       and (every missed in found { run.replayed.stays.has(missed.stay) })
       and any fresh: List<MissedCall> {
@@ -188,15 +126,19 @@ pub fn Carry.resume(
       and every stay in result.carried { directory.has(stay.park.parker) }
   }
 
-  cut = @cut(rows)
+  if @latest is some(latest) and rows.last() is some(last) and last.at.moment < latest.moment {
+    fail Misfit.older(latest)
+  }
+
+  cut = cuts.divide(rows, self)
   for stay in @calls {
     if not directory.has(stay.park.parker) { fail Misfit.unlisted_parker(stay) }
     if stay.orbit is some(orbit) and not range.has(orbit) { fail Misfit.orbit_outside(stay) }
   }
 
-  var carried = giving_up.end_stale(@calls, cut.log), kept = 0
-  proof giving_up.unended_are_waiting(@calls, carried, cut.log)
-  replayed = replay.run(cut.log, range, carried.filter(stay => stay.end is none), @losses)
+  var carried = giving_up.end_stale(@calls, cut.new_rows), kept = 0
+  proof giving_up.unended_are_waiting(@calls, carried, cut.new_rows)
+  replayed = replay.run(cut.new_rows, range, carried.filter(stay => stay.end is none), @losses)
   for edit stay in carried {
     if stay.end is none {
       stay = replayed.stays[kept]
@@ -209,9 +151,10 @@ pub fn Carry.resume(
   proof missed_calls.stays_speak_for_log(
     found,
     replayed.stays,
-    replay.as_rows(giving_up.waiting(@calls, cut.log)) + cut.log,
+    replay.as_rows(giving_up.waiting(@calls, cut.new_rows)) + cut.new_rows,
   )
-  fresh = missed_calls.as_joined(found, pending, @latest, @rows, cut.joined)
+  fresh =
+    missed_calls.as_joined(found, pending, @latest, @latest_and_park_rows, cut.latest_and_park_rows)
   Run { cut, replayed, kept, carried, notices: notices.for_calls(pending + fresh, directory) }
 }
 
@@ -233,17 +176,27 @@ pub fn Carry.after(self, run: Run, history: History) -> Carry uses nothing {
   // No lost call is forgotten while a park could still name it.
   claim if result.latest is some(now) { result.losses.agrees_with(run.replayed.losses, now.moment) }
 
-  latest = run.cut.log.last()?.at else @latest
+  latest = run.cut.new_rows.last()?.at else @latest
   calls = run.replayed.stays.filter(stay => stay.end is none)
   unsent = run.notices.filter_map(notice => {
     if history.status(notice.id()) is :sent { none } else { notice.missed }
   })
 
   parked = Map.of(calls, stay => (stay.call, stay.parked.moment))
-  var rows = run.cut.joined + run.cut.log.filter(row => @is_ahead(row.at.moment))
+
+  // The cut has already joined in the new rows that are at the time where it was made.
+  later = run.cut.new_rows.filter(row => row.at.moment != @latest?.moment)
+  var rows = run.cut.latest_and_park_rows + later
   rows.retain(row => latest?.moment == row.at.moment or parked.get(row.call) == row.at.moment)
 
   var lost = run.replayed.losses
   if latest is some(now) { lost.forget_old(now.moment) }
-  Carry { latest, calls, unsent, rows, ending: run.cut.ending, losses: lost }
+  Carry {
+    latest,
+    calls,
+    unsent,
+    latest_and_park_rows: rows,
+    last_export_tail: run.cut.tail,
+    losses: lost,
+  }
 }

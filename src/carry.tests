@@ -18,7 +18,7 @@ pub fn carry_of(rows: [(Int, Str)]) -> Carry {
 test "every earlier row is counted as left out, even a repeat" {
   var carry = carry_of([(0, "park,a,201,1"), (5, "recall,a,,")])
   run = give(edit carry, log_file([(0, "park,a,201,1"), (0, "park,a,201,1"), (5, "recall,a,,")]))
-  expect run.cut.left_out == 2 and run.cut.log.is_empty()
+  expect run.cut.left_out == 2 and run.cut.new_rows.is_empty()
 }
 
 test "an export is older only if it has rows, and all are before the latest time" {
@@ -179,7 +179,7 @@ fn check_given_again(first: [Drawn], last: [Drawn]) {
   var carry = Carry {}
   for rows in [first, last] { _ = give(edit carry, file_of(rows)) }
   before = copy carry
-  expect give(edit carry, file_of(last)).cut.log.is_empty() and carry == before
+  expect give(edit carry, file_of(last)).cut.new_rows.is_empty() and carry == before
 }
 
 test "giving the last export again changes nothing" (first: List<Drawn>, last: List<Drawn>) {

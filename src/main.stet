@@ -255,14 +255,14 @@ fn replay_log(options: Options, take inputs: Inputs, earlier: Carry, history: Hi
   // run can go on from the carry.
   claim before report.write(_, _, _) {
     options.carry is none
-      or (last Carry.resume returned done and jumps.has_no_jump(earlier.latest, done.cut.log))
+      or (last Carry.resume returned done and jumps.has_no_jump(earlier.latest, done.cut.new_rows))
   }
 
   claim if fails :bad_input(_) {
     Carry.resume failed _
       or (options.carry is not none
         and last Carry.resume returned done
-        and not jumps.has_no_jump(earlier.latest, done.cut.log))
+        and not jumps.has_no_jump(earlier.latest, done.cut.new_rows))
   }
 
   Inputs { directory, rows: log } = take inputs
@@ -270,7 +270,7 @@ fn replay_log(options: Options, take inputs: Inputs, earlier: Carry, history: Hi
     fail Failure.bad_input(misfit_text(misfit, options))
   }
 
-  if options.carry is not none { refuse_jump(options, earlier, resumed.cut.log) }
+  if options.carry is not none { refuse_jump(options, earlier, resumed.cut.new_rows) }
 
   for stray in resumed.replayed.strays {
     warn("{options.log.text()}: {report.stray_warning(stray)}")
