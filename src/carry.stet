@@ -2,6 +2,8 @@
 import bytes { Bytes }
 import ./carry/cuts { Cut, Tail }
 import ./carry/giving_up
+import ./carry/jumps
+import ./carry/misfits
 import ./events { Event, Stamp }
 import ./extensions { Directory }
 import ./losses { Losses }
@@ -30,37 +32,12 @@ pub Carry is Bytes {
   last_export_tail as "ending"
 }
 
-// Why a run can't go on from the carry.
-pub type Misfit = older(than: Stamp) | unlisted_parker(Stay) | orbit_outside(Stay)
-
 // `replayed` begins with the `kept` carried calls that weren't given up. `carried` has all of them.
 pub data Run { cut: Cut, replayed: Replay, kept: Int, carried: List<Stay>, notices: List<Notice> }
-
-spec fn Carry.is_older(self, rows: [Event]) -> Bool {
-  @latest is some(latest) and rows.size > 0 and every row in rows { row.at.moment < latest.moment }
-}
 
 // The earlier runs' missed calls whose notices are still to be sent.
 spec fn Carry.still_unsent(self, history: History) -> [MissedCall] {
   @unsent.filter(missed => history.status(missed.id()) is not :sent)
-}
-
-spec fn Carry.has_owners(self, directory: Directory, history: History) -> Bool {
-  every missed in @unsent {
-    directory.has(missed.stay.park.parker) or history.status(missed.id()) is :sent
-  }
-}
-
-fn Carry.pending(self, directory: Directory, history: History) -> List<MissedCall> {
-  claim succeeds == @has_owners(directory, history)
-  claim if succeeds { result == @still_unsent(history) }
-
-  pending = @unsent.filter(missed => history.status(missed.id()) is not :sent)
-  for missed in pending {
-    if not directory.has(missed.stay.park.parker) { fail Misfit.unlisted_parker(missed.stay) }
-  }
-
-  pending
 }
 
 // Whether the run replayed the export's new rows, after the calls that were waiting.
@@ -100,25 +77,32 @@ pub spec fn Carry.has_notices_in(self, run: Run, directory: Directory, history: 
   }
 }
 
-spec fn Carry.fits(self, directory: Directory, range: Range, history: History) -> Bool {
-  (every stay in @calls {
-    directory.has(stay.park.parker)
-      and if stay.orbit is some(orbit) { range.first <= orbit <= range.last }
-  }) and @has_owners(directory, history)
-}
-
-// Replays what's new in an export, whose `rows` are all that `events.parse` returned.
+// Replays what's new in an export, whose `rows` are all that `events.parse` returned. Only a run
+// that a later one will go on from has any need to refuse jumps.
 pub fn Carry.resume(
   self,
   take rows: List<Event>,
   directory: Directory,
   range: Range,
   history: History,
+  refuses_jumps: Bool = true,
 ) -> Run uses nothing {
   require every stay in @calls { stay.end is none }
   proved require events.is_in_time_order(rows) and events.has_known_parkers(rows, directory)
 
-  claim fails == (@is_older(old rows) or not @fits(directory, range, history))
+  // It's refused just if it's older, if the carry doesn't fit, or if a new row is too far ahead.
+  claim fails
+    == (misfits.is_older(old rows, self)
+      or not misfits.fits(self, directory, range, history)
+      or (refuses_jumps
+        and last cuts.divide returned divided
+        and not jumps.has_no_jump(@latest, divided.new_rows)))
+  claim every cuts.divide returned divided {
+    cuts.are_new_rows(divided.new_rows, old rows, @latest)
+  }
+
+  claim if succeeds and refuses_jumps { jumps.has_no_jump(@latest, result.cut.new_rows) }
+
   claim if succeeds { @is_replayed_by(result, old rows, range) }
   claim if succeeds { @has_notices_in(result, directory, history) }
   claim if succeeds {
@@ -126,15 +110,9 @@ pub fn Carry.resume(
       and every stay in result.carried { directory.has(stay.park.parker) }
   }
 
-  if @latest is some(latest) and rows.last() is some(last) and last.at.moment < latest.moment {
-    fail Misfit.older(latest)
-  }
-
+  misfits.check(self, rows, directory, range, history)
   cut = cuts.divide(rows, self)
-  for stay in @calls {
-    if not directory.has(stay.park.parker) { fail Misfit.unlisted_parker(stay) }
-    if stay.orbit is some(orbit) and not range.has(orbit) { fail Misfit.orbit_outside(stay) }
-  }
+  if refuses_jumps { misfits.check_dates(self, cut.new_rows) }
 
   var carried = giving_up.end_stale(@calls, cut.new_rows), kept = 0
   proof giving_up.unended_are_waiting(@calls, carried, cut.new_rows)
@@ -146,7 +124,7 @@ pub fn Carry.resume(
     }
   }
 
-  pending = @pending(directory, history)
+  pending = @unsent.filter(missed => history.status(missed.id()) is not :sent)
   found = missed_calls.in_stays(replayed.stays)
   proof missed_calls.stays_speak_for_log(
     found,

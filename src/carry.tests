@@ -112,7 +112,7 @@ test "wherever exports are cut, each call has the orbit, the ring and the end of
   }
 
   expect stays == replay.run(samples.counted(file_of(rows)), range).stays
-  expect mails_of(carry.pending(directory(), History())) == mails_of(missed_calls.in_stays(stays))
+  expect mails_of(carry.unsent) == mails_of(missed_calls.in_stays(stays))
 }
 
 test "a carried notice comes first, and goes to whoever owns the extension now" {
@@ -217,7 +217,7 @@ test "wherever exports are cut, each notice names the lost call that it does in 
   for part in exports_of(rows, edges) { _ = give(edit carry, export(part)) }
 
   joined = replay.run(samples.counted(export(rows)), range).stays
-  expect mails_of(carry.pending(directory(), History())) == mails_of(missed_calls.in_stays(joined))
+  expect mails_of(carry.unsent) == mails_of(missed_calls.in_stays(joined))
 }
 
 test "a lost call is carried for an hour, and no longer" {

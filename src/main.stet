@@ -4,8 +4,9 @@ import io
 import settings
 import smtp
 import server/mail
-import ./carry { Carry, Misfit, Run }
+import ./carry { Carry, Run }
 import ./carry/jumps { Jump }
+import ./carry/misfits { Misfit }
 import ./carry_file { Damaged }
 import ./delivery { Post }
 import ./direction { WrongOrder }
@@ -75,15 +76,10 @@ fn misfit_text(misfit: Misfit, options: Options) -> Text {
     :unlisted_parker(stay) => "carried call {stay.call} was parked by {stay.park.parker}, which isn't in the extensions file"
     :orbit_outside(stay) =>
       "carried call {stay.call} is {stay.place()}, which is outside --orbits {options.orbits}"
+    :too_far_ahead(Jump { row, previous }) =>
+      "{options.log.text()}: line {row.line}: {row.at} is too far ahead, more than 90 days after "
+        + "{previous}. Mend the date, or start a new carry file if the gap is real"
   }
-}
-
-fn refuse_jump(options: Options, earlier: Carry, log: [Event]) {
-  Jump { row, previous } = jumps.first(earlier.latest, log) else return
-  fail Failure.bad_input(
-    "{options.log.text()}: line {row.line}: {row.at} is too far ahead, more than 90 days after "
-      + "{previous}. Mend the date, or start a new carry file if the gap is real"
-  )
 }
 
 fn print(text: Str) {
@@ -258,19 +254,22 @@ fn replay_log(options: Options, take inputs: Inputs, earlier: Carry, history: Hi
       or (last Carry.resume returned done and jumps.has_no_jump(earlier.latest, done.cut.new_rows))
   }
 
-  claim if fails :bad_input(_) {
-    Carry.resume failed _
-      or (options.carry is not none
-        and last Carry.resume returned done
-        and not jumps.has_no_jump(earlier.latest, done.cut.new_rows))
+  claim before Carry.resume(_, _, _, _, _, refuses_jumps) {
+    refuses_jumps == (options.carry is not none)
   }
+
+  claim if fails :bad_input(_) { Carry.resume failed _ }
 
   Inputs { directory, rows: log } = take inputs
-  resumed = earlier.resume(log, directory, options.orbits, history) catch misfit {
+  resumed = earlier.resume(
+    log,
+    directory,
+    options.orbits,
+    history,
+    refuses_jumps: options.carry is not none,
+  ) catch misfit {
     fail Failure.bad_input(misfit_text(misfit, options))
   }
-
-  if options.carry is not none { refuse_jump(options, earlier, resumed.cut.new_rows) }
 
   for stray in resumed.replayed.strays {
     warn("{options.log.text()}: {report.stray_warning(stray)}")
@@ -294,7 +293,12 @@ fn send_and_carry(
   is_new = reading(kept, path => carry_file.read(path)) is none
 
   // Taking a turn makes the file, which a first export that's refused mustn't do.
-  if is_new { refuse_jump(options, Carry {}, inputs.rows) }
+  if is_new {
+    misfits.check_dates(Carry {}, inputs.rows) catch misfit {
+      fail Failure.bad_input(misfit_text(misfit, options))
+    }
+  }
+
   turn = carry_file.take_turn(kept.path(), is_new) catch e { fail unwritable(e) }
   earlier = reading(kept, _ => turn.read())
 
