@@ -32,8 +32,18 @@ pub Carry is Bytes {
   last_export_tail as "ending"
 }
 
-// `replayed` begins with the `kept` carried calls that weren't given up. `carried` has all of them.
-pub data Run { cut: Cut, replayed: Replay, kept: Int, carried: List<Stay>, notices: List<Notice> }
+// What one export came to.
+pub data Run {
+  cut: Cut,
+  carried: List<Stay>,    // each call of the carry, as this run left it
+  new_stays: List<Stay>,  // those of the new rows' parks
+  strays: List<Event>,
+  losses: Losses,
+  notices: List<Notice>,
+}
+
+// The stays that were replayed, which are all but those of the calls that were given up.
+pub spec fn Run.replayed(self) -> [Stay] { giving_up.followed(@carried) + @new_stays }
 
 // The earlier runs' missed calls whose notices are still to be sent.
 spec fn Carry.still_unsent(self, history: History) -> [MissedCall] {
@@ -43,20 +53,11 @@ spec fn Carry.still_unsent(self, history: History) -> [MissedCall] {
 // Whether the run replayed the export's new rows, after the calls that were waiting.
 pub spec fn Carry.is_replayed_by(self, run: Run, rows: [Event], range: Range) -> Bool {
   log = run.cut.new_rows
+  waiting = giving_up.waiting(@calls, log)
   cuts.are_new_rows(log, rows, @latest)
-    and replay.is_replay_of(
-      run.replayed.stays,
-      replay.as_rows(giving_up.waiting(@calls, log)) + log,
-      range,
-      giving_up.waiting(@calls, log),
-    )
-    and replay.has_last_losses(
-      run.replayed.stays,
-      replay.as_rows(giving_up.waiting(@calls, log)) + log,
-      giving_up.waiting(@calls, log),
-      @losses,
-    )
-    and run.kept == giving_up.waiting(@calls, log).size
+    and replay.is_replay_of(run.replayed(), replay.as_rows(waiting) + log, range, waiting)
+    and replay.has_last_losses(run.replayed(), replay.as_rows(waiting) + log, waiting, @losses)
+    and giving_up.followed(run.carried).size == waiting.size
     and run.carried.size == @calls.size
 }
 
@@ -64,12 +65,10 @@ pub spec fn Carry.is_replayed_by(self, run: Run, rows: [Event], range: Range) ->
 // that it found abandoned.
 pub spec fn Carry.has_notices_in(self, run: Run, directory: Directory, history: History) -> Bool {
   pending = @still_unsent(history)
+  log = run.cut.new_rows
   any found: List<MissedCall> {
-    missed_calls.match_log(
-      found,
-      replay.as_rows(giving_up.waiting(@calls, run.cut.new_rows)) + run.cut.new_rows,
-    )
-      and (every missed in found { run.replayed.stays.has(missed.stay) })
+    missed_calls.match_log(found, replay.as_rows(giving_up.waiting(@calls, log)) + log)
+      and (every missed in found { run.replayed().has(missed.stay) })
       and any fresh: List<MissedCall> {
         missed_calls.stand_for(fresh, found, pending, @latest)
           and notices.are_for(run.notices, pending + fresh, directory)
@@ -106,7 +105,7 @@ pub fn Carry.resume(
   claim if succeeds { @is_replayed_by(result, old rows, range) }
   claim if succeeds { @has_notices_in(result, directory, history) }
   claim if succeeds {
-    (every stay in result.replayed.stays { directory.has(stay.park.parker) })
+    (every stay in result.new_stays { directory.has(stay.park.parker) })
       and every stay in result.carried { directory.has(stay.park.parker) }
   }
 
@@ -114,33 +113,36 @@ pub fn Carry.resume(
   cut = cuts.divide(rows, self)
   if refuses_jumps { misfits.check_dates(self, cut.new_rows) }
 
-  var carried = giving_up.end_stale(@calls, cut.new_rows), kept = 0
+  var carried = giving_up.end_stale(@calls, cut.new_rows)
   proof giving_up.unended_are_waiting(@calls, carried, cut.new_rows)
-  replayed = replay.run(cut.new_rows, range, carried.filter(stay => stay.end is none), @losses)
-  for edit stay in carried {
-    if stay.end is none {
-      stay = replayed.stays[kept]
-      kept += 1
-    }
-  }
+  waiting = carried.filter(stay => stay.end is none)
+  var replayed = replay.run(cut.new_rows, range, waiting, @losses)
 
-  pending = @unsent.filter(missed => history.status(missed.id()) is not :sent)
   found = missed_calls.in_stays(replayed.stays)
   proof missed_calls.stays_speak_for_log(
     found,
     replayed.stays,
-    replay.as_rows(giving_up.waiting(@calls, cut.new_rows)) + cut.new_rows,
+    replay.as_rows(waiting) + cut.new_rows,
   )
+  pending = @unsent.filter(missed => history.status(missed.id()) is not :sent)
   fresh =
     missed_calls.as_joined(found, pending, @latest, @latest_and_park_rows, cut.latest_and_park_rows)
-  Run { cut, replayed, kept, carried, notices: notices.for_calls(pending + fresh, directory) }
+
+  // The replay begins with the calls that were waiting. They go back among those that were given
+  // up.
+  giving_up.put_back(edit carried, replayed.stays[..waiting.size])
+  replayed.stays.remove_range(0, waiting.size)
+
+  Replay { stays: new_stays, strays, losses } = take replayed
+  due = notices.for_calls(pending + fresh, directory)
+  Run { cut, carried, new_stays, strays, losses, notices: due }
 }
 
 // The carry for the run after this one, which has left the sent file with this `history`.
 pub fn Carry.after(self, run: Run, history: History) -> Carry uses nothing {
   // No call that's still waiting is lost, and no notice that hasn't been sent. Nothing else is
   // kept.
-  claim result.calls == run.replayed.stays.filter(stay => stay.end is none)
+  claim result.calls == run.replayed().filter(stay => stay.end is none)
   claim every notice in run.notices {
     history.status(notice.id()) is :sent or result.unsent.has(notice.missed)
   }
@@ -152,10 +154,11 @@ pub fn Carry.after(self, run: Run, history: History) -> Carry uses nothing {
   }
 
   // No lost call is forgotten while a park could still name it.
-  claim if result.latest is some(now) { result.losses.agrees_with(run.replayed.losses, now.moment) }
+  claim if result.latest is some(now) { result.losses.agrees_with(run.losses, now.moment) }
 
   latest = run.cut.new_rows.last()?.at else @latest
-  calls = run.replayed.stays.filter(stay => stay.end is none)
+  calls =
+    run.carried.filter(stay => stay.end is none) + run.new_stays.filter(stay => stay.end is none)
   unsent = run.notices.filter_map(notice => {
     if history.status(notice.id()) is :sent { none } else { notice.missed }
   })
@@ -167,7 +170,7 @@ pub fn Carry.after(self, run: Run, history: History) -> Carry uses nothing {
   var rows = run.cut.latest_and_park_rows + later
   rows.retain(row => latest?.moment == row.at.moment or parked.get(row.call) == row.at.moment)
 
-  var lost = run.replayed.losses
+  var lost = run.losses
   if latest is some(now) { lost.forget_old(now.moment) }
   Carry {
     latest,

@@ -64,7 +64,7 @@ test "a call with no orbit is carried with none, whatever the range is now" {
   ])
   rows = parsed(log_file([(2, "park,d,201,4")]))
   run = carry.resume(rows, directory(), Range { first: 1, last: 1 }, History())
-  expect run.replayed.stays.map(stay => stay.orbit) == [none, 1]
+  expect (run.carried + run.new_stays).map(stay => stay.orbit) == [none, 1]
 }
 
 // Where an export ends, and how far it reaches back into the one before.
@@ -108,7 +108,7 @@ test "wherever exports are cut, each call has the orbit, the ring and the end of
       }
     }
 
-    stays.extend(run.replayed.stays[run.kept..])
+    stays.extend(run.new_stays)
   }
 
   expect stays == replay.run(samples.counted(file_of(rows)), range).stays
@@ -223,7 +223,7 @@ test "wherever exports are cut, each notice names the lost call that it does in 
 test "a lost call is carried for an hour, and no longer" {
   var carry = carry_of([(0, "park,a,201,1"), (0, "hangup,a,,")])
   _ = give(edit carry, export(["2027-01-05T10:00:00Z,hangup,z,,"]))
-  expect give(edit carry, export(["2027-01-05T10:00:00Z,park,b,201,1"])).replayed.stays[0].also_lost
+  expect give(edit carry, export(["2027-01-05T10:00:00Z,park,b,201,1"])).new_stays[0].also_lost
     is not none
 
   _ = give(edit carry, export(["2027-01-05T10:00:00.000001Z,hangup,z,,"]))
@@ -252,5 +252,5 @@ test "a hangup that can't be undone at a cut is still the last loss" {
   expect replay.run(samples.log(first + second), range).stays.last()?.also_lost?.parker == "202"
 
   var carry = carry_of(first)
-  expect give(edit carry, log_file(second)).replayed.stays.last()?.also_lost?.parker == "201"
+  expect give(edit carry, log_file(second)).new_stays.last()?.also_lost?.parker == "201"
 }

@@ -237,7 +237,7 @@ fn replay_log(options: Options, take inputs: Inputs, earlier: Carry, history: Hi
   claim before report.write(stays, _, carried) {
     last Carry.resume returned done
       and earlier.is_replayed_by(done, (old inputs).rows, options.orbits)
-      and stays == done.replayed.stays[done.kept..]
+      and stays == done.new_stays
       and carried == done.carried
   }
 
@@ -271,12 +271,10 @@ fn replay_log(options: Options, take inputs: Inputs, earlier: Carry, history: Hi
     fail Failure.bad_input(misfit_text(misfit, options))
   }
 
-  for stray in resumed.replayed.strays {
-    warn("{options.log.text()}: {report.stray_warning(stray)}")
-  }
+  for stray in resumed.strays { warn("{options.log.text()}: {report.stray_warning(stray)}") }
 
   if earlier.latest is some(latest) { print(report.continuation(latest, resumed.cut.left_out)) }
-  print(report.write(resumed.replayed.stays[resumed.kept..], directory, resumed.carried))
+  print(report.write(resumed.new_stays, directory, resumed.carried))
   resumed
 }
 
@@ -397,7 +395,7 @@ claim before replay_log(options, inputs, earlier, _) {
 claim before carry_file.Turn.save(_, next) {
   send_all returned _
     and last replay_log returned done
-    and next.calls == done.replayed.stays.filter(stay => stay.end is none)
+    and next.calls == done.replayed().filter(stay => stay.end is none)
     and every notice in done.notices {
       (any sent_file.open returned file { file.history.status(notice.id()) is :sent })
         or delivery.was_accepted(notice.id())

@@ -57,3 +57,28 @@ pub proof fn unended_are_waiting(calls: [Stay], marked: [Stay], log: [Event]) {
     unended_are_waiting(calls[..calls.size - 1], marked[..calls.size - 1], log)
   }
 }
+
+// Those of a run's carried calls that it didn't give up.
+pub spec fn followed(carried: [Stay]) -> [Stay] {
+  carried.filter(stay => stay.end?.how != :given_up)
+}
+
+// Puts the `replayed` stays, in order, in the places of the calls that `end_stale` left waiting.
+pub fn put_back(edit carried: List<Stay>, replayed: [Stay]) {
+  proved require replayed.size == carried.count(stay => stay.end is none)
+  proved require every stay in carried { stay.end is none or stay.end?.how == :given_up }
+  proved require every stay in replayed { stay.end?.how != :given_up }
+
+  claim carried.size == (old carried).size and followed(carried) == replayed
+  claim every index, stay in carried {
+    if (old carried)[index].end is none { replayed.has(stay) } else { stay == (old carried)[index] }
+  }
+
+  var next = 0
+  for edit stay in carried {
+    if stay.end is none {
+      stay = replayed[next]
+      next += 1
+    }
+  }
+}

@@ -59,5 +59,5 @@ test "a given-up call isn't lost, even if a later export has its hangup" {
   run = give(edit carry, export([
     "2027-01-05T13:00:02Z,hangup,a,,", "2027-01-05T13:00:03Z,park,c,201,1",
   ]))
-  expect run.replayed.stays.map(stay => stay.also_lost) == [none, none]
+  expect (run.carried + run.new_stays).map(stay => stay.also_lost) == [none, none]
 }
