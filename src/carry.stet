@@ -45,6 +45,11 @@ pub data Run {
 // The stays that were replayed, which are all but those of the calls that were given up.
 pub spec fn Run.replayed(self) -> [Stay] { giving_up.followed(@carried) + @new_stays }
 
+pub spec fn Run.has_known_parkers(self, directory: Directory) -> Bool {
+  (every stay in @carried { directory.has(stay.park.parker) })
+    and every stay in @new_stays { directory.has(stay.park.parker) }
+}
+
 // The earlier runs' missed calls whose notices are still to be sent.
 spec fn Carry.still_unsent(self, history: History) -> [MissedCall] {
   @unsent.filter(missed => history.status(missed.id()) is not :sent)
@@ -104,10 +109,7 @@ pub fn Carry.resume(
 
   claim if succeeds { @is_replayed_by(result, old rows, range) }
   claim if succeeds { @has_notices_in(result, directory, history) }
-  claim if succeeds {
-    (every stay in result.new_stays { directory.has(stay.park.parker) })
-      and every stay in result.carried { directory.has(stay.park.parker) }
-  }
+  claim if succeeds { result.has_known_parkers(directory) }
 
   misfits.check(self, rows, directory, range, history)
   cut = cuts.divide(rows, self)

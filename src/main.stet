@@ -1,21 +1,20 @@
-// The command line, the input files and the exit codes.
+// The command line, the three kinds of run and the exit codes.
 import cli
 import io
 import settings
 import smtp
 import server/mail
 import ./carry { Carry, Run }
-import ./carry/jumps { Jump }
+import ./carry/jumps
 import ./carry/misfits { Misfit }
-import ./carry_file { Damaged }
+import ./carry_file
 import ./delivery { Post }
-import ./direction { WrongOrder }
 import ./events { Event }
 import ./extensions { Directory }
+import ./inputs { read_extensions, read_log, reading }
 import ./orbits
 import ./output { Failure, print, warn }
 import ./report
-import ./rows { BadLine }
 import ./sending { send_all }
 import ./sent_file { History }
 
@@ -44,40 +43,67 @@ Options is cli.Cli {
   carry as "--carry FILE"
 }
 
-// Runs `read`, and words its failure as one of this file's.
-fn reading<T: Owned>(
-  file: cli.File,
-  read: fn(Path) -> T fails io.Error | BadLine | WrongOrder | Damaged,
-) -> T {
-  read(file.path()) catch e {
-    fail Failure.bad_input(match e {
-      io.Error(failed) => "{failed.unquoted()}"
-      BadLine(bad) => "{file.text()}: line {bad.line}: {bad.problem}"
-      WrongOrder(log) if log.is_newest_first =>
-        "{file.text()}: the rows run newest first, so add --newest-first"
-      WrongOrder(_) => "{file.text()}: the rows run oldest first, so leave out --newest-first"
-      Damaged(_) => "{file.text()}: this isn't a carry file, or it's damaged"
-    })
-  }
+fn refusal(misfit: Misfit, options: Options) -> Failure {
+  :bad_input(misfit.explain(options.log.text(), options.orbits))
 }
 
 fn unwritable(e: io.Error) -> Failure {
   :write_failed("the carry file can't be written: {e.unquoted()}")
 }
 
-fn misfit_text(misfit: Misfit, options: Options) -> Text {
-  match misfit {
-    :older(latest) =>
-      "{options.log.text()}: this export is older than the last, which reached {latest}"
-    :unlisted_parker(stay) => "carried call {stay.call} was parked by {stay.park.parker}, which isn't in the extensions file"
-    :orbit_outside(stay) =>
-      "carried call {stay.call} is {stay.place()}, which is outside --orbits {options.orbits}"
-    :too_far_ahead(Jump { row, previous }) =>
-      "{options.log.text()}: line {row.line}: {row.at} is too far ahead, more than 90 days after "
-        + "{previous}. Mend the date, or start a new carry file if the gap is real"
+// Replays the log as the options ask, after what the `earlier` runs left.
+fn replay_log(
+  options: Options,
+  take log: List<Event>,
+  directory: Directory,
+  earlier: Carry,
+  history: History,
+) -> Run uses nothing {
+  proved require events.is_in_time_order(log) and events.has_known_parkers(log, directory)
+
+  // All the new rows are replayed, with the orbits that were asked for. Each call that they show to
+  // be abandoned has one notice, for its parker's owner.
+  claim if succeeds {
+    earlier.is_replayed_by(result, old log, options.orbits)
+      and earlier.has_notices_in(result, directory, history)
+      and result.has_known_parkers(directory)
+  }
+
+  // With --carry, a row that's too far ahead is refused. Nothing else is, if the run can go on from
+  // the carry.
+  claim if succeeds and options.carry is not none {
+    jumps.has_no_jump(earlier.latest, result.cut.new_rows)
+  }
+
+  claim before Carry.resume(_, _, _, _, _, refuses_jumps) {
+    refuses_jumps == (options.carry is not none)
+  }
+
+  claim if fails { Carry.resume failed _ }
+
+  has_carry = options.carry is not none
+  earlier.resume(log, directory, options.orbits, history, refuses_jumps: has_carry) catch misfit {
+    fail refusal(misfit, options)
   }
 }
 
+fn print_report(options: Options, done: Run, directory: Directory) {
+  proved require done.has_known_parkers(directory)
+
+  claim never fails :bad_input(_)
+
+  for stray in done.strays { warn("{options.log.text()}: {report.stray_warning(stray)}") }
+  if done.cut.at is some(latest) { print(report.continuation(latest, done.cut.left_out)) }
+  print(report.write(done.new_stays, directory, done.carried))
+}
+
+// Each of the three kinds of run below stops at the first file that's wrong, so its order decides
+// which mistake is named, and whether the report comes before it. The extensions always come just
+// before the log, whose parkers are checked against them.
+
+// The order is --sent, the extensions, the log, --carry, and then the report. Reading makes no file
+// and waits for no other run, so nothing has to be put off, and every mistake comes before any
+// output.
 fn dry_run(options: Options, sender: smtp.Address) {
   history = if options.sent is some(file) {
     reading(file, path => sent_file.read(path))
@@ -85,115 +111,64 @@ fn dry_run(options: Options, sender: smtp.Address) {
     History()
   }
 
-  inputs = read_inputs(options)
+  directory = read_extensions(options.extensions)
+  log = read_log(options.log, directory, options.newest_first)
   saved = if options.carry is some(file) {
     reading(file, path => carry_file.read(path))
   } else {
     none
   }
 
-  all = replay_log(options, inputs, saved else Carry {}, history).notices
-  sending.preview_all(all, sender, history, options.resend_unconfirmed)
+  done = replay_log(options, log, directory, saved else Carry {}, history)
+  print_report(options, done, directory)
+  sending.preview_all(done.notices, sender, history, options.resend_unconfirmed)
 }
 
-type Inputs { directory: Directory, rows: List<Event> }
-  claim events.is_in_time_order(@rows) and events.has_known_parkers(@rows, @directory)
+// The order is the extensions, the log, the report, and then --sent. Opening that makes the file
+// and waits for any other run, so it's put off until the sending needs it.
+fn send_without_carry(options: Options, post: Post, sent_name: cli.File) -> Bool {
+  directory = read_extensions(options.extensions)
+  log = read_log(options.log, directory, options.newest_first)
+  done = replay_log(options, log, directory, Carry {}, History())
+  print_report(options, done, directory)
 
-fn read_inputs(options: Options) -> Inputs {
-  // The log is read in the direction that was asked for.
-  claim before events.parse(_, _, newest_first) { newest_first == options.newest_first }
-
-  claim if succeeds {
-    last extensions.parse returned owners
-      and last events.parse returned parsed
-      and identical(result.directory, owners)
-      and result.rows == parsed
-  }
-
-  directory = reading(options.extensions, path => extensions.parse(io.read_text(path)))
-  log = reading(options.log, path => {
-    contents = io.read(path)
-    rows.check_ending(contents)
-    text = contents.utf8() else fail io.error(path, :not_utf8)
-    events.parse(text, directory, options.newest_first)
-  })
-
-  Inputs { directory, rows: log }
+  var sent = reading(sent_name, path => sent_file.open(path))
+  send_all(done.notices, post, edit sent)
 }
 
-// Prints the report, and returns the run with the notices that it calls for.
-fn replay_log(options: Options, take inputs: Inputs, earlier: Carry, history: History) -> Run {
-  // The report is of all the new rows, replayed with the orbits that were asked for.
-  claim before report.write(stays, _, carried) {
-    last Carry.resume returned done
-      and earlier.is_replayed_by(done, (old inputs).rows, options.orbits)
-      and stays == done.new_stays
-      and carried == done.carried
-  }
-
-  // Each call that they show to be abandoned has one notice, for its parker's owner.
-  claim if succeeds {
-    earlier.is_replayed_by(result, (old inputs).rows, options.orbits)
-      and earlier.has_notices_in(result, (old inputs).directory, history)
-  }
-
-  // With --carry, a row that's too far ahead is refused before the report. Nothing else is, if the
-  // run can go on from the carry.
-  claim before report.write(_, _, _) {
-    options.carry is none
-      or (last Carry.resume returned done and jumps.has_no_jump(earlier.latest, done.cut.new_rows))
-  }
-
-  claim before Carry.resume(_, _, _, _, _, refuses_jumps) {
-    refuses_jumps == (options.carry is not none)
-  }
-
-  claim if fails :bad_input(_) { Carry.resume failed _ }
-
-  Inputs { directory, rows: log } = take inputs
-  resumed = earlier.resume(
-    log,
-    directory,
-    options.orbits,
-    history,
-    refuses_jumps: options.carry is not none,
-  ) catch misfit {
-    fail Failure.bad_input(misfit_text(misfit, options))
-  }
-
-  for stray in resumed.strays { warn("{options.log.text()}: {report.stray_warning(stray)}") }
-
-  if earlier.latest is some(latest) { print(report.continuation(latest, resumed.cut.left_out)) }
-  print(report.write(resumed.new_stays, directory, resumed.carried))
-  resumed
-}
-
-// The carry moves on last, so a run that stops early is done again in full by the next.
-fn send_and_carry(
+// The order is the extensions, the log, --sent, --carry, and then the report. The last two files
+// are made and locked, so they wait for a good log, but the replay needs them both. If both options
+// name one file, opening --sent first gets it refused, where a second lock would wait forever.
+fn send_with_carry(
   options: Options,
-  take inputs: Inputs,
   post: Post,
-  sent: cli.File,
-  kept: cli.File,
+  sent_name: cli.File,
+  carry_name: cli.File,
 ) -> Bool {
-  // If both options name one file, this order refuses it, where the second lock would wait forever.
-  var file = reading(sent, path => sent_file.open(path))
-  is_new = reading(kept, path => carry_file.read(path)) is none
+  directory = read_extensions(options.extensions)
+  log = read_log(options.log, directory, options.newest_first)
+  var sent = reading(sent_name, path => sent_file.open(path))
+  turn = take_turn(options, carry_name, log)
+  earlier = reading(carry_name, _ => turn.read())
 
-  // Taking a turn makes the file, which a first export that's refused mustn't do.
+  done = replay_log(options, log, directory, earlier, sent.history)
+  print_report(options, done, directory)
+  is_complete = send_all(done.notices, post, edit sent)
+
+  // The carry moves on last, so a run that stops early is done again in full by the next.
+  turn.save(earlier.after(done, sent.history)) catch e { fail unwritable(e) }
+  is_complete
+}
+
+// A first turn makes the file, which a run that's refused mustn't do. So it checks the dates ahead
+// of the replay, since no other misfit is possible with nothing carried.
+fn take_turn(options: Options, carry_name: cli.File, log: [Event]) -> carry_file.Turn {
+  is_new = reading(carry_name, path => carry_file.read(path)) is none
   if is_new {
-    misfits.check_dates(Carry {}, inputs.rows) catch misfit {
-      fail Failure.bad_input(misfit_text(misfit, options))
-    }
+    misfits.check_dates(Carry {}, log) catch misfit { fail refusal(misfit, options) }
   }
 
-  turn = carry_file.take_turn(kept.path(), is_new) catch e { fail unwritable(e) }
-  earlier = reading(kept, _ => turn.read())
-
-  resumed = replay_log(options, inputs, earlier, file.history)
-  is_complete = send_all(resumed.notices, post, edit file)
-  turn.save(earlier.after(resumed, file.history)) catch e { fail unwritable(e) }
-  is_complete
+  carry_file.take_turn(carry_name.path(), is_new) catch e { fail unwritable(e) }
 }
 
 // Returns false if a notice is still to be sent.
@@ -242,16 +217,12 @@ fn run(options: Options) -> Bool {
     return true
   }
 
-  (some(address), some(sent)) = (options.relay, options.sent)
+  (some(address), some(sent_name)) = (options.relay, options.sent)
     else fail Failure.bad_input("give --relay and --sent, or else --dry-run")
   relay = mail.any_relay(address, start_tls: if options.no_tls { :never } else { :required })
   post = Post { relay, sender, resend_unconfirmed: options.resend_unconfirmed }
-  inputs = read_inputs(options)
-  if options.carry is some(kept) { return send_and_carry(options, inputs, post, sent, kept) }
-
-  all = replay_log(options, inputs, Carry {}, History()).notices
-  var file = reading(sent, path => sent_file.open(path))
-  send_all(all, post, edit file)
+  carry_name = options.carry else return send_without_carry(options, post, sent_name)
+  send_with_carry(options, post, sent_name, carry_name)
 }
 
 // The only mail is a notice that the log calls for, and it goes to that notice's owner alone.
@@ -268,9 +239,12 @@ claim before mail.try_send_smtp_if(_, id, message) {
 }
 
 // What's replayed is what the files hold, and only --carry brings in anything from an earlier run.
-claim before replay_log(options, inputs, earlier, _) {
-  last read_inputs returned given
-    and identical(given, inputs)
+claim before replay_log(options, log, directory, earlier, _) {
+  last read_extensions returned owners
+    and identical(owners, directory)
+    and last read_log(_, _, newest_first) returned rows
+    and newest_first == options.newest_first
+    and rows == log
     and if options.carry is none {
       earlier == Carry {}
     } else if options.dry_run {
@@ -280,10 +254,16 @@ claim before replay_log(options, inputs, earlier, _) {
     }
 }
 
+// The report is of that replay, and so a run that the replay refuses has none.
+claim before report.write(stays, _, carried) {
+  last replay_log returned done and stays == done.new_stays and carried == done.carried
+}
+
 // The carry only moves on once the report is printed and the sending is over. It then has each call
 // that's still waiting, and each notice that the relay hasn't accepted.
 claim before carry_file.Turn.save(_, next) {
-  send_all returned _
+  print_report returned _
+    and send_all returned _
     and last replay_log returned done
     and next.calls == done.replayed().filter(stay => stay.end is none)
     and every notice in done.notices {
@@ -293,9 +273,11 @@ claim before carry_file.Turn.save(_, next) {
     }
 }
 
-// The sending starts from what the sent file says, and does what the command line asked for.
+// The sending comes after the report. It starts from what the sent file says, and does what the
+// command line asked for.
 claim before send_all(_, post, file) {
-  last cli.read<Options> returned options
+  print_report returned _
+    and last cli.read<Options> returned options
     and not options.dry_run
     and post.resend_unconfirmed == options.resend_unconfirmed
     and any sent_file.open returned opened { identical(opened.history, file.history) }

@@ -9,7 +9,8 @@ pub type Tail = List<(Text, Action)>
 
 // An export's rows, divided at the latest time that has been replayed.
 pub data Cut {
-  left_out: Int,  // how many are before that time
+  at: Stamp?,     // that time, or none if nothing has been replayed
+  left_out: Int,  // how many are before it
   new_rows: List<Event>,
   // The carry's rows, once this export's rows at that time are joined to them.
   latest_and_park_rows: List<Event>,
@@ -37,7 +38,7 @@ pub fn divide(take rows: List<Event>, carry: Carry) -> Cut {
   tail = if rows.last() is some(last) { actions_at(rows, last.at) } else { carry.last_export_tail }
   latest = carry.latest else {
     repeats.drop_from_log(edit rows)
-    return Cut { left_out: 0, new_rows: rows, latest_and_park_rows: [], tail }
+    return Cut { at: none, left_out: 0, new_rows: rows, latest_and_park_rows: [], tail }
   }
 
   left_out = rows.count(row => row.at.moment < latest.moment)
@@ -54,7 +55,7 @@ pub fn divide(take rows: List<Event>, carry: Carry) -> Cut {
   prove rows == later_than(old rows, latest)
   repeats.drop_from_log(edit rows)
   prove later_than(added + rows, latest) == rows
-  Cut { left_out, new_rows: added + rows, latest_and_park_rows: joined, tail }
+  Cut { at: latest, left_out, new_rows: added + rows, latest_and_park_rows: joined, tail }
 }
 
 fn actions_at(rows: [Event], at: Stamp) -> List<(Text, Action)> {

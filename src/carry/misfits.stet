@@ -13,6 +13,19 @@ pub type Misfit =
   | orbit_outside(Stay)
   | too_far_ahead(Jump)
 
+// `log` is the name of the export's file.
+pub fn Misfit.explain(self, log: Str, range: Range) -> Text {
+  match self {
+    :older(latest) => "{log}: this export is older than the last, which reached {latest}"
+    :unlisted_parker(stay) => "carried call {stay.call} was parked by {stay.park.parker}, which isn't in the extensions file"
+    :orbit_outside(stay) =>
+      "carried call {stay.call} is {stay.place()}, which is outside --orbits {range}"
+    :too_far_ahead(Jump { row, previous }) =>
+      "{log}: line {row.line}: {row.at} is too far ahead, more than 90 days after "
+        + "{previous}. Mend the date, or start a new carry file if the gap is real"
+  }
+}
+
 pub spec fn is_older(rows: [Event], carry: Carry) -> Bool {
   carry.latest is some(latest)
     and rows.size > 0
