@@ -3,6 +3,7 @@ import error
 import io
 import smtp
 import server/mail
+import ./mail_errors { explain, explain_refused_recipient }
 import ./notices { Notice }
 import ./sent_file { Id, SentFile, Status }
 
@@ -135,35 +136,7 @@ fn outcome_of(verdict: error.Verdict<Text>) -> Outcome {
     :outcome_unknown(e) => :unconfirmed(explain(e))
     :give_up(e, _) | :retry(e) | :busy(e) if not e.had_no_effect() => :unconfirmed(explain(e))
     :give_up(e, _) | :retry(e) => :refused(explain(e))
-    :busy(e) if reply_to_recipient(e) is some(code) =>
-      :refused(with_advice("the mail was refused ({code} at recipients)"))
+    :busy(e) if explain_refused_recipient(e) is some(why) => :refused(why)
     :busy(e) => :relay_down(explain(e))
   }
-}
-
-// The mail library blames the relay for any 530, even one that's about a single address. Returns
-// the code, such as "530 5.7.0", if such a `:busy` came in answer to the recipient.
-fn reply_to_recipient(busy: error.Error) -> Text? {
-  message = busy.operator_message()
-  facts = try message.cut('(').1
-
-  // With pipelining, the relay may refuse the recipient and then never answer DATA. The library
-  // then gives no code, but it's only `:busy` there because of that 530.
-  if facts.starts_with("at data)") { return "530" }
-
-  (code, some(_)) = facts.cut_text(" at recipients") else return none
-  code
-}
-
-// The mail library's message, less its advice, which names functions that this command doesn't
-// offer. The relay's code is only in that message, as in "… (530 at sender. The relay may want …)".
-fn explain(e: error.Error) -> Text {
-  message = e.operator_message()
-  (facts, advice) = message.cut_text(". The relay may want ")
-  with_advice(if advice is none { message } else { "{facts})" })
-}
-
-fn with_advice(text: Str) -> Text {
-  if not text.contains("(530 ") { return text }
-  "{text}. This command doesn't sign in, so the relay has to accept its mail without a login"
 }
