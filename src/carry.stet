@@ -50,8 +50,18 @@ pub spec fn Run.has_known_parkers(self, directory: Directory) -> Bool {
     and every stay in @new_stays { directory.has(stay.park.parker) }
 }
 
-// The earlier runs' missed calls whose notices are still to be sent.
-spec fn Carry.still_unsent(self, history: History) -> [MissedCall] {
+// Whether `pending` has each carried call whose notice isn't sent, and no other.
+spec fn Carry.are_pending(self, pending: [MissedCall], history: History) -> Bool {
+  pending.size <= @unsent.size
+    and (every missed in @unsent { history.status(missed.id()) is :sent or pending.has(missed) })
+    and every missed in pending {
+      @unsent.has(missed) and history.status(missed.id()) is not :sent
+    }
+}
+
+fn Carry.pending(self, history: History) -> List<MissedCall> {
+  claim @are_pending(result, history)
+
   @unsent.filter(missed => history.status(missed.id()) is not :sent)
 }
 
@@ -69,14 +79,15 @@ pub spec fn Carry.is_replayed_by(self, run: Run, rows: [Event], range: Range) ->
 // Whether the run's notices are the carried ones that aren't sent yet, and then those of the calls
 // that it found abandoned.
 pub spec fn Carry.has_notices_in(self, run: Run, directory: Directory, history: History) -> Bool {
-  pending = @still_unsent(history)
   log = run.cut.new_rows
   any found: List<MissedCall> {
     missed_calls.match_log(found, replay.as_rows(giving_up.waiting(@calls, log)) + log)
       and (every missed in found { run.replayed().has(missed.stay) })
-      and any fresh: List<MissedCall> {
-        missed_calls.stand_for(fresh, found, pending, @latest)
-          and notices.are_for(run.notices, pending + fresh, directory)
+      and any pending: List<MissedCall> {
+        @are_pending(pending, history) and any fresh: List<MissedCall> {
+          missed_calls.stand_for(fresh, found, pending, @latest)
+            and notices.are_for(run.notices, pending + fresh, directory)
+        }
       }
   }
 }
@@ -119,6 +130,7 @@ pub fn Carry.resume(
   proof giving_up.unended_are_waiting(@calls, carried, cut.new_rows)
   waiting = carried.filter(stay => stay.end is none)
   var replayed = replay.run(cut.new_rows, range, waiting, @losses)
+  prove every stay in replayed.stays { directory.has(stay.park.parker) }
 
   found = missed_calls.in_stays(replayed.stays)
   proof missed_calls.stays_speak_for_log(
@@ -126,9 +138,10 @@ pub fn Carry.resume(
     replayed.stays,
     replay.as_rows(waiting) + cut.new_rows,
   )
-  pending = @unsent.filter(missed => history.status(missed.id()) is not :sent)
+  pending = @pending(history)
   fresh =
     missed_calls.as_joined(found, pending, @latest, @latest_and_park_rows, cut.latest_and_park_rows)
+  prove every missed in pending + fresh { directory.has(missed.stay.park.parker) }
 
   // The replay begins with the calls that were waiting. They go back among those that were given
   // up.
@@ -146,7 +159,8 @@ pub fn Carry.after(self, run: Run, history: History) -> Carry uses nothing {
   // kept.
   claim result.calls == run.replayed().filter(stay => stay.end is none)
   claim every notice in run.notices {
-    history.status(notice.id()) is :sent or result.unsent.has(notice.missed)
+    notice.id() returns _
+      and (history.status(notice.id()) is :sent or result.unsent.has(notice.missed))
   }
 
   claim every missed in result.unsent {
@@ -158,12 +172,14 @@ pub fn Carry.after(self, run: Run, history: History) -> Carry uses nothing {
   // No lost call is forgotten while a park could still name it.
   claim if result.latest is some(now) { result.losses.agrees_with(run.losses, now.moment) }
 
+  proof giving_up.waiting_are_followed(run.carried)
   latest = run.cut.new_rows.last()?.at else @latest
   calls =
     run.carried.filter(stay => stay.end is none) + run.new_stays.filter(stay => stay.end is none)
-  unsent = run.notices.filter_map(notice => {
-    if history.status(notice.id()) is :sent { none } else { notice.missed }
-  })
+  var unsent = List<MissedCall>()
+  for notice in run.notices {
+    if history.status(notice.id()) is not :sent { unsent.push(notice.missed) }
+  }
 
   parked = Map.of(calls, stay => (stay.call, stay.parked.moment))
 

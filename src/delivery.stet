@@ -69,6 +69,14 @@ pub fn deliver(post: Post, notice: Notice, edit file: SentFile) -> Outcome {
     (file.history.status(notice.id()) is :sent) == (result is :sent | :sent_earlier)
   }
 
+  // Nothing else comes to count as sent.
+  claim if succeeds {
+    every id: Id {
+      (file.history.status(id) is :sent)
+        == ((old file).history.status(id) is :sent or was_accepted(id))
+    }
+  }
+
   claim every other: Id {
     other == notice.id() or file.history.status(other) == (old file).history.status(other)
   }

@@ -53,7 +53,7 @@ spec fn is_abandoned(stay: Stay) -> Bool {
   stay.rang is not none and stay.end is some(end) and end.how is :hung_up
 }
 
-spec fn is_same_park(a: Stay, b: Stay) -> Bool {
+pub spec fn is_same_park(a: Stay, b: Stay) -> Bool {
   a.parked.moment == b.parked.moment and a.call == b.call and a.park == b.park
 }
 
@@ -102,20 +102,16 @@ pub fn in_stays(stays: [Stay]) -> List<MissedCall> uses nothing {
   calls
 }
 
+fn park_text(stay: Stay) -> Text {
+  "{stay.parked.moment.micros()}\n{stay.call}\n{stay.park.parker}\n{stay.park.caller}"
+}
+
 // The id differs when the exchange reuses a call's own id, since the park's time is part of it.
 pub fn MissedCall.id(self) -> Id { id_of(@stay, @twins) }
 
 fn id_of(stay: Stay, twins: Int) -> Id {
-  park = "{stay.parked.moment.micros()}\n{stay.call}\n{stay.park.parker}\n{stay.park.caller}"
-  event = if twins == 0 { park } else { "{park}\n{twins}" }
+  event = if twins == 0 { park_text(stay) } else { "{park_text(stay)}\n{twins}" }
   Id.of(codec.hex(sha256.sha256(event)[..16])) else panic("16 bytes are 32 hex digits")
-}
-
-// Nothing else goes into an id: not the orbit, the offset, the ring or the hangup.
-pub proof fn id_goes_by_park_and_twins(a: MissedCall, b: MissedCall) {
-  require is_same_park(a.stay, b.stay), a.twins == b.twins
-
-  claim a.id() == b.id()
 }
 
 // A call rings and hangs up alike with or without an orbit, so any range finds the same twins.

@@ -30,11 +30,13 @@ pub fn for_calls(take calls: List<MissedCall>, directory: Directory) -> List<Not
   notices
 }
 
-pub fn Notice.id(self) -> Id {
-  // The owner has no part in it.
-  claim result == @missed.id()
+pub fn Notice.id(self) -> Id { @missed.id() }
 
-  @missed.id()
+// Nothing else goes into an id: not the orbit, the owner, the offset, the ring or the hangup.
+pub proof fn id_goes_by_park_and_twins(a: Notice, b: Notice) {
+  require missed_calls.is_same_park(a.missed.stay, b.missed.stay), a.missed.twins == b.missed.twins
+
+  claim a.id() == b.id()
 }
 
 pub fn Notice.label(self) -> Text {

@@ -63,6 +63,13 @@ pub spec fn followed(carried: [Stay]) -> [Stay] {
   carried.filter(stay => stay.end?.how != :given_up)
 }
 
+pub proof fn waiting_are_followed(carried: [Stay]) {
+  claim followed(carried).filter(stay => stay.end is none)
+    == carried.filter(stay => stay.end is none)
+
+  if carried.size > 0 { waiting_are_followed(carried[..carried.size - 1]) }
+}
+
 // Puts the `replayed` stays, in order, in the places of the calls that `end_stale` left waiting.
 pub fn put_back(edit carried: List<Stay>, replayed: [Stay]) {
   proved require replayed.size == carried.count(stay => stay.end is none)
@@ -75,9 +82,13 @@ pub fn put_back(edit carried: List<Stay>, replayed: [Stay]) {
   }
 
   var next = 0
-  for edit stay in carried {
-    if stay.end is none {
-      stay = replayed[next]
+  for at in 0..carried.size {
+    invariant carried.size == (old carried).size and carried[at..] == (old carried)[at..]
+    invariant next == (old carried)[..at].count(stay => stay.end is none)
+    invariant followed(carried[..at]) == replayed[..next]
+
+    if carried[at].end is none {
+      carried[at] = replayed[next]
       next += 1
     }
   }
