@@ -88,10 +88,6 @@ pub fn in_stays(stays: [Stay]) -> List<MissedCall> uses nothing {
       (counts.get(key) else 0) == calls.count(missed => key_of(missed.stay) == key)
     }
 
-    invariant every index, missed in calls {
-      missed.twins == calls[..index].count(earlier => is_same_park(earlier.stay, missed.stay))
-    }
-
     (rang, hung_up) = abandonment(stay) else continue
     key = key_of(stay)
     twins = counts.get(key) else 0

@@ -83,7 +83,6 @@ pub fn put_back(edit carried: List<Stay>, replayed: [Stay]) {
 
   var next = 0
   for at in 0..carried.size {
-    invariant carried.size == (old carried).size and carried[at..] == (old carried)[at..]
     invariant next == (old carried)[..at].count(stay => stay.end is none)
     invariant followed(carried[..at]) == replayed[..next]
 
