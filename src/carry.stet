@@ -143,8 +143,7 @@ pub fn Carry.resume(
     missed_calls.as_joined(found, pending, @latest, @latest_and_park_rows, cut.latest_and_park_rows)
   prove every missed in pending + fresh { directory.has(missed.stay.park.parker) }
 
-  // The replay begins with the calls that were waiting. They go back among those that were given
-  // up.
+  // The replay begins with the calls that were waiting, which go back among the given-up ones.
   giving_up.put_back(edit carried, replayed.stays[..waiting.size])
   replayed.stays.remove_range(0, waiting.size)
 

@@ -63,6 +63,7 @@ pub spec fn followed(carried: [Stay]) -> [Stay] {
   carried.filter(stay => stay.end?.how != :given_up)
 }
 
+// Leaving out the given-up calls loses none that has no end.
 pub proof fn waiting_are_followed(carried: [Stay]) {
   claim followed(carried).filter(stay => stay.end is none)
     == carried.filter(stay => stay.end is none)
