@@ -148,7 +148,7 @@ pub fn Carry.resume(
   replayed.stays.remove_range(0, waiting.size)
 
   Replay { stays: new_stays, strays, losses } = take replayed
-  due = notices.for_calls(pending + fresh, directory)
+  due = notices.for_calls(pending, fresh, directory)
   Run { cut, carried, new_stays, strays, losses, notices: due }
 }
 

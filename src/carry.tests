@@ -83,7 +83,7 @@ fn exports_of<T: Copy + Owned>(rows: [T], edges: [Edge]) -> List<List<T>> {
 }
 
 fn mails_of(calls: [MissedCall]) -> List<Text> {
-  all = notices.for_calls(calls, directory())
+  all = notices.for_calls([], calls, directory())
   all.map(notice => "{notice.id()} {notices.preview(notice.mail(notice.owner.address))}").sorted()
 }
 

@@ -89,10 +89,9 @@ pub fn in_stays(stays: [Stay]) -> List<MissedCall> uses nothing {
     }
 
     (rang, hung_up) = abandonment(stay) else continue
-    key = key_of(stay)
-    twins = counts.get(key) else 0
-    counts.increment(key)
+    edit twins = counts.get_or_insert(key_of(stay), 0)
     calls.push(MissedCall { stay, rang, hung_up, twins })
+    twins += 1
   }
 
   calls

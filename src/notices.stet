@@ -16,18 +16,26 @@ pub spec fn are_for(notices: [Notice], calls: [MissedCall], directory: Directory
   }
 }
 
-pub fn for_calls(take calls: List<MissedCall>, directory: Directory) -> List<Notice> uses nothing {
-  proved require every missed in calls { directory.has(missed.stay.park.parker) }
+// The notices of the `carried` calls come first. Joining the two lists here saves building a third.
+pub fn for_calls(
+  take carried: List<MissedCall>,
+  take fresh: List<MissedCall>,
+  directory: Directory,
+) -> List<Notice> uses nothing {
+  proved require every missed in carried + fresh { directory.has(missed.stay.park.parker) }
 
-  claim are_for(result, old calls, directory)
+  claim are_for(result, old carried + old fresh, directory)
 
   var notices = List<Notice>()
-  for missed in take calls {
-    parker = directory.get(missed.stay.park.parker) else panic("each parker has been checked")
-    notices.push(Notice { missed, owner: parker.owner })
-  }
-
+  notices.reserve(carried.size + fresh.size)
+  for missed in take carried { notices.push(addressed(missed, directory)) }
+  for missed in take fresh { notices.push(addressed(missed, directory)) }
   notices
+}
+
+fn addressed(take missed: MissedCall, directory: Directory) -> Notice {
+  parker = directory.get(missed.stay.park.parker) else panic("each parker has been checked")
+  Notice { missed, owner: parker.owner }
 }
 
 pub fn Notice.id(self) -> Id { @missed.id() }

@@ -4,7 +4,7 @@ import ./replay
 
 fn notices_of(rows: [(Int, Str)], first_orbit: u16 = 701) -> List<Notice> {
   stays = replay.run(log(rows), Range { first: first_orbit, last: first_orbit }).stays
-  for_calls(missed_calls.in_stays(stays), directory())
+  for_calls([], missed_calls.in_stays(stays), directory())
 }
 
 fn recipients(rows: [(Int, Str)]) -> List<Text> {
