@@ -32,6 +32,9 @@ None.
 - Of several rows that have a mistake, the first is named, or the last with `--newest-first`. Broken
   quoting is named where it's found from the top, since the rows below it can't be told apart. A log
   that's `cut short` is refused as that, at the file's last line, whatever mistakes its rows have.
+- Of several files that are wrong, a real run names the first of the extensions, the log, `--sent` and
+  `--carry`. A dry run names `--sent` before the others. No report comes before such a mistake, except
+  that a real run without `--carry` prints its report before it opens `--sent`.
 - A line ending is LF or CR LF.
 - An extension is matched as text, so 0201 isn't 201. An orbit is a number, so 071 prints as 71.
 - Among one call's rows at one time, a stretch that comes twice running counts once. So park, pickup,
@@ -53,6 +56,8 @@ None.
 - Times are shown with the offset that the log gave them.
 
 ### Sending
+- A notice is known by its park's time, call, extension and caller. Abandoned parks that are alike in
+  all four go by their order.
 - A refusal's message has the relay's code and the step that it refused, where the mail library gives
   them. If a pipelining relay answers a recipient with 550 and hangs up, it only says `the mail was
   refused (at data)`. No message has advice about settings that this command doesn't have.
