@@ -232,10 +232,10 @@ These are proved for one run on any log, once its files have been read:
   exit code 2, nothing was offered and the carry didn't move on. A dry run uses no network and writes no
   file.
 
-With `--carry`, those cover the new rows and the calls that are still carried, but for what the list below
-says about cuts. It's also proved which exports the replay refuses and which calls it gives up, and that
-the others keep their orbits. Carried notices that are still unsent come first. The carry moves on only
-after the report and the sending, and then has each waiting call and each unsent notice.
+With `--carry`, those cover the new rows and the calls that are still carried, but for what the list
+below says about cuts. It's also proved which exports the replay refuses and which calls it gives up,
+and that the others keep their orbits. Carried notices that are still unsent come first. The carry moves
+on only after the report and the sending, and then has each waiting call and each unsent notice.
 
 These are only tested:
 - The command line and the files are read correctly, rows with the same time keep their order, a log
