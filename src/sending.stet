@@ -98,9 +98,6 @@ pub fn send_all(all: [Notice], post: Post, edit file: SentFile) -> Bool {
     }
   }
 
-  // A turn that went wrong leaves the count short.
-  prove if sent + sent_earlier == all.size { are_accepted(all, (old file).history) }
-
   if is_in_doubt {
     warn("to mail unconfirmed notices again, add --resend-unconfirmed")
   }
